@@ -1,0 +1,64 @@
+// The twelve pitches, and how they're written. A spelling exists only here, where a pitch becomes
+// text. Every other rule works on numbers, so a spelling has no way to change its result.
+import json { Json }
+
+// The number of semitones above C, in any octave.
+pub type Pitch = Int where 0 <= it < 12
+
+pub table Spelling | label: Str {
+  sharps           | "Sharps"
+  flats            | "Flats"
+  numbers          | "Numbers"
+}
+
+pub Spelling is Json
+
+// Brings any number of semitones into one octave.
+pub fn wrap(semitones: Int) -> Pitch { semitones.floor_mod(12) }
+
+const sharp_names: [Str; 12] = ["C", "C♯", "D", "D♯", "E", "F", "F♯", "G", "G♯", "A", "A♯", "B"]
+const flat_names: [Str; 12] = ["C", "D♭", "D", "E♭", "E", "F", "G♭", "G", "A♭", "A", "B♭", "B"]
+
+pub fn Spelling.write(self, pitch: Pitch) -> Text {
+  match self {
+    :sharps => sharp_names[pitch]
+    :flats => flat_names[pitch]
+    :numbers => "{pitch}"
+  }
+}
+
+table letter_pitch(letter: u8) -> Pitch? {
+  'C' or 'c' => 0
+  'D' or 'd' => 2
+  'E' or 'e' => 4
+  'F' or 'f' => 5
+  'G' or 'g' => 7
+  'A' or 'a' => 9
+  'B' or 'b' => 11
+  else       => none
+}
+
+table accidental_shift(sign: Str) -> Int? {
+  ""         => 0
+  "#" or "♯" => 1
+  "b" or "♭" => -1
+  else       => none
+}
+
+// Reads one note in any spelling, such as "F#", "gb", "G♭" or "6". Theorists write 10 as "t".
+pub fn read(word: Str) -> Pitch? {
+  if word is "t" | "T" { return 10 }
+  if word.parse_digits(10) is some(number) {
+    return if word.size == "{number}".size { Pitch.of(number) } else { none }
+  }
+
+  natural = try letter_pitch(try word.bytes.first())
+  wrap(natural + try accidental_shift(word[1..]))
+}
+
+const reads_back: Bool = Spelling.all.all(spelling => {
+  List.filled_by(12, n => wrap(n)).all(pitch => read(spelling.write(pitch)) == pitch)
+})
+
+// However a pitch is spelled, it's read back as the same pitch.
+claim reads_back

@@ -1,0 +1,61 @@
+// A tone row, and the matrix that it makes.
+import ./pitch { Pitch, wrap }
+
+// A place in a row, counted from 0. It's also the number of a row or a column of the matrix.
+pub type Position = Int where 0 <= it < 12
+
+pub data Cell { row: Position, column: Position }
+
+// An ordering of all twelve pitches.
+pub type Row { pub readonly notes: [Pitch; 12] }
+  claim every a: Position {
+    every b: Position { a == b or @notes[a] != @notes[b] }
+  }
+  claim every pitch: Pitch { @notes.has(pitch) }
+
+pub fn Row.chromatic() -> Row { Row { notes: [0, 1, 2, 3, 4, 5, 6, 7, 8, 9, 10, 11] } }
+
+pub fn Row.swapped(self, a: Position, b: Position) -> Row {
+  claim result.notes[a] == @notes[b] and result.notes[b] == @notes[a]
+  claim every other: Position {
+    other == a or other == b or result.notes[other] == @notes[other]
+  }
+
+  var notes = @notes
+  notes.swap(a, b)
+  Row { notes }
+}
+
+pub fn Row.position_of(self, pitch: Pitch) -> Position {
+  claim @notes[result] == pitch
+
+  @notes.find(pitch) else panic("a row has every pitch")
+}
+
+// The matrix has this row along its top, and the row upside down along its left side. Each other
+// line is one of those two, shifted to start where it does.
+pub fn Row.at(self, cell: Cell) -> Pitch {
+  wrap(@notes[0] + @notes[cell.column] - @notes[cell.row])
+}
+
+pub proof fn matrix_is_made_of_shifts_and_inversions(row: Row, a: Position, b: Position) {
+  spec corner = row.at(Cell { row: 0, column: 0 })
+  spec top = row.at(Cell { row: 0, column: a })
+  spec left = row.at(Cell { row: b, column: 0 })
+  claim top == row.notes[a]
+  claim wrap(row.at(Cell { row: a, column: 0 }) - corner) == wrap(corner - top)
+  claim wrap(row.at(Cell { row: b, column: a }) - left) == wrap(top - corner)
+}
+
+// A completed matrix has each pitch exactly once in every row and every column.
+pub proof fn each_pitch_comes_once(row: Row, line: Position, pitch: Pitch) {
+  spec column = row.position_of(wrap(pitch + row.notes[line] - row.notes[0]))
+  spec height = row.position_of(wrap(row.notes[0] + row.notes[line] - pitch))
+  claim every at: Position {
+    (row.at(Cell { row: line, column: at }) == pitch) == (at == column)
+  }
+
+  claim every at: Position {
+    (row.at(Cell { row: at, column: line }) == pitch) == (at == height)
+  }
+}
