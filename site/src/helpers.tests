@@ -1,6 +1,6 @@
 import random
 import ./pitch { Pitch }
-import ./row { Cell, Row }
+import ./row { Cell, Entry, Row }
 
 // Schoenberg's row for the piano piece Op. 33a.
 pub fn opus_33a() -> Row { row_of([10, 5, 0, 11, 9, 6, 1, 3, 7, 8, 2, 4]) }
@@ -18,3 +18,7 @@ pub fn shuffled_row(seed: u32) -> Row {
 }
 
 pub fn cell(row: Int, column: Int) -> Cell { Cell { row, column } }
+
+pub fn entry(row: Int, column: Int, pitch: Pitch) -> Entry {
+  Entry { cell: cell(row, column), pitch }
+}

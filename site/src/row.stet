@@ -6,6 +6,19 @@ pub type Position = Int where 0 <= it < 12
 
 pub data Cell { row: Position, column: Position }
 
+// The cell's place among all 144, in reading order.
+pub fn Cell.index(self) -> Size { @row * 12 + @column }
+
+pub fn all_cells() -> List<Cell> {
+  claim result.size == 144
+  claim every cell: Cell { result[cell.index()] == cell and result.has(cell) }
+
+  List.filled_by(144, index => Cell { row: index / 12, column: index % 12 })
+}
+
+// A note that someone has put in a cell.
+pub data Entry { cell: Cell, pitch: Pitch }
+
 // An ordering of all twelve pitches.
 pub type Row { pub readonly notes: [Pitch; 12] }
   claim every a: Position {
