@@ -25,7 +25,7 @@ pub fn Candidates.all() -> Candidates {
 
   var pinned = [false; 12]
   pinned[0] = true
-  Candidates { pinned, samples: List.filled_by(12, first => Row.chromatic().swapped(0, first)) }
+  Candidates { pinned, samples: List.filled_by(12, first => Row.chromatic(first: first)) }
 }
 
 // Keeps just the rows whose matrices have this entry.
@@ -66,6 +66,16 @@ pub fn Candidates.forced(self, cell: Cell) -> Pitch? {
   proof twins_have_every_note(self, simplest(cell), twins)
   prove @has(@samples[0])
   if @samples.all(sample => twins.all(twin => sample.at(twin) == pitch)) { pitch } else { none }
+}
+
+pub fn Candidates.example(self) -> Row? {
+  claim if result is some(row) {
+    @has(row)
+  } else {
+    every row: Row { not @has(row) }
+  }
+
+  @samples.first()
 }
 
 pub fn Candidates.count(self) -> Int {

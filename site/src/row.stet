@@ -1,4 +1,5 @@
 // A tone row, and the matrix that it makes.
+import json { Json }
 import ./pitch { Pitch, wrap }
 
 // A place in a row, counted from 0. It's also the number of a row or a column of the matrix.
@@ -19,6 +20,9 @@ pub fn all_cells() -> List<Cell> {
 // A note that someone has put in a cell.
 pub data Entry { cell: Cell, pitch: Pitch }
 
+pub Cell is Json
+pub Entry is Json
+
 // An ordering of all twelve pitches.
 pub type Row { pub readonly notes: [Pitch; 12] }
   claim every a: Position {
@@ -26,7 +30,15 @@ pub type Row { pub readonly notes: [Pitch; 12] }
   }
   claim every pitch: Pitch { @notes.has(pitch) }
 
-pub fn Row.chromatic() -> Row { Row { notes: [0, 1, 2, 3, 4, 5, 6, 7, 8, 9, 10, 11] } }
+// The scale that rises by semitones.
+pub fn Row.chromatic(first: Pitch = 0) -> Row {
+  claim every at: Position { result.notes[at] == wrap(first + at) }
+
+  var notes: [Pitch; 12] = [0; 12]
+  for at in 0..12 { notes[at] = wrap(first + at) }
+  prove every pitch: Pitch { notes[wrap(pitch - first)] == pitch }
+  Row { notes }
+}
 
 pub fn Row.swapped(self, a: Position, b: Position) -> Row {
   claim result.notes[a] == @notes[b] and result.notes[b] == @notes[a]

@@ -1,0 +1,41 @@
+// What someone has typed. Deduced notes are never stored, so none can outlive its cause.
+import json { Json }
+import ./row { Cell, Entry }
+
+// The entries are oldest first, which decides who gives way in a clash.
+pub type Sheet { pub readonly entries: List<Entry> }
+  // allow(slow-guard): There are only 144 cells, so a repeat comes within 145 entries.
+  claim every later in 0..@entries.size {
+    every earlier in 0..later { @entries[earlier].cell != @entries[later].cell }
+  }
+
+pub Sheet is Json
+
+pub fn Sheet.new() -> Sheet {
+  claim result.entries.is_empty()
+
+  Sheet { entries: [] }
+}
+
+pub fn Sheet.without(self, cells: [Cell]) -> Sheet {
+  claim result.entries == @entries.filter(entry => not cells.has(entry.cell))
+
+  Sheet { entries: @entries.filter(entry => not cells.has(entry.cell)) }
+}
+
+// Replaces whatever was in the entry's cell. A note that's typed again keeps its age.
+pub fn Sheet.with_entry(self, entry: Entry) -> Sheet {
+  claim every other: Entry {
+    result.entries.has(other)
+      == if other.cell == entry.cell { other == entry } else { @entries.has(other) }
+  }
+
+  if @entries.has(entry) { return self }
+  Sheet { entries: @without([entry.cell]).entries + [entry] }
+}
+
+pub fn Sheet.with_entries(self, entries: [Entry]) -> Sheet {
+  var sheet = self
+  for entry in entries { sheet = sheet.with_entry(entry) }
+  sheet
+}
