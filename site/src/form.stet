@@ -1,0 +1,69 @@
+// The 48 forms of a row, which are the lines of its matrix read in each direction.
+import ./pitch { Pitch, wrap }
+import ./row { Cell, Position, Row }
+
+pub table Kind         | symbol: Str | title: Str             | direction: Str {
+  prime                | "P"         | "prime"                | "left to right"
+  inversion            | "I"         | "inversion"            | "top to bottom"
+  retrograde           | "R"         | "retrograde"           | "right to left"
+  retrograde_inversion | "RI"        | "retrograde inversion" | "bottom to top"
+}
+
+pub fn Kind.is_backward(self) -> Bool { self is :retrograde | :retrograde_inversion }
+
+pub fn Kind.is_across(self) -> Bool { self is :prime | :retrograde }
+
+pub table Kind.reversed(self) -> Kind {
+  :prime                => :retrograde
+  :retrograde           => :prime
+  :inversion            => :retrograde_inversion
+  :retrograde_inversion => :inversion
+}
+
+// `line` is a row of the matrix if the kind is read across, and otherwise a column.
+pub data Form { kind: Kind, line: Position }
+
+pub const top_row = Form { kind: :prime, line: 0 }
+
+pub fn all_forms() -> List<Form> {
+  claim every form: Form {
+    result[Int(form.kind) * 12 + form.line] == form and result.has(form)
+  }
+
+  List.filled_by(48, index => Form { kind: Kind.all[index / 12], line: index % 12 })
+}
+
+// Where the form's note number `step` is, counting from 0.
+pub fn Form.cell(self, step: Position) -> Cell {
+  match @kind {
+    :prime => Cell { row: @line, column: step }
+    :inversion => Cell { row: step, column: @line }
+    :retrograde => Cell { row: @line, column: 11 - step }
+    :retrograde_inversion => Cell { row: 11 - step, column: @line }
+  }
+}
+
+pub fn Form.reversed(self) -> Form { Form { kind: @kind.reversed(), line: @line } }
+
+// The cell whose note gives the form its number. A backward form takes the number of the form that
+// it reverses, so R4 ends where P4 begins.
+pub fn Form.naming_cell(self) -> Cell {
+  @cell(if @kind.is_backward() { 11 } else { 0 })
+}
+
+pub fn Form.notes(self, row: Row) -> List<Pitch> {
+  claim result.size == 12 and every step: Position { result[step] == row.at(@cell(step)) }
+
+  List.filled_by(12, step => row.at(@cell(step)))
+}
+
+// Where a pitch comes in the form. It comes there and nowhere else.
+pub fn Form.step_of(self, row: Row, pitch: Pitch) -> Position {
+  claim row.at(@cell(result)) == pitch
+  claim every step: Position { step == result or row.at(@cell(step)) != pitch }
+
+  (first, own) = (row.notes[0], row.notes[@line])
+  source = if @kind.is_across() { pitch + own - first } else { first + own - pitch }
+  forward = row.position_of(wrap(source))
+  if @kind.is_backward() { 11 - forward } else { forward }
+}
