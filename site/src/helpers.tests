@@ -22,3 +22,7 @@ pub fn cell(row: Int, column: Int) -> Cell { Cell { row, column } }
 pub fn entry(row: Int, column: Int, pitch: Pitch) -> Entry {
   Entry { cell: cell(row, column), pitch }
 }
+
+pub fn top_row_entries(row: Row) -> List<Entry> {
+  List.filled_by(12, column => entry(0, column, row.notes[column]))
+}

@@ -1,0 +1,90 @@
+// A few neighboring notes of a form, and the other places where they occur.
+import ./form { Form, Kind, all_forms }
+import ./pitch { Pitch }
+import ./row { Cell, Position }
+import ./solution { Solution }
+
+// Some of a form's notes, from one step to a later one. Both ends are included.
+pub data Span { form: Form, first: Position, last: Position } where first < last
+
+pub fn Span.size(self) -> Size { @last - @first + 1 }
+
+pub fn Span.cells(self) -> List<Cell> { List.filled_by(@size(), at => @form.cell(@first + at)) }
+
+// The span from one cell toward another. If they aren't in line, it follows the longer direction.
+pub fn Span.between(from: Cell, to: Cell) -> Span? {
+  claim (result is none) == (from == to)
+  claim if result is some(span) { span.form.cell(span.first) == from }
+  claim if result is some(span) and (from.row == to.row or from.column == to.column) {
+    span.form.cell(span.last) == to
+  }
+
+  if from == to { return none }
+  is_across = (to.column - from.column).abs() >= (to.row - from.row).abs()
+  (form, first, last) = if is_across {
+    (Form { kind: :prime, line: from.row }, from.column, to.column)
+  } else {
+    (Form { kind: :inversion, line: from.column }, from.row, to.row)
+  }
+
+  if first < last { return Span { form, first, last } }
+  Span { form: form.reversed(), first: 11 - first, last: 11 - last }
+}
+
+// The span's notes, unless one of its cells is blank or clashes.
+pub fn Span.notes(self, solution: Solution) -> List<Pitch>? {
+  claim if result is some(notes) { spells(solution, self, notes) }
+
+  var notes = List<Pitch>()
+  for step in @first..@last + 1 { notes.push(try solution.note(@form.cell(step))) }
+  notes
+}
+
+spec fn spells(solution: Solution, span: Span, notes: [Pitch]) -> Bool {
+  notes.size == span.size()
+    and every at, pitch in notes { solution.note(span.form.cell(span.first + at)) == pitch }
+}
+
+fn spans_in(form: Form, size: Size) -> List<Span> {
+  claim every span: Span {
+    result.has(span) == (span.form == form and span.size() == size)
+  }
+
+  if not (2 <= size <= 12) { return [] }
+  spans = List.filled_by(13 - size, first => Span { form, first, last: first + size - 1 })
+  prove every span: Span {
+    span.form != form or span.size() != size or spans[span.first] == span
+  }
+
+  spans
+}
+
+fn all_spans(size: Size) -> List<Span> {
+  claim every span: Span { result.has(span) == (span.size() == size) }
+
+  all_forms().flat_map(form => spans_in(form, size))
+}
+
+// Every place where these notes come in this order, reading in any of the four directions.
+pub fn occurrences(solution: Solution, notes: [Pitch]) -> List<Span> {
+  claim every span: Span { result.has(span) == spells(solution, span, notes) }
+
+  all_spans(notes.size).filter(span => has_in_order(solution, span, notes))
+}
+
+fn has_in_order(solution: Solution, span: Span, notes: [Pitch]) -> Bool {
+  require span.size() == notes.size
+  claim result == spells(solution, span, notes)
+
+  for at, pitch in notes {
+    if solution.note(span.form.cell(span.first + at)) != pitch { return false }
+  }
+
+  true
+}
+
+// Every place where these notes come side by side, in any order. Each is given once, read forward.
+pub fn gatherings(solution: Solution, notes: [Pitch]) -> List<Span> {
+  forward = all_spans(notes.size).filter(span => not span.form.kind.is_backward())
+  forward.filter(span => span.notes(solution)?.sorted() == notes.sorted())
+}
