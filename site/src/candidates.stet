@@ -89,7 +89,7 @@ pub fn Candidates.count(self) -> Int {
 fn simplest(cell: Cell) -> Cell {
   claim every row: Row { row.at(result) == row.at(cell) }
 
-  if cell.row == cell.column { Cell { row: 0, column: 0 } } else { cell }
+  if cell.is_diagonal() { Cell { row: 0, column: 0 } } else { cell }
 }
 
 fn Candidates.can_trade(self, a: Position, b: Position) -> Bool {
@@ -98,8 +98,7 @@ fn Candidates.can_trade(self, a: Position, b: Position) -> Bool {
 
 // Whether shuffling the free positions can bring the note in `twin` to `cell`.
 fn Candidates.is_twin(self, twin: Cell, cell: Cell) -> Bool {
-  are_both_diagonal_or_neither = (twin.row == twin.column) == (cell.row == cell.column)
-  are_both_diagonal_or_neither
+  twin.is_diagonal() == cell.is_diagonal()
     and @can_trade(twin.row, cell.row)
     and @can_trade(twin.column, cell.column)
 }

@@ -10,6 +10,11 @@ pub data Cell { row: Position, column: Position }
 // The cell's place among all 144, in reading order.
 pub fn Cell.index(self) -> Size { @row * 12 + @column }
 
+pub fn Cell.is_diagonal(self) -> Bool { @row == @column }
+
+// The cell that faces this one across the diagonal.
+pub fn Cell.mirrored(self) -> Cell { Cell { row: @column, column: @row } }
+
 pub fn all_cells() -> List<Cell> {
   claim result.size == 144
   claim every cell: Cell { result[cell.index()] == cell and result.has(cell) }

@@ -1,0 +1,93 @@
+// Turns the causes of a note or a clash into the kind of argument that a teacher would give.
+import ./causes { behind_clash, behind_note, repeats }
+import ./pitch { Pitch, wrap }
+import ./row { Cell, Entry, all_cells }
+import ./solution { judge }
+
+// Three corners of a rectangle. One row goes from `from` to `to`, so the row that has `start` has
+// to take the same step between the same columns.
+pub data Step { from: Entry, to: Entry, start: Entry }
+
+pub fn Step.semitones(self) -> Pitch { wrap(@to.pitch - @from.pitch) }
+
+// The rectangle's fourth corner.
+pub fn Step.end(self) -> Entry {
+  cell = Cell { row: @start.cell.row, column: @to.cell.column }
+  Entry { cell, pitch: wrap(@start.pitch + @semitones()) }
+}
+
+// Why a cell has to hold its note. `combined` is any longer argument.
+pub type Because = diagonal | step(Step) | last_in_row | last_in_column | combined
+
+// Why an entry can't stand.
+pub type Objection =
+  | repeat(other: Entry)
+  | must_be(pitch: Pitch, because: Because)
+  | leads_to_repeat(forced: Entry, other: Entry)
+  | odd_mirror(other: Entry)
+  | no_room
+
+pub data NoteReason { causes: List<Entry>, because: Because }
+pub data ClashReason { causes: List<Entry>, objection: Objection }
+
+pub fn for_note(accepted: [Entry], cell: Cell) -> NoteReason {
+  causes = behind_note(accepted, cell)
+  NoteReason { because: because(causes, cell), causes }
+}
+
+pub fn for_clash(accepted: [Entry], clash: Entry) -> ClashReason {
+  causes = behind_clash(accepted, clash)
+  ClashReason { objection: objection(causes, clash), causes }
+}
+
+fn because(causes: [Entry], cell: Cell) -> Because {
+  if cell.is_diagonal() and causes.any(it => it.cell.is_diagonal()) { return :diagonal }
+  if step_to(with_diagonal(causes), cell) is some(step) { return :step(step) }
+  if causes.count(it => it.cell.row == cell.row) == 11 { return :last_in_row }
+  if causes.count(it => it.cell.column == cell.column) == 11 { return :last_in_column }
+  :combined
+}
+
+fn objection(causes: [Entry], clash: Entry) -> Objection {
+  known = with_diagonal(causes)
+  if known.first_where(it => repeats(it, clash)) is some(other) { return :repeat(other) }
+  if judge(causes).candidates.forced(clash.cell) is some(pitch) {
+    return :must_be(pitch, because(causes, clash.cell))
+  }
+
+  if causes is [other] and other.cell == clash.cell.mirrored() { return :odd_mirror(other) }
+  repeat_elsewhere(with_diagonal(causes + [clash])) else :no_room
+}
+
+// Looks for a cell that these notes would fill with a pitch that its row or column already has.
+fn repeat_elsewhere(known: [Entry]) -> Objection? {
+  for cell in all_cells() {
+    if known.any(it => it.cell == cell) { continue }
+    forced = step_to(known, cell)?.end() else continue
+    if known.first_where(it => repeats(it, forced)) is some(other) {
+      return :leads_to_repeat(forced, other)
+    }
+  }
+
+  none
+}
+
+// A note on the diagonal stands for all twelve, which a reader can see without being told.
+fn with_diagonal(entries: [Entry]) -> List<Entry> {
+  pitch = entries.first_where(it => it.cell.is_diagonal())?.pitch else return entries
+  diagonal = List.filled_by(12, line => Entry { cell: Cell { row: line, column: line }, pitch })
+  entries.filter(it => not it.cell.is_diagonal()) + diagonal
+}
+
+fn step_to(known: [Entry], cell: Cell) -> Step? {
+  for start in known.filter(it => it.cell.row == cell.row and it.cell != cell) {
+    for to in known.filter(it => it.cell.column == cell.column and it.cell != cell) {
+      corner = Cell { row: to.cell.row, column: start.cell.column }
+      if known.first_where(it => it.cell == corner) is some(from) {
+        return Step { from, to, start }
+      }
+    }
+  }
+
+  none
+}
