@@ -10,6 +10,15 @@ pub data Cell { row: Position, column: Position }
 // The cell's place among all 144, in reading order.
 pub fn Cell.index(self) -> Size { @row * 12 + @column }
 
+// The cell after this one in reading order. The last cell is followed by the first.
+pub fn Cell.next(self) -> Cell {
+  if @column < 11 {
+    Cell { row: @row, column: @column + 1 }
+  } else {
+    Cell { row: (@row + 1) % 12, column: 0 }
+  }
+}
+
 pub fn Cell.is_diagonal(self) -> Bool { @row == @column }
 
 // The cell that faces this one across the diagonal.

@@ -13,6 +13,11 @@ pub fn Mark.note(self) -> Pitch? {
   }
 }
 
+// The note that's drawn in this cell, whether or not it clashes.
+pub fn Mark.written(self) -> Pitch? {
+  if self is :clashing(pitch) { pitch } else { @note() }
+}
+
 pub spec fn fits(row: Row, entries: [Entry]) -> Bool {
   every entry in entries { row.at(entry.cell) == entry.pitch }
 }

@@ -1,0 +1,100 @@
+// The cursor, and what the keys do to the sheet.
+import extra/data_table/cells
+import ./notebook
+import ./pitch { Pitch }
+import ./row { Cell, Entry }
+import ./sheet { Sheet }
+
+// A note goes in at its first key. This lets the next key turn that E into E♭, or that 1 into 11.
+data Word { text: Text, cell: Cell, before: Sheet, after: Sheet }
+
+pub var cursor = Cell { row: 0, column: 0 }
+var word: Word? = none
+
+// The cells that have been filled since the cursor was last placed, for Backspace to retrace.
+var trail: List<Cell> = []
+
+pub fn go_to(cell: Cell) {
+  @cursor = cell
+  @word = none
+  @trail = []
+}
+
+// Puts a note at the cursor, and moves on in reading order.
+pub fn enter(pitch: Pitch) {
+  notebook.change(notebook.sheet.with_entry(Entry { cell: @cursor, pitch }))
+  @word = none
+  @trail.push(@cursor)
+  @cursor = @cursor.next()
+}
+
+// Returns false if the key has nothing to do with writing a note.
+pub fn write(key: Str) -> Bool {
+  if extend_word(key) { return true }
+  note = pitch.read(key) else return false
+  (cell, before) = (@cursor, notebook.sheet)
+  enter(note)
+  @word = Word { text: key, cell, before, after: notebook.sheet }
+  true
+}
+
+fn extend_word(key: Str) -> Bool {
+  last = @word else return false
+  note = pitch.read(last.text + key) else return false
+
+  // After an Undo, or a change in another tab, the note is no longer there to extend.
+  if last.after != notebook.sheet { return false }
+
+  // The first key's step is taken back, so that the whole note is one step.
+  if last.before != last.after { notebook.step_back() }
+  notebook.change(last.before.with_entry(Entry { cell: last.cell, pitch: note }))
+  @word = Word { ..last, text: last.text + key, after: notebook.sheet }
+  true
+}
+
+pub fn clear() {
+  notebook.change(notebook.sheet.without([@cursor]))
+  go_to(@cursor)
+}
+
+fn backspace() {
+  @cursor = @trail.pop() else return clear()
+  @word = none
+  notebook.change(notebook.sheet.without([@cursor]))
+}
+
+// A space ends the note that's being typed, or else skips a cell.
+fn space() {
+  if @word is none { go_to(@cursor.next()) } else { @word = none }
+}
+
+fn moved(from: Cell, move: cells.Move) -> Cell {
+  corner = cells.Cell { line: 11, column: 11 }
+  to = cells.Cell { line: from.row, column: from.column }.after(move, corner, 6)
+  Cell { row: to.line, column: to.column }
+}
+
+// Returns false if the key isn't one of the grid's.
+pub fn press(event: KeyEvent) -> Bool {
+  has_command_key = event.ctrl or event.meta
+  if cells.move_for(event.key, has_command_key, false) is some(move) and not event.alt {
+    go_to(moved(@cursor, move))
+    return true
+  }
+
+  match event.key {
+    // Enter goes below the note that was just typed, so that a column is as easy to type as a row.
+    "Enter" => go_to(moved(@trail.last() else @cursor, :down))
+    " " | "," => space()
+    "Backspace" => backspace()
+    "Delete" => clear()
+    else => return is_plain(event) and write(event.key)
+  }
+
+  true
+}
+
+// Some keyboards type # with AltGr, which is reported as Ctrl and Alt together.
+pub fn is_plain(event: KeyEvent) -> Bool {
+  event.key == "#" or not (event.ctrl or event.meta or event.alt)
+}

@@ -1,0 +1,104 @@
+import test_tabs { css, open_tab }
+import ./page_helpers { cursor, line, open_blank, opus_33a, square, type_at, type_keys }
+
+with test_tabs
+
+test "typing the top row fills the matrix" {
+  tab = open_blank()
+  type_keys(tab, opus_33a)
+  expect line(tab, 1) == "B♭ F C B A G♭ D♭ E♭ G A♭ D E"
+  expect line(tab, 2) == "E♭ B♭ F E D B G♭ A♭ C D♭ G A"
+  expect line(tab, 12) == "E B G♭ F E♭ C G A D♭ D A♭ B♭"
+  expect tab.count(css(".cell.typed")) == 12 and tab.count(css(".cell.deduced")) == 132
+}
+
+test "a deduced note goes when an entry that forced it is cleared" {
+  tab = open_blank()
+  type_at(tab, 3, 6, "C Eb")
+  type_at(tab, 9, 6, "G")
+  expect line(tab, 9) == ". . . . . G B♭ . . . . ."
+  tab.click(square(3, 7))
+  tab.press("delete")
+  expect line(tab, 9) == ". . . . . G . . . . . ."
+}
+
+test "a small b flattens the note before it, unless a space comes between" {
+  tab = open_blank()
+  type_at(tab, 1, 2, "abbba bf#1")
+  expect line(tab, 1) == ". A♭ B♭ A B G♭ D♭ . . . . ."
+}
+
+test "numbers of one or two digits are notes too" {
+  tab = open_blank()
+  type_at(tab, 1, 2, "0 1 11 1023")
+  expect line(tab, 1) == ". C D♭ B B♭ D E♭ . . . . ."
+}
+
+test "other keys write nothing, and a spare space skips a cell" {
+  tab = open_blank()
+  type_at(tab, 1, 2, "#xC  D")
+  tab.press("ctrl+f")
+  expect line(tab, 1) == ". C . D . . . . . . . ."
+}
+
+test "Enter types down a column, and the arrows stop at the edge" {
+  tab = open_blank()
+  type_at(tab, 11, 1, "C")
+  tab.press("enter")
+  type_keys(tab, "D")
+  for key in ["down", "left", "left"] { tab.press(key) }
+  expect cursor(tab) == "row 12, column 1: D, typed"
+}
+
+test "Backspace retraces what was just typed, and no further" {
+  tab = open_blank()
+  type_at(tab, 1, 2, "A")
+  type_at(tab, 1, 3, "C D# E")
+  for _ in 0..2 { tab.press("backspace") }
+  expect line(tab, 1) == ". A C . . . . . . . . ."
+  for _ in 0..3 { tab.press("backspace") }
+  expect line(tab, 1) == ". A . . . . . . . . . ."
+}
+
+test "a note and its accidental are one step for Undo" {
+  tab = open_blank()
+  type_at(tab, 1, 2, "C Eb")
+  tab.click("Undo")
+  expect line(tab, 1) == ". C . . . . . . . . . ."
+  tab.click("Redo")
+  expect line(tab, 1) == ". C E♭ . . . . . . . . ." and tab.is_disabled("Redo")
+}
+
+test "an accidental doesn't bring back a note that was undone" {
+  tab = open_blank()
+  type_at(tab, 1, 2, "C D")
+  tab.click("Undo")
+  tab.press_in("Matrix", "#")
+  expect line(tab, 1) == ". C . . . . . . . . . ."
+}
+
+test "the sheet and the spelling outlast a reload" {
+  tab = open_blank()
+  type_at(tab, 1, 2, "C Eb")
+  tab.click("Sharps")
+  tab.reload()
+  expect line(tab, 1) == ". C D♯ . . . . . . . . ."
+}
+
+test "two tabs share one sheet, and neither undoes the other's work" {
+  first = open_blank()
+  type_at(first, 1, 2, "C")
+  second = open_tab("/")
+  type_at(second, 1, 3, "D")
+  expect first.is_disabled("Undo")
+  type_keys(first, "#")
+  type_at(first, 1, 4, "E")
+  expect line(second, 1) == ". C D E . . . . . . . ."
+}
+
+test "typing goes on when the browser's storage is full" {
+  tab = open_blank()
+  tab.set_storage_full(true)
+  type_at(tab, 1, 2, "C Eb")
+  expect line(tab, 1) == ". C E♭ . . . . . . . . ."
+}

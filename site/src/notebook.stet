@@ -1,0 +1,40 @@
+// The sheet that's being worked on, which is saved in the browser, and all that follows from it.
+import storage
+import extra/undo
+import ./pitch { Pitch, Spelling }
+import ./sheet { Sheet }
+import ./solution { solve }
+
+var history = undo.History<Sheet>.new()
+
+// Undo would erase another tab's work, so a change from there ends the history.
+live saved_sheet = storage.slot("sheet", Sheet(), on.outside_change: @history.clear())
+live saved_spelling = storage.slot("spelling", Spelling.flats)
+
+pub live sheet = @saved_sheet.value
+pub live solution = solve(@sheet.entries)
+pub live finished_row = @solution.finished_row()
+pub live spelling = @saved_spelling.value
+pub live can_undo = @history.can_undo()
+pub live can_redo = @history.can_redo()
+
+pub fn name(pitch: Pitch) -> Text { @spelling.write(pitch) }
+
+pub fn set_spelling(spelling: Spelling) { @saved_spelling.set(spelling) }
+
+// Replaces the sheet, as one step for Undo.
+pub fn change(next: Sheet) {
+  if next == @sheet { return }
+  @history.record(@sheet)
+  @saved_sheet.set(next)
+}
+
+pub fn step_back() {
+  var version = copy @sheet
+  if @history.undo(edit version) { @saved_sheet.set(version) }
+}
+
+pub fn step_forward() {
+  var version = copy @sheet
+  if @history.redo(edit version) { @saved_sheet.set(version) }
+}

@@ -1,0 +1,27 @@
+import test_tabs { BrowserTab, css, open_tab }
+
+pub const opus_33a = "Bb F C B A F# C# D# G Ab D E"
+
+pub fn open_blank() -> BrowserTab { open_tab("/") }
+
+// Rows and columns are counted from 1 here, as they are on the page.
+pub fn square(row: Int, column: Int) -> Text { css("#cell-{row - 1}-{column - 1}") }
+
+pub fn type_keys(tab: BrowserTab, keys: Str) {
+  for key in keys.chars {
+    tab.press(if key == ' ' { "space" } else { "{key}" })
+  }
+}
+
+pub fn type_at(tab: BrowserTab, row: Int, column: Int, keys: Str) {
+  tab.click(square(row, column))
+  type_keys(tab, keys)
+}
+
+// A row of the grid as it reads, with a dot for each blank.
+pub fn line(tab: BrowserTab, row: Int) -> Text {
+  notes = tab.texts(css(".cell")).map(text => if text.is_empty() { "." } else { text })
+  notes[(row - 1) * 12..row * 12].join(" ")
+}
+
+pub fn cursor(tab: BrowserTab) -> Text { tab.attribute(css(".cursor"), "aria-label") else "" }
