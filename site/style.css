@@ -39,3 +39,20 @@ html, body { background: var(--paper) }
   .workbench > main { grid-template-columns: minmax(0, 40rem); justify-content: center }
   .board { position: static }
 }
+
+.panels { display: grid; gap: 0.75rem; grid-template-columns: minmax(0, 1fr) }
+
+.panel {
+  display: grid;
+  grid-template-columns: minmax(0, 1fr);
+  align-content: start;
+  gap: 0.5rem;
+  padding: 0.9rem 1.1rem;
+  border: 1px solid var(--border);
+  border-radius: 0.75rem;
+  background: var(--card);
+}
+
+.panel h2 { margin: 0; font-size: 1.2rem }
+.panel h2 small { font: 400 0.85rem var(--font-sans); color: var(--muted-foreground) }
+.panel p { margin: 0 }

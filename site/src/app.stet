@@ -1,3 +1,4 @@
+import ./inspector { Inspector }
 import ./matrix_view { Matrix }
 import ./toolbar { Toolbar }
 
@@ -6,6 +7,7 @@ view Page() {
     <Toolbar/>
     <main>
       <section class="board" aria-label="Matrix and keyboard"><Matrix/></section>
+      <div class="panels"><Inspector/></div>
     </main>
   </div>
 }

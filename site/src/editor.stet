@@ -20,6 +20,12 @@ pub fn go_to(cell: Cell) {
   @trail = []
 }
 
+// For a button that acts on the grid, so that typing can go on afterward.
+pub fn resume_at(cell: Cell) {
+  go_to(cell)
+  Window.focus("matrix")
+}
+
 // Puts a note at the cursor, and moves on in reading order.
 pub fn enter(pitch: Pitch) {
   notebook.change(notebook.sheet.with_entry(Entry { cell: @cursor, pitch }))

@@ -36,3 +36,5 @@
 
 .cursor span { position: relative; outline: 2px solid var(--muted-foreground); outline-offset: 1px }
 .matrix:focus-within .cursor span { outline: 3px solid var(--foreground) }
+
+.cause span { box-shadow: inset 0 0 0 2px var(--foreground), inset 0 0 0 4px var(--paper); border-radius: 50% }

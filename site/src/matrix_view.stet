@@ -1,5 +1,6 @@
 // The twelve-by-twelve grid.
 import ./editor
+import ./inquiry
 import ./notebook
 import ./row { Cell, Position }
 import ./solution { Mark }
@@ -37,6 +38,7 @@ view Square(cell: Cell) {
     class.deduced={@mark is :deduced(_)}
     class.clashing={@mark is :clashing(_)}
     class.diagonal={cell.is_diagonal()}
+    class.cause={inquiry.causes.any(cause => cause.cell == cell)}
     class.cursor={@is_cursor}
     style.--pitch={@mark.written()}
     on.pointerdown={editor.go_to(cell)}

@@ -24,4 +24,19 @@ pub fn line(tab: BrowserTab, row: Int) -> Text {
   notes[(row - 1) * 12..row * 12].join(" ")
 }
 
+pub fn labels(tab: BrowserTab, selector: Str) -> List<Text> {
+  var found = List<Text>()
+  for row in 0..12 {
+    for column in 0..12 {
+      target = css("#cell-{row}-{column}{selector}")
+      if tab.count(target) == 1 { found.push(tab.name_of(target)) }
+    }
+  }
+
+  found
+}
+
+// The heading and the sentences of the card beside the matrix.
+pub fn explanation(tab: BrowserTab) -> List<Text> { tab.texts(css(".inspector h2, .inspector p")) }
+
 pub fn cursor(tab: BrowserTab) -> Text { tab.attribute(css(".cursor"), "aria-label") else "" }

@@ -39,3 +39,8 @@ pub fn Sheet.with_entries(self, entries: [Entry]) -> Sheet {
   for entry in entries { sheet = sheet.with_entry(entry) }
   sheet
 }
+
+// Puts an entry ahead of all the others, so that it can't lose a clash.
+pub fn Sheet.with_oldest(self, entry: Entry) -> Sheet {
+  Sheet { entries: [entry] + @without([entry.cell]).entries }
+}

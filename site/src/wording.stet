@@ -1,6 +1,7 @@
 // The page's sentences about cells and notes. People count rows and columns from 1.
-import ./pitch { Spelling }
-import ./row { Cell }
+import ./pitch { Pitch, Spelling }
+import ./reason { Because, Objection, Step }
+import ./row { Cell, Entry }
 import ./solution { Mark }
 
 pub fn place(cell: Cell) -> Text { "row {cell.row + 1}, column {cell.column + 1}" }
@@ -12,4 +13,67 @@ pub fn mark(shown: Mark, spelling: Spelling) -> Text {
     :deduced(pitch) => "{spelling.write(pitch)}, deduced"
     :clashing(pitch) => "{spelling.write(pitch)}, clashes"
   }
+}
+
+fn located(entry: Entry, spelling: Spelling) -> Text {
+  "{spelling.write(entry.pitch)} in {place(entry.cell)}"
+}
+
+// Goes the shorter way round, as a musician would hear it.
+pub fn interval(semitones: Pitch) -> Text {
+  if semitones <= 6 {
+    return "up {Int(semitones).with_noun("semitone", "semitones")}"
+  }
+
+  "down {(12 - semitones).with_noun("semitone", "semitones")}"
+}
+
+pub fn because(reason: Because, spelling: Spelling) -> Text {
+  match reason {
+    :diagonal => "The diagonal is the same note all the way down."
+    :step(rectangle) => step(rectangle, spelling)
+    :last_in_row => "It's the only pitch that this row hasn't used."
+    :last_in_column => "It's the only pitch that this column hasn't used."
+    :combined => "Taken together, the intervals between the ringed notes leave no other choice."
+  }
+}
+
+fn step(rectangle: Step, spelling: Spelling) -> Text {
+  (from, to, start) = (rectangle.from, rectangle.to, rectangle.start)
+  "From column {from.cell.column + 1} to column {to.cell.column + 1}, row {from.cell.row + 1} "
+    + "goes {spelling.write(from.pitch)} to {spelling.write(to.pitch)}, "
+    + "{interval(rectangle.semitones())}. Row {start.cell.row + 1} must do the same, from "
+    + "{spelling.write(start.pitch)} to {spelling.write(rectangle.end().pitch)}."
+}
+
+pub fn objection(clash: Entry, reason: Objection, spelling: Spelling) -> Text {
+  match reason {
+    :repeat(other) => "{already_has(clash, other, spelling)} A line uses each pitch only once."
+    :must_be(pitch, why) => "This cell has to be {spelling.write(pitch)}. {because(why, spelling)}"
+    :leads_to_repeat(forced, other) => "Its intervals would force {located(forced, spelling)}. {already_has(forced, other, spelling)}"
+    :odd_mirror(other) =>
+      "It faces the {located(other, spelling)} across the diagonal. Such notes lie equally far "
+        + "above and below the diagonal's note, so they can't be an odd number of semitones apart."
+    :no_room =>
+      "No row can make all the intervals between this and the ringed notes without using some "
+        + "pitch twice."
+  }
+}
+
+fn already_has(entry: Entry, other: Entry, spelling: Spelling) -> Text {
+  (row, column) = (other.cell.row + 1, other.cell.column + 1)
+  (line, spot) = if entry.cell.row == other.cell.row {
+    ("Row {row}", "in column {column}")
+  } else {
+    ("Column {column}", "in row {row}")
+  }
+
+  where_it_is = if other.cell.is_diagonal() { "on the diagonal" } else { spot }
+  "{line} already has {spelling.write(other.pitch)}, {where_it_is}."
+}
+
+// Gives "C, D or E" for the conjunction "or".
+pub fn listed(items: [Text], conjunction: Str) -> Text {
+  if items.size < 2 { return items.join("") }
+  "{items[..items.size - 1].join(", ")} {conjunction} {items[items.size - 1]}"
 }

@@ -1,0 +1,40 @@
+// What the page is explaining just now: a clash if there is one, or else the cursor's cell.
+import ./editor
+import ./notebook
+import ./pitch { Pitch }
+import ./reason
+import ./row { Entry, Row }
+import ./solution { judge }
+
+pub live clashes = notebook.solution.verdict.clashes
+live accepted = notebook.solution.verdict.accepted
+live clash = @clashes.first_where(it => it.cell == editor.cursor) else @clashes.last()
+
+pub live objection = @clash.map(entry => (entry, reason.for_clash(@accepted, entry)))
+
+pub live deduction = if @clash is none and notebook.solution.mark(editor.cursor) is :deduced(_) {
+  some(reason.for_note(@accepted, editor.cursor))
+} else {
+  none
+}
+
+// The typed notes that the explanation rests on.
+pub live causes: List<Entry> = if @objection is some((_, why)) {
+  why.causes
+} else {
+  @deduction?.causes else []
+}
+
+// The notes that could be typed at the cursor without a clash.
+pub live choices = choices_at_cursor()
+
+fn choices_at_cursor() -> List<Pitch> {
+  (cell, mark) = (editor.cursor, notebook.solution.mark(editor.cursor))
+  set = if mark is :typed(_) | :clashing(_) {
+    judge(notebook.sheet.without([cell]).entries).candidates
+  } else {
+    notebook.solution.verdict.candidates
+  }
+
+  Row.chromatic().notes.filter(pitch => mark == :typed(pitch) or set.allows(Entry { cell, pitch }))
+}

@@ -1,0 +1,85 @@
+// The card that explains a clash, or the cell at the cursor.
+import icons { Icon }
+import ./dispute
+import ./editor
+import ./inquiry
+import ./notebook
+import ./reason { ClashReason }
+import ./row { Entry }
+import ./sheet { Sheet }
+import ./wording
+
+pub view Inspector() {
+  <section
+    class="panel inspector"
+    class.has-clash={inquiry.objection is not none}
+    aria-label="Explanation"
+  >
+    if inquiry.objection is some((clash, why)) {
+      <Clash clash={clash} why={why}/>
+    } else {
+      <CellStory/>
+    }
+  </section>
+}
+
+view CellStory() {
+  live place = wording.place(editor.cursor)
+  live choices = inquiry.choices.map(pitch => notebook.name(pitch))
+
+  match notebook.solution.mark(editor.cursor) {
+    :deduced(pitch) => {
+      <h2>"{notebook.name(pitch)} is deduced " <small>"in {@place}"</small></h2>
+      if inquiry.deduction is some(why) { <p>{wording.because(why.because, notebook.spelling)}</p> }
+    }
+    :typed(pitch) | :clashing(pitch) => {
+      <h2>"{notebook.name(pitch)} is typed " <small>"in {@place}"</small></h2>
+      <p>"Dark notes are typed, and pale ones follow from them. Click a pale one to see why."</p>
+    }
+    :blank => {
+      <h2>"Still open " <small>"in {@place}"</small></h2>
+      if @choices.size == 12 {
+        <p>"Any note fits here. Type a letter, then # or b if it needs one."</p>
+      } else {
+        <p>"It could be {wording.listed(@choices, "or")}."</p>
+      }
+    }
+  }
+}
+
+view Clash(clash: Entry, why: ClashReason) {
+  live name = notebook.name(clash.pitch)
+  live opponents = dispute.opponents(notebook.sheet, clash).size
+
+  <div role="alert">
+    <h2>
+      <Icon name={icons.triangle_alert}/>
+      "{@name} clashes "
+      <small>"in {wording.place(clash.cell)}"</small>
+    </h2>
+    <p>{wording.objection(clash, why.objection, notebook.spelling)}</p>
+  </div>
+  <div class="row">
+    <button class="small" on.click={settle(notebook.sheet.without([clash.cell]), clash)}>
+      "Clear this {@name}"
+    </button>
+    <button class="small" on.click={settle(dispute.insist(notebook.sheet, clash), clash)}>
+      "Keep it, and clear {@opponents.with_noun("other note", "other notes")}"
+    </button>
+    if inquiry.clashes.size > 1 {
+      <button class="small ghost" on.click={visit_clash_after(clash)}>
+        "Next of {inquiry.clashes.size} clashes"
+      </button>
+    }
+  </div>
+}
+
+fn settle(sheet: Sheet, clash: Entry) {
+  notebook.change(sheet)
+  editor.resume_at(clash.cell)
+}
+
+fn visit_clash_after(clash: Entry) {
+  at = inquiry.clashes.find(clash) else return
+  editor.resume_at(inquiry.clashes[(at + 1) % inquiry.clashes.size].cell)
+}

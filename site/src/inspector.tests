@@ -1,0 +1,90 @@
+import test_tabs { css }
+import ./page_helpers {
+  cursor, explanation, labels, line, open_blank, opus_33a, square, type_at, type_keys,
+}
+
+with test_tabs
+
+test "a deduced note is explained, and its causes are ringed" {
+  tab = open_blank()
+  type_keys(tab, opus_33a)
+  tab.click(square(4, 6))
+  expect explanation(tab) == [
+    "F is deduced in row 4, column 6",
+    "From column 4 to column 6, row 1 goes B to G♭, down 5 semitones. "
+      + "Row 4 must do the same, from B♭ to F.",
+  ]
+  expect labels(tab, ".cause")
+    == ["row 1, column 1: B♭, typed", "row 1, column 4: B, typed", "row 1, column 6: G♭, typed"]
+}
+
+test "an open cell lists the notes that would fit" {
+  tab = open_blank()
+  expect explanation(tab)[1].starts_with("Any note fits here.")
+  type_keys(tab, "C C# D D# E F F# G G#")
+  expect explanation(tab) == ["Still open in row 1, column 10", "It could be A, B♭ or B."]
+}
+
+test "a repeat is explained, and clearing it ends the clash" {
+  tab = open_blank()
+  type_at(tab, 3, 5, "F# G Gb")
+  expect explanation(tab) == [
+    "G♭ clashes in row 3, column 7",
+    "Row 3 already has G♭, in column 5. A line uses each pitch only once.",
+  ]
+  expect labels(tab, ".cause") == ["row 3, column 5: G♭, typed"]
+  tab.click("Clear this G♭")
+  type_keys(tab, "A")
+  expect line(tab, 3) == ". . . . G♭ G A . . . . ." and tab.count(css(".clashing")) == 0
+}
+
+test "a clash in another row's notes is traced there" {
+  tab = open_blank()
+  type_at(tab, 3, 5, "C D")
+  type_at(tab, 8, 5, "G")
+  type_at(tab, 8, 10, "G#")
+  type_at(tab, 3, 11, "C#")
+  expect explanation(tab)[1]
+    == "Its intervals would force D♭ in row 3, column 10. Row 3 already has D♭, in column 11."
+}
+
+test "the diagonal and its mirror images are explained" {
+  tab = open_blank()
+  type_at(tab, 2, 3, "C")
+  type_at(tab, 3, 2, "Eb")
+  expect explanation(tab)[1].starts_with("It faces the C in row 2, column 3 across the diagonal.")
+  type_at(tab, 6, 6, "A")
+  type_at(tab, 9, 9, "G")
+  expect explanation(tab)[1]
+    == "This cell has to be A. The diagonal is the same note all the way down."
+  type_at(tab, 9, 1, "A")
+  expect explanation(tab)[1].starts_with("Column 1 already has A, on the diagonal.")
+}
+
+test "keeping a clashing note clears just the notes that disagree" {
+  tab = open_blank()
+  type_keys(tab, opus_33a)
+  type_at(tab, 4, 6, "C#")
+  tab.click("Keep it, and clear 2 other notes")
+  expect cursor(tab) == "row 4, column 6: D♭, typed"
+  expect line(tab, 1) == "B♭ F C B A D D♭ E♭ G A♭ G♭ E"
+  tab.click("Undo")
+  expect cursor(tab) == "row 4, column 6: D♭, clashes"
+}
+
+test "a clashing note counts once its opponent is cleared" {
+  tab = open_blank()
+  type_at(tab, 1, 2, "C C")
+  tab.click(square(1, 2))
+  tab.press("delete")
+  expect labels(tab, ".typed") == ["row 1, column 3: C, typed"]
+}
+
+test "several clashes are visited in turn" {
+  tab = open_blank()
+  type_at(tab, 1, 2, "C C D D")
+  tab.click("Next of 2 clashes")
+  expect explanation(tab)[0] == "C clashes in row 1, column 3"
+  tab.click("Next of 2 clashes")
+  expect explanation(tab)[0] == "D clashes in row 1, column 5"
+}
