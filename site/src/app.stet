@@ -1,5 +1,7 @@
 import ./inspector { Inspector }
 import ./matrix_view { Matrix }
+import ./notebook
+import ./progress { Progress }
 import ./toolbar { Toolbar }
 
 view Page() {
@@ -7,7 +9,10 @@ view Page() {
     <Toolbar/>
     <main>
       <section class="board" aria-label="Matrix and keyboard"><Matrix/></section>
-      <div class="panels"><Inspector/></div>
+      <div class="panels">
+        <Inspector/>
+        if notebook.finished_row is none { <Progress/> }
+      </div>
     </main>
   </div>
 }

@@ -49,6 +49,11 @@ pub fn Candidates.allows(self, entry: Entry) -> Bool {
   @samples.any(sample => twins.any(twin => sample.at(twin) == entry.pitch))
 }
 
+// The notes that the rows have in this cell, from C up.
+pub fn Candidates.choices(self, cell: Cell) -> List<Pitch> {
+  Row.chromatic().notes.filter(pitch => @allows(Entry { cell, pitch }))
+}
+
 // The note that all of the rows have in this cell, if they agree.
 pub fn Candidates.forced(self, cell: Cell) -> Pitch? {
   claim if result is some(pitch) {

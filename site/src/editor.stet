@@ -26,6 +26,12 @@ pub fn resume_at(cell: Cell) {
   Window.focus("matrix")
 }
 
+// Starts afresh from another sheet. Undo brings back the old one.
+pub fn open(sheet: Sheet) {
+  notebook.change(sheet)
+  resume_at(Cell { row: 0, column: 0 })
+}
+
 // Puts a note at the cursor, and moves on in reading order.
 pub fn enter(pitch: Pitch) {
   notebook.change(notebook.sheet.with_entry(Entry { cell: @cursor, pitch }))

@@ -3,7 +3,7 @@ import ./editor
 import ./notebook
 import ./pitch { Pitch }
 import ./reason
-import ./row { Entry, Row }
+import ./row { Entry }
 import ./solution { judge }
 
 pub live clashes = notebook.solution.verdict.clashes
@@ -29,12 +29,11 @@ pub live causes: List<Entry> = if @objection is some((_, why)) {
 pub live choices = choices_at_cursor()
 
 fn choices_at_cursor() -> List<Pitch> {
-  (cell, mark) = (editor.cursor, notebook.solution.mark(editor.cursor))
-  set = if mark is :typed(_) | :clashing(_) {
-    judge(notebook.sheet.without([cell]).entries).candidates
-  } else {
-    notebook.solution.verdict.candidates
+  cell = editor.cursor
+  if notebook.solution.mark(cell) is :blank | :deduced(_) {
+    return notebook.solution.verdict.candidates.choices(cell)
   }
 
-  Row.chromatic().notes.filter(pitch => mark == :typed(pitch) or set.allows(Entry { cell, pitch }))
+  // A new note would replace the one that's there, so that one is left out.
+  judge(notebook.sheet.without([cell]).entries).candidates.choices(cell)
 }

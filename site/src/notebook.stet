@@ -1,6 +1,7 @@
 // The sheet that's being worked on, which is saved in the browser, and all that follows from it.
 import storage
 import extra/undo
+import ./examples { Example }
 import ./pitch { Pitch, Spelling }
 import ./sheet { Sheet }
 import ./solution { solve }
@@ -8,7 +9,9 @@ import ./solution { solve }
 var history = undo.History<Sheet>.new()
 
 // Undo would erase another tab's work, so a change from there ends the history.
-live saved_sheet = storage.slot("sheet", Sheet(), on.outside_change: @history.clear())
+live saved_sheet =
+  storage.slot("sheet", Example.piano_piece.sheet(), on.outside_change: @history.clear())
+
 live saved_spelling = storage.slot("spelling", Spelling.flats)
 
 pub live sheet = @saved_sheet.value

@@ -2,7 +2,11 @@ import test_tabs { BrowserTab, css, open_tab }
 
 pub const opus_33a = "Bb F C B A F# C# D# G Ab D E"
 
-pub fn open_blank() -> BrowserTab { open_tab("/") }
+pub fn open_blank() -> BrowserTab {
+  tab = open_tab("/")
+  tab.click("New matrix")
+  tab
+}
 
 // Rows and columns are counted from 1 here, as they are on the page.
 pub fn square(row: Int, column: Int) -> Text { css("#cell-{row - 1}-{column - 1}") }

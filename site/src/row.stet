@@ -7,6 +7,10 @@ pub type Position = Int where 0 <= it < 12
 
 pub data Cell { row: Position, column: Position }
 
+pub fn Cell.of(row: Int, column: Int) -> Cell? {
+  Cell { row: try Position.of(row), column: try Position.of(column) }
+}
+
 // The cell's place among all 144, in reading order.
 pub fn Cell.index(self) -> Size { @row * 12 + @column }
 

@@ -1,12 +1,23 @@
 // The page's title, and the controls that act on the whole sheet.
 import icons { Icon }
+import widgets/menus
+import ./editor
+import ./examples { Example }
 import ./notebook
 import ./pitch { Spelling }
+import ./sheet { Sheet }
 
 pub view Toolbar() {
   <header>
     <h1>"Twelve Tone Matrix " <span>"Workbench"</span></h1>
     <div class="tools">
+      <button class="primary" on.click={editor.open(Sheet())}>"New matrix"</button>
+      <menus.Menu class="ghost">
+        view label() { "Examples" <Icon name={icons.chevron_down}/> }
+        for example in Example.all {
+          <menus.MenuItem on.click={editor.open(example.sheet())}>{example.title}</menus.MenuItem>
+        }
+      </menus.Menu>
       <button
         class="ghost icon"
         aria-label="Undo"

@@ -1,0 +1,36 @@
+// Notes as lines of text, for pasting and for the examples.
+import ./pitch { Pitch }
+import ./row { Cell, Entry }
+
+pub type Unreadable = not_a_note(word: Text) | does_not_fit
+
+// Lays lines of notes over the grid, from a corner. A dot leaves its cell alone, and so does an
+// empty cell of a spreadsheet.
+pub fn read(text: Str, corner: Cell) -> List<Entry> {
+  var entries = List<Entry>()
+  for down, line in text.lines() {
+    words = words_of(line)
+    has_numbers = words.any(word => word.to_int() is not none)
+    for across, word in words {
+      if word is "" | "." { continue }
+      note = read_word(word, has_numbers) else fail Unreadable.not_a_note(word.first_bytes(20))
+      cell = Cell.of(corner.row + down, corner.column + across) else fail Unreadable.does_not_fit
+      entries.push(Entry { cell, pitch: note })
+    }
+  }
+
+  entries
+}
+
+fn words_of(line: Str) -> List<Text> {
+  if line.has('\t') {
+    return line.split('\t').list().map(word => Text(word.trim()))
+  }
+
+  line.replace(",", " ").words().list().map(word => Text(word))
+}
+
+// Among numbers, theorists write 11 as "e".
+fn read_word(word: Str, is_among_numbers: Bool) -> Pitch? {
+  if is_among_numbers and word is "e" | "E" { 11 } else { pitch.read(word) }
+}

@@ -1,0 +1,20 @@
+import ./helpers { cell, entry }
+
+test "notes are laid out from the corner, and a dot skips a cell" {
+  expect read("C, eb . F♯\n\n10", cell(2, 3))
+    == [entry(2, 3, 0), entry(2, 4, 3), entry(2, 6, 6), entry(4, 3, 10)]
+}
+
+test "a spreadsheet's empty cells keep their places" {
+  expect read("\tC\t\tD\r\nE\r\n", cell(0, 0)) == [entry(0, 1, 0), entry(0, 3, 2), entry(1, 0, 4)]
+}
+
+test "e is eleven among numbers, and the note E otherwise" {
+  expect read("0 t e", cell(0, 0)).map(it => it.pitch) == [0, 10, 11]
+  expect read("c d e", cell(0, 0)).map(it => it.pitch) == [0, 2, 4]
+}
+
+test "nothing is read from text that's wrong or too long" {
+  expect read("C H", cell(0, 0)) fails :not_a_note("H")
+  expect read(each("C D", "C\nD"), cell(11, 11)) fails :does_not_fit
+}

@@ -1,0 +1,42 @@
+import test_tabs { css, open_tab }
+import ./page_helpers { line, open_blank, type_at, type_keys }
+
+with test_tabs
+
+test "the first visit shows a row, and a new matrix can be undone" {
+  tab = open_tab("/")
+  expect line(tab, 1) == "B♭ F C B A G♭ D♭ E♭ G A♭ D E"
+  tab.click("New matrix")
+  expect tab.texts(css(".progress h2")) == ["479,001,600 rows fit"]
+  tab.click("Undo")
+  expect line(tab, 1) == "B♭ F C B A G♭ D♭ E♭ G A♭ D E" and tab.count(css(".progress")) == 0
+}
+
+test "the counts follow the notes, and leave out a clash" {
+  tab = open_blank()
+  type_keys(tab, "C E G")
+
+  // Three notes fill the diagonal and a corner of nine cells, and leave nine notes to order.
+  expect tab.texts(css(".progress h2")) == ["362,880 rows fit"]
+  expect tab.is_visible("3 typed, 15 deduced, 126 to go.") and tab.is_visible("Finish it at random")
+  type_keys(tab, "E")
+  expect tab.is_visible("3 typed, 15 deduced, 126 to go.")
+  expect not tab.is_visible("Finish it at random")
+}
+
+test "finishing at random keeps the typed notes" {
+  tab = open_blank()
+  type_at(tab, 5, 7, "C E G")
+  tab.click("Finish it at random")
+  expect tab.count(css(".cell.typed, .cell.deduced")) == 144
+  expect line(tab, 5).words().list()[6..9].join(" ") == "C E G"
+}
+
+test "an example replaces the sheet, and the keys go back to the grid" {
+  tab = open_blank()
+  type_at(tab, 5, 7, "C")
+  tab.click("Examples")
+  tab.click("Berg, Violin Concerto")
+  expect line(tab, 1) == "G B♭ D G♭ A C E A♭ B D♭ E♭ F" and tab.count(css(".cell.typed")) == 12
+  expect tab.is_focused("Matrix")
+}
