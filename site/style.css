@@ -9,6 +9,8 @@
   --empty-diagonal: light-dark(#e2dbcb, #35312c);
   --clash: light-dark(#b91c1c, #ff8f87);
   --clash-pale: light-dark(#fcdcd8, #4d1d1a);
+  --forward: light-dark(#1d5fd1, #7db1ff);
+  --backward: light-dark(#b8500a, #ffab5e);
   --on-solid: light-dark(#fff, #171614);
 }
 
@@ -53,6 +55,8 @@ html, body { background: var(--paper) }
   background: var(--card);
 }
 
+.panel > header { display: flex; flex-wrap: wrap; align-items: center; gap: 0.25rem 0.75rem }
+.panel > header > :first-child { margin-inline-end: auto }
 .panel h2 { margin: 0; font-size: 1.2rem }
 .panel h2 small { font: 400 0.85rem var(--font-sans); color: var(--muted-foreground) }
 .panel p { margin: 0 }

@@ -1,3 +1,5 @@
+import ./editor
+import ./fragment_card { FragmentCard }
 import ./inspector { Inspector }
 import ./matrix_view { Matrix }
 import ./notebook
@@ -10,7 +12,7 @@ view Page() {
     <main>
       <section class="board" aria-label="Matrix and keyboard"><Matrix/></section>
       <div class="panels">
-        <Inspector/>
+        if editor.selection is none { <Inspector/> } else { <FragmentCard/> }
         if notebook.finished_row is none { <Progress/> }
       </div>
     </main>

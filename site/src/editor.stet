@@ -1,5 +1,6 @@
-// The cursor, and what the keys do to the sheet.
+// The cursor and the selection, and what the keys do to the sheet.
 import extra/data_table/cells
+import ./fragment { Span }
 import ./notebook
 import ./pitch { Pitch }
 import ./row { Cell, Entry }
@@ -11,6 +12,10 @@ data Word { text: Text, cell: Cell, before: Sheet, after: Sheet }
 pub var cursor = Cell { row: 0, column: 0 }
 var word: Word? = none
 
+// A selection runs from the cursor toward this cell.
+var reach: Cell? = none
+pub live selection: Span? = if @reach is some(cell) { Span.between(@cursor, cell) } else { none }
+
 // The cells that have been filled since the cursor was last placed, for Backspace to retrace.
 var trail: List<Cell> = []
 
@@ -18,6 +23,12 @@ pub fn go_to(cell: Cell) {
   @cursor = cell
   @word = none
   @trail = []
+  @reach = none
+}
+
+pub fn select_to(cell: Cell) {
+  go_to(@cursor)
+  @reach = cell
 }
 
 // For a button that acts on the grid, so that typing can go on afterward.
@@ -36,6 +47,7 @@ pub fn open(sheet: Sheet) {
 pub fn enter(pitch: Pitch) {
   notebook.change(notebook.sheet.with_entry(Entry { cell: @cursor, pitch }))
   @word = none
+  @reach = none
   @trail.push(@cursor)
   @cursor = @cursor.next()
 }
@@ -65,7 +77,7 @@ fn extend_word(key: Str) -> Bool {
 }
 
 pub fn clear() {
-  notebook.change(notebook.sheet.without([@cursor]))
+  notebook.change(notebook.sheet.without(@selection?.cells() else [@cursor]))
   go_to(@cursor)
 }
 
@@ -86,11 +98,18 @@ fn moved(from: Cell, move: cells.Move) -> Cell {
   Cell { row: to.line, column: to.column }
 }
 
+// A move that would take the selection out of line starts it again in the new direction.
+fn stretch(move: cells.Move) {
+  end = moved(if @selection is some(span) { span.form.cell(span.last) } else { @cursor }, move)
+  is_in_line = end.row == @cursor.row or end.column == @cursor.column
+  select_to(if is_in_line { end } else { moved(@cursor, move) })
+}
+
 // Returns false if the key isn't one of the grid's.
 pub fn press(event: KeyEvent) -> Bool {
   has_command_key = event.ctrl or event.meta
   if cells.move_for(event.key, has_command_key, false) is some(move) and not event.alt {
-    go_to(moved(@cursor, move))
+    if event.shift { stretch(move) } else { go_to(moved(@cursor, move)) }
     return true
   }
 
@@ -99,6 +118,7 @@ pub fn press(event: KeyEvent) -> Bool {
     "Enter" => go_to(moved(@trail.last() else @cursor, :down))
     " " | "," => space()
     "Backspace" => backspace()
+    "Escape" => go_to(@cursor)
     "Delete" => clear()
     else => return is_plain(event) and write(event.key)
   }

@@ -19,7 +19,9 @@ pub live deduction = if @clash is none and notebook.solution.mark(editor.cursor)
 }
 
 // The typed notes that the explanation rests on.
-pub live causes: List<Entry> = if @objection is some((_, why)) {
+pub live causes: List<Entry> = if editor.selection is not none {
+  []
+} else if @objection is some((_, why)) {
   why.causes
 } else {
   @deduction?.causes else []

@@ -1,8 +1,8 @@
 .matrix {
   position: relative;
   display: grid;
-  grid-template-columns: repeat(12, minmax(0, 1fr));
-  font-size: 2.9cqw;
+  grid-template-columns: 0.85fr repeat(12, minmax(0, 1fr)) 0.85fr;
+  font-size: max(2.8cqw, 0.78rem);
   outline: none;
   user-select: none;
 }
@@ -34,7 +34,21 @@
   font-weight: 700;
 }
 
-.cursor span { position: relative; outline: 2px solid var(--muted-foreground); outline-offset: 1px }
-.matrix:focus-within .cursor span { outline: 3px solid var(--foreground) }
+.matrix:not(.searching) .cursor span { position: relative; outline: 2px solid var(--muted-foreground); outline-offset: 1px }
+.matrix:not(.searching):focus-within .cursor span { outline: 3px solid var(--foreground) }
 
 .cause span { box-shadow: inset 0 0 0 2px var(--foreground), inset 0 0 0 4px var(--paper); border-radius: 50% }
+.searching .cell:not(.matched) span { opacity: 0.3 }
+
+.name {
+  display: grid;
+  place-items: stretch;
+  min-width: 0;
+  min-height: 4.6cqw;
+  color: var(--muted-foreground);
+  font-size: max(2.15cqw, 0.62rem);
+}
+
+.name span { place-self: center; white-space: nowrap }
+.name sub { font-size: 0.8em; line-height: 0 }
+.unknown { opacity: 0.6 }

@@ -1,9 +1,11 @@
-// The twelve-by-twelve grid.
+// The twelve-by-twelve grid, with each form's name at the edge where that form begins.
 import ./editor
+import ./form { Form, Kind }
 import ./inquiry
 import ./notebook
-import ./row { Cell, Position }
-import ./solution { Mark }
+import ./outlines { Outlines }
+import ./row { Cell }
+import ./search
 import ./wording
 
 pub view Matrix() {
@@ -15,17 +17,53 @@ pub view Matrix() {
     autofocus
     aria-label="Matrix"
     aria-activedescendant="cell-{editor.cursor.row}-{editor.cursor.column}"
+    class.searching={search.notes is not none}
     on.keydown={if editor.press(event) { event.prevent_default() }}
   >
+    <ColumnNames kind={:inversion}/>
     for line in 0..12 {
       <div role="row">
+        <FormName form={Form { kind: :prime, line }}/>
         for column in 0..12 { <Square cell={Cell { row: line, column }}/> }
+        <FormName form={Form { kind: :retrograde, line }}/>
       </div>
     }
+    <ColumnNames kind={:retrograde_inversion}/>
+    <Outlines/>
   </div>
 }
 
+view ColumnNames(kind: Kind) {
+  <div role="row">
+    <div role="gridcell"></div>
+    for line in 0..12 { <FormName form={Form { kind, line }}/> }
+    <div role="gridcell"></div>
+  </div>
+}
+
+view FormName(form: Form) {
+  live number = notebook.form_number(form)
+
+  <div
+    class="name"
+    class.unknown={@number is none}
+    role={if form.kind.is_across() { "rowheader" } else { "columnheader" }}
+  >
+    <span>
+      {form.kind.symbol} if @number is some(known) { <sub>"{known}"</sub> }
+    </span>
+  </div>
+}
+
+// The cell that's pressed goes on hearing the pointer, and measures how far it has gone in cells.
+fn cell_under(event: PointerEvent, from: Cell) -> Cell {
+  row = (F64(from.row) + event.y / event.height).floor().to_int_clamped(0, 11)
+  column = (F64(from.column) + event.x / event.width).floor().to_int_clamped(0, 11)
+  Cell { row, column }
+}
+
 view Square(cell: Cell) {
+  var is_held = false
   live mark = notebook.solution.mark(cell)
   live is_cursor = editor.cursor == cell
 
@@ -33,15 +71,24 @@ view Square(cell: Cell) {
     id="cell-{cell.row}-{cell.column}"
     class="cell"
     role="gridcell"
+    aria-selected={editor.selection?.cells().has(cell) else @is_cursor}
     aria-label="{wording.place(cell)}: {wording.mark(@mark, notebook.spelling)}"
     class.typed={@mark is :typed(_)}
     class.deduced={@mark is :deduced(_)}
     class.clashing={@mark is :clashing(_)}
     class.diagonal={cell.is_diagonal()}
     class.cause={inquiry.causes.any(cause => cause.cell == cell)}
+    class.matched={search.matched_cells.has(cell)}
     class.cursor={@is_cursor}
     style.--pitch={@mark.written()}
-    on.pointerdown={editor.go_to(cell)}
+    on.pointerdown={
+      if event.button != 0 { return }
+      @is_held = true
+      if event.shift { editor.select_to(cell) } else { editor.go_to(cell) }
+    }
+    on.pointermove={if @is_held { editor.select_to(cell_under(event, cell)) }}
+    on.pointerup={@is_held = false}
+    on.pointercancel={@is_held = false}
   >
     <span>
       if @mark.written() is some(pitch) { {notebook.name(pitch)} }

@@ -2,9 +2,12 @@
 import storage
 import extra/undo
 import ./examples { Example }
+import ./form { Form }
+import ./naming { Numbering }
 import ./pitch { Pitch, Spelling }
 import ./sheet { Sheet }
 import ./solution { solve }
+import ./wording
 
 var history = undo.History<Sheet>.new()
 
@@ -13,15 +16,26 @@ live saved_sheet =
   storage.slot("sheet", Example.piano_piece.sheet(), on.outside_change: @history.clear())
 
 live saved_spelling = storage.slot("spelling", Spelling.flats)
+live saved_numbering = storage.slot("numbering", Numbering.from_c)
 
 pub live sheet = @saved_sheet.value
 pub live solution = solve(@sheet.entries)
 pub live finished_row = @solution.finished_row()
 pub live spelling = @saved_spelling.value
+pub live numbering = @saved_numbering.value
 pub live can_undo = @history.can_undo()
 pub live can_redo = @history.can_redo()
 
 pub fn name(pitch: Pitch) -> Text { @spelling.write(pitch) }
+
+pub fn form_number(form: Form) -> Pitch? { @numbering.number(form, @solution) }
+
+pub fn form_name(form: Form) -> Text {
+  number = form_number(form) else return wording.unnamed_form(form)
+  "{form.kind.symbol}{number}"
+}
+
+pub fn set_numbering(numbering: Numbering) { @saved_numbering.set(numbering) }
 
 pub fn set_spelling(spelling: Spelling) { @saved_spelling.set(spelling) }
 

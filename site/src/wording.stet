@@ -1,4 +1,5 @@
 // The page's sentences about cells and notes. People count rows and columns from 1.
+import ./form { Form }
 import ./pitch { Pitch, Spelling }
 import ./reason { Because, Objection, Step }
 import ./row { Cell, Entry }
@@ -76,4 +77,10 @@ fn already_has(entry: Entry, other: Entry, spelling: Spelling) -> Text {
 pub fn listed(items: [Text], conjunction: Str) -> Text {
   if items.size < 2 { return items.join("") }
   "{items[..items.size - 1].join(", ")} {conjunction} {items[items.size - 1]}"
+}
+
+// Stands in for the name of a form whose number isn't known yet.
+pub fn unnamed_form(form: Form) -> Text {
+  line = if form.kind.is_across() { "row" } else { "column" }
+  "{form.kind.symbol} in {line} {form.line + 1}"
 }

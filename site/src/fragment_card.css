@@ -1,0 +1,8 @@
+.fragment { min-height: 7.25rem }
+.places { display: grid; grid-template-columns: 5rem 1fr; align-items: baseline }
+.forward { --tone: var(--forward) }
+.backward { --tone: var(--backward) }
+h3 { margin: 0; font: 600 0.85rem var(--font-sans); color: var(--tone) }
+ul { display: flex; flex-wrap: wrap; gap: 0.25rem; margin: 0; padding: 0; list-style: none }
+li { margin: 0; padding: 0 0.5rem; border: 1.5px solid var(--tone); border-radius: 1rem; font-size: 0.85rem }
+.nowhere { padding-inline: 0; border-color: transparent; color: var(--muted-foreground) }

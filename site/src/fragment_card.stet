@@ -1,0 +1,55 @@
+// The card that lists where the selected fragment occurs.
+import ./fragment { Span }
+import ./notebook
+import ./search
+
+pub view FragmentCard() {
+  <section class="panel fragment" aria-label="Fragment">
+    if search.notes is some(notes) {
+      <header>
+        <h2>
+          "{notes.map(pitch => notebook.name(pitch)).join(" ")} "
+          <small>"occurs in {search.matches.size.with_noun("place", "places")}"</small>
+        </h2>
+        <label>
+          <input
+            type="checkbox"
+            role="switch"
+            checked={search.is_any_order}
+            on.change={search.set_any_order(checked)}
+          />
+          "In any order"
+        </label>
+      </header>
+      if search.is_any_order {
+        <Places label="Together" tone="forward" spans={search.matches}/>
+      } else {
+        <Places
+          label="Forward"
+          tone="forward"
+          spans={search.matches.filter(span => not span.form.kind.is_backward())}
+        />
+        <Places
+          label="Backward"
+          tone="backward"
+          spans={search.matches.filter(span => span.form.kind.is_backward())}
+        />
+      }
+    } else {
+      <h2>"This fragment has a gap"</h2>
+      <p>"Select cells that all have notes, and none that clash, to see where else they occur."</p>
+    }
+  </section>
+}
+
+view Places(label: Str, tone: Literal, spans: List<Span>) {
+  <div class="places {tone}">
+    <h3>{label}</h3>
+    <ul aria-label={label}>
+      for span in spans key span {
+        <li><b>{notebook.form_name(span.form)}</b>" {span.first + 1}–{span.last + 1}"</li>
+      }
+      if spans.is_empty() { <li class="nowhere">"nowhere"</li> }
+    </ul>
+  </div>
+}

@@ -1,0 +1,7 @@
+svg { position: absolute; grid-area: 2 / 2 / 14 / 14; width: 100%; height: 100%; overflow: visible; pointer-events: none }
+rect { fill: none; stroke: currentColor; stroke-width: 0.065 }
+path { fill: currentColor }
+.forward { color: var(--forward) }
+.backward { color: var(--backward) }
+.selected { color: var(--foreground) }
+.selected rect { stroke-width: 0.085 }
