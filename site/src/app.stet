@@ -1,20 +1,26 @@
+import widgets/tooltips
 import ./editor
 import ./fragment_card { FragmentCard }
 import ./inspector { Inspector }
 import ./matrix_view { Matrix }
 import ./notebook
+import ./piano { Piano }
 import ./progress { Progress }
+import ./speaker { Speaker, WebAudio }
 import ./toolbar { Toolbar }
+
+with Speaker = WebAudio {}
 
 view Page() {
   <div class="workbench">
     <Toolbar/>
     <main>
-      <section class="board" aria-label="Matrix and keyboard"><Matrix/></section>
+      <section class="board" aria-label="Matrix and keyboard"><Matrix/><Piano/></section>
       <div class="panels">
         if editor.selection is none { <Inspector/> } else { <FragmentCard/> }
         if notebook.finished_row is none { <Progress/> }
       </div>
     </main>
+    <tooltips.Tooltips/>
   </div>
 }

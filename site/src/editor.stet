@@ -76,12 +76,12 @@ fn extend_word(key: Str) -> Bool {
   true
 }
 
-pub fn clear() {
+fn clear() {
   notebook.change(notebook.sheet.without(@selection?.cells() else [@cursor]))
   go_to(@cursor)
 }
 
-fn backspace() {
+pub fn backspace() {
   @cursor = @trail.pop() else return clear()
   @word = none
   notebook.change(notebook.sheet.without([@cursor]))

@@ -1,6 +1,8 @@
 // The card that lists where the selected fragment occurs.
+import ./editor
 import ./fragment { Span }
 import ./notebook
+import ./play_button { PlayButton }
 import ./search
 
 pub view FragmentCard() {
@@ -20,6 +22,9 @@ pub view FragmentCard() {
           />
           "In any order"
         </label>
+        if editor.selection is some(span) {
+          <PlayButton class="small" piece={:solo(span)} name="the fragment">"Play"</PlayButton>
+        }
       </header>
       if search.is_any_order {
         <Places label="Together" tone="forward" spans={search.matches}/>

@@ -20,7 +20,7 @@
   background: var(--empty);
   font-family: var(--font-heading);
   line-height: 1;
-  transition: background-color 0.25s, opacity 0.2s;
+  transition: background-color 0.25s, opacity 0.2s, scale 0.25s;
 }
 
 .diagonal span { background: var(--empty-diagonal) }
@@ -38,17 +38,15 @@
 .matrix:not(.searching):focus-within .cursor span { outline: 3px solid var(--foreground) }
 
 .cause span { box-shadow: inset 0 0 0 2px var(--foreground), inset 0 0 0 4px var(--paper); border-radius: 50% }
-.searching .cell:not(.matched) span { opacity: 0.3 }
 
-.name {
-  display: grid;
-  place-items: stretch;
-  min-width: 0;
-  min-height: 4.6cqw;
-  color: var(--muted-foreground);
-  font-size: max(2.15cqw, 0.62rem);
+.searching .cell:not(.matched, .sounding) span { opacity: 0.3 }
+
+.sounding span {
+  position: relative;
+  z-index: 1;
+  scale: 1.25;
+  background: var(--pitch-solid, var(--empty));
+  box-shadow: 0 0.4cqw 1.6cqw rgb(0 0 0 / 0.35);
+  color: var(--on-solid);
+  transition: none;
 }
-
-.name span { place-self: center; white-space: nowrap }
-.name sub { font-size: 0.8em; line-height: 0 }
-.unknown { opacity: 0.6 }

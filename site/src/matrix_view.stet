@@ -1,9 +1,11 @@
 // The twelve-by-twelve grid, with each form's name at the edge where that form begins.
 import ./editor
 import ./form { Form, Kind }
+import ./form_name { FormName }
 import ./inquiry
 import ./notebook
 import ./outlines { Outlines }
+import ./player
 import ./row { Cell }
 import ./search
 import ./wording
@@ -41,20 +43,6 @@ view ColumnNames(kind: Kind) {
   </div>
 }
 
-view FormName(form: Form) {
-  live number = notebook.form_number(form)
-
-  <div
-    class="name"
-    class.unknown={@number is none}
-    role={if form.kind.is_across() { "rowheader" } else { "columnheader" }}
-  >
-    <span>
-      {form.kind.symbol} if @number is some(known) { <sub>"{known}"</sub> }
-    </span>
-  </div>
-}
-
 // The cell that's pressed goes on hearing the pointer, and measures how far it has gone in cells.
 fn cell_under(event: PointerEvent, from: Cell) -> Cell {
   row = (F64(from.row) + event.y / event.height).floor().to_int_clamped(0, 11)
@@ -79,6 +67,7 @@ view Square(cell: Cell) {
     class.diagonal={cell.is_diagonal()}
     class.cause={inquiry.causes.any(cause => cause.cell == cell)}
     class.matched={search.matched_cells.has(cell)}
+    class.sounding={player.sounding.has(cell)}
     class.cursor={@is_cursor}
     style.--pitch={@mark.written()}
     on.pointerdown={

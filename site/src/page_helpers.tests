@@ -1,4 +1,5 @@
 import test_tabs { BrowserTab, css, open_tab }
+import ./speaker { Speaker, Tone }
 
 pub const opus_33a = "Bb F C B A F# C# D# G Ab D E"
 
@@ -44,3 +45,14 @@ pub fn labels(tab: BrowserTab, selector: Str) -> List<Text> {
 pub fn explanation(tab: BrowserTab) -> List<Text> { tab.texts(css(".inspector h2, .inspector p")) }
 
 pub fn cursor(tab: BrowserTab) -> Text { tab.attribute(css(".cursor"), "aria-label") else "" }
+
+pub data Listener {}
+
+pub Listener is Speaker {
+  fn sound(self, _tone: Tone) {}
+}
+
+// Each tone so far, to the nearest hertz.
+pub fn heard() -> List<Int> {
+  Speaker.sound.calls.map(call => call.args.tone.hertz.round().to_int_clamped(0, 20_000))
+}

@@ -1,0 +1,28 @@
+// A form's name at the edge of the grid, which plays that form.
+import ./form { Form }
+import ./fragment { Span }
+import ./notebook
+import ./player
+
+pub view FormName(form: Form) {
+  live number = notebook.form_number(form)
+  live is_empty = Span.whole(form).cells().all(cell => notebook.solution.note(cell) is none)
+
+  <div class="name" role={if form.kind.is_across() { "rowheader" } else { "columnheader" }}>
+    <button
+      class="plain"
+      tabindex="-1"
+      aria-label="Hear {notebook.form_name(form)}"
+      data-tip="Play this {form.kind.title}, {form.kind.direction}"
+      disabled={@is_empty}
+      on.click={
+        player.toggle(:solo(Span.whole(form)))
+        Window.focus("matrix")
+      }
+    >
+      <span>
+        {form.kind.symbol} if @number is some(known) { <sub>"{known}"</sub> }
+      </span>
+    </button>
+  </div>
+}

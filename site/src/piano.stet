@@ -1,0 +1,42 @@
+// One octave of keys, for entering notes without a keyboard.
+import icons { Icon }
+import ./editor
+import ./inquiry
+import ./notebook
+import ./pitch { Pitch }
+import ./player
+import ./row { Row }
+
+// Where each key begins, in quarters of a white key.
+const left_edges = [0, 3, 4, 7, 8, 12, 15, 16, 19, 20, 23, 24]
+
+pub view Piano() {
+  <div class="piano">
+    <div class="keys" role="group" aria-label="Piano">
+      for pitch in Row.chromatic().notes { <Key pitch={pitch}/> }
+    </div>
+    <button class="erase" aria-label="Erase" on.click={editor.backspace()}>
+      <Icon name={icons.eraser}/>"Erase"
+    </button>
+  </div>
+}
+
+view Key(pitch: Pitch) {
+  live would_clash = not inquiry.choices.has(pitch)
+
+  <button
+    class="plain key"
+    class.black={left_edges[pitch] % 4 != 0}
+    class.would-clash={@would_clash}
+    style.--pitch={pitch}
+    style.--left={left_edges[pitch]}
+    aria-label="Enter {notebook.name(pitch)}"
+    aria-description={if @would_clash { some("Would clash") } else { none }}
+    on.click={
+      player.strike(pitch)
+      editor.enter(pitch)
+    }
+  >
+    <span>{notebook.name(pitch)}</span>
+  </button>
+}

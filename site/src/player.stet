@@ -1,0 +1,62 @@
+// Plays notes from the matrix, and keeps track of which are sounding.
+import ./form { Form }
+import ./fragment { Span }
+import ./notebook
+import ./pitch { Pitch }
+import ./row { Cell }
+import ./speaker { Speaker, Voice }
+
+pub type Piece = solo(Span) | duet(upper: Form, lower: Form)
+pub type Tempo = Int where 60 <= it <= 360
+
+pub var notes_a_minute: Tempo = 170
+var position: (Piece, Size)? = none
+
+// The piece that's playing, and which of its beats is sounding.
+pub live now = if perform.running { @position } else { none }
+
+pub live sounding: List<Cell> = match @now {
+  some((piece, beat)) => piece.beats()[beat].map(((_, cell)) => cell)
+  none => []
+}
+
+fn Piece.beats(self) -> List<List<(Voice, Cell)>> {
+  match self {
+    :solo(span) => span.cells().map(cell => [(Voice.solo, cell)])
+    :duet(upper, lower) =>
+      List.filled_by(12, step => [(Voice.upper, upper.cell(step)), (Voice.lower, lower.cell(step))])
+  }
+}
+
+pub fn is_playing(piece: Piece) -> Bool { @now?.0 == piece }
+
+pub fn toggle(piece: Piece) {
+  if is_playing(piece) { stop() } else { perform(piece) }
+}
+
+pub fn stop() { perform.stop() }
+
+pub fn set_tempo(tempo: Tempo) { @notes_a_minute = tempo }
+
+pub fn strike(pitch: Pitch) { Speaker.sound(Voice.solo.tone(pitch, 0.9)) }
+
+// A cell with no note is a rest. If the sheet changes, the piece is no longer the one that was
+// asked for, so it ends.
+action perform(piece: Piece) {
+  restart if running
+
+  sheet = copy notebook.sheet
+  for beat, parts in piece.beats() {
+    if notebook.sheet != sheet { return }
+    @position = (piece, beat)
+
+    // A duet takes a breath between its halves, so that each set of twelve is heard as one.
+    length = 1m / @notes_a_minute * if piece is :duet(_, _) and beat == 5 { 2 } else { 1 }
+    for (voice, cell) in parts {
+      pitch = notebook.solution.note(cell) else continue
+      Speaker.sound(voice.tone(pitch, F64(length.ms()) / 1000.0 + 0.5))
+    }
+
+    await sleep(length)
+  }
+}

@@ -1,0 +1,60 @@
+import test_tabs { css, open_tab, wait }
+import ./page_helpers { Listener, heard, labels, line, open_blank, square, type_at }
+
+with test_tabs, Speaker = Listener {}
+
+test "a form's name plays it, and each cell lights as it sounds" {
+  tab = open_tab("/")
+  tab.click("Hear RI3")
+  expect labels(tab, ".sounding") == ["row 12, column 8: A, deduced"]
+  wait(5s)
+
+  // A, B, F, G♭, B♭, C, G, E, D, D♭, A♭ and E♭, in the octave above middle C.
+  expect heard() == [440, 494, 349, 370, 466, 262, 392, 330, 294, 277, 415, 311]
+  expect tab.count(css(".sounding")) == 0
+}
+
+test "a second press stops a form, and another form takes over from it" {
+  tab = open_tab("/")
+  for name in ["P10", "P10", "P3", "R3"] { tab.click("Hear {name}") }
+  wait(5s)
+  expect heard().size == 14 and heard()[..3] == [466, 311, 440]
+}
+
+test "an edit ends what's playing" {
+  tab = open_tab("/")
+  tab.click("Hear P10")
+  tab.press("delete")
+  wait(5s)
+  expect heard() == [466] and tab.count(css(".sounding")) == 0
+}
+
+test "blank cells are rests, and an empty line can't be played" {
+  tab = open_blank()
+  type_at(tab, 2, 4, "A  C")
+  tab.click("Hear P in row 2")
+  wait(5s)
+  expect heard() == [440, 262] and tab.is_disabled("Hear P in row 3")
+}
+
+test "a fragment is played the way that it was selected" {
+  tab = open_tab("/")
+  tab.click(square(1, 5))
+  for _ in 0..2 { tab.press("shift+left") }
+  tab.click("Play the fragment")
+  expect tab.is_visible("Stop the fragment")
+  wait(5s)
+  expect heard() == [440, 494, 262] and tab.is_visible("Play the fragment")
+}
+
+test "the piano sounds a note, enters it, and lights the keys that fit next" {
+  tab = open_blank()
+  for name in ["A", "E♭", "C"] { tab.click("Enter {name}") }
+  tab.click("Erase")
+  expect heard() == [440, 311, 262] and line(tab, 1) == "A E♭ . . . . . . . . . ."
+  expect tab.texts(css(".key.would-clash")) == ["E♭", "A"]
+
+  // The note that's at the cursor would be replaced, so it doesn't count against itself.
+  tab.click(square(1, 2))
+  expect tab.texts(css(".key.would-clash")) == ["A"]
+}
