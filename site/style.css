@@ -11,6 +11,8 @@
   --clash-pale: light-dark(#fcdcd8, #4d1d1a);
   --forward: light-dark(#1d5fd1, #7db1ff);
   --backward: light-dark(#b8500a, #ffab5e);
+  --upper: light-dark(#6b3fd0, #bba1ff);
+  --lower: light-dark(#087a55, #5fd6a6);
   --on-solid: light-dark(#fff, #171614);
 }
 

@@ -4,6 +4,7 @@ import ./fragment_card { FragmentCard }
 import ./inspector { Inspector }
 import ./matrix_view { Matrix }
 import ./notebook
+import ./partners_card { PartnersCard }
 import ./piano { Piano }
 import ./progress { Progress }
 import ./speaker { Speaker, WebAudio }
@@ -18,7 +19,7 @@ view Page() {
       <section class="board" aria-label="Matrix and keyboard"><Matrix/><Piano/></section>
       <div class="panels">
         if editor.selection is none { <Inspector/> } else { <FragmentCard/> }
-        if notebook.finished_row is none { <Progress/> }
+        if notebook.finished_row is some(row) { <PartnersCard row={row}/> } else { <Progress/> }
       </div>
     </main>
     <tooltips.Tooltips/>

@@ -1,7 +1,9 @@
 // The cursor and the selection, and what the keys do to the sheet.
 import extra/data_table/cells
+import ./form
 import ./fragment { Span }
 import ./notebook
+import ./pairing
 import ./pitch { Pitch }
 import ./row { Cell, Entry }
 import ./sheet { Sheet }
@@ -40,6 +42,7 @@ pub fn resume_at(cell: Cell) {
 // Starts afresh from another sheet. Undo brings back the old one.
 pub fn open(sheet: Sheet) {
   notebook.change(sheet)
+  pairing.choose(form.top_row)
   resume_at(Cell { row: 0, column: 0 })
 }
 

@@ -1,7 +1,8 @@
-// A form's name at the edge of the grid, which plays that form.
+// A form's name at the edge of the grid, which plays that form and chooses it for matching.
 import ./form { Form }
 import ./fragment { Span }
 import ./notebook
+import ./pairing
 import ./player
 
 pub view FormName(form: Form) {
@@ -16,6 +17,7 @@ pub view FormName(form: Form) {
       data-tip="Play this {form.kind.title}, {form.kind.direction}"
       disabled={@is_empty}
       on.click={
+        pairing.choose(form)
         player.toggle(:solo(Span.whole(form)))
         Window.focus("matrix")
       }

@@ -9,6 +9,8 @@ pub data Span { form: Form, first: Position, last: Position } where first < last
 
 pub fn Span.whole(form: Form) -> Span { Span { form, first: 0, last: 11 } }
 
+pub fn Span.first_half(form: Form) -> Span { Span { form, first: 0, last: 5 } }
+
 pub fn Span.size(self) -> Size { @last - @first + 1 }
 
 pub fn Span.cells(self) -> List<Cell> { List.filled_by(@size(), at => @form.cell(@first + at)) }

@@ -31,7 +31,7 @@ test "a fragment is listed and outlined in all four directions" {
 
   expect tab.attribute(css(".loop.selected rect"), "width") == "2.88"
   tab.press("escape")
-  expect tab.count(css(".loop, .matched, .fragment")) == 0
+  expect tab.count(css(".loop.forward, .loop.backward, .loop.selected, .matched, .fragment")) == 0
 }
 
 test "dragging selects backward too, and stops when the button is let go" {

@@ -3,5 +3,7 @@ rect { fill: none; stroke: currentColor; stroke-width: 0.065 }
 path { fill: currentColor }
 .forward { color: var(--forward) }
 .backward { color: var(--backward) }
+.upper { color: var(--upper) }
+.lower { color: var(--lower) }
 .selected { color: var(--foreground) }
 .selected rect { stroke-width: 0.085 }

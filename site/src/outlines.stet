@@ -1,6 +1,7 @@
 // The loops that are drawn over the grid. One unit of the drawing is one cell.
 import ./editor
 import ./fragment { Span }
+import ./pairing
 import ./search
 
 pub view Outlines() {
@@ -9,7 +10,12 @@ pub view Outlines() {
       tone: Literal = if span.form.kind.is_backward() { "backward" } else { "forward" }
       <Loop span={span} tone={tone} has_arrow={not search.is_any_order}/>
     }
-    if editor.selection is some(span) { <Loop span={span} tone="selected" has_arrow={true}/> }
+    if editor.selection is some(span) {
+      <Loop span={span} tone="selected" has_arrow={true}/>
+    } else if pairing.partner is some(partner) {
+      <Loop span={Span.first_half(pairing.chosen)} tone="upper" has_arrow={true}/>
+      <Loop span={Span.first_half(partner)} tone="lower" has_arrow={true}/>
+    }
   </svg>
 }
 

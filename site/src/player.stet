@@ -28,6 +28,16 @@ fn Piece.beats(self) -> List<List<(Voice, Cell)>> {
   }
 }
 
+// Which of this form's notes is sounding, if the form is being played.
+pub fn step_in(form: Form) -> Size? {
+  (piece, beat) = try @now
+  match piece {
+    :solo(span) if span.form == form => span.first + beat
+    :duet(upper, lower) if form == upper or form == lower => beat
+    else => none
+  }
+}
+
 pub fn is_playing(piece: Piece) -> Bool { @now?.0 == piece }
 
 pub fn toggle(piece: Piece) {

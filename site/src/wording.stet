@@ -1,5 +1,5 @@
 // The page's sentences about cells and notes. People count rows and columns from 1.
-import ./form { Form }
+import ./form { Form, Kind }
 import ./pitch { Pitch, Spelling }
 import ./reason { Because, Objection, Step }
 import ./row { Cell, Entry }
@@ -83,4 +83,13 @@ pub fn listed(items: [Text], conjunction: Str) -> Text {
 pub fn unnamed_form(form: Form) -> Text {
   line = if form.kind.is_across() { "row" } else { "column" }
   "{form.kind.symbol} in {line} {form.line + 1}"
+}
+
+// Classifies a row by the kinds of partner that it has besides its retrograde.
+pub fn combinatoriality(kinds: [Kind]) -> Text {
+  match kinds {
+    [] => "This row has only the partner that every row has, its own retrograde."
+    [_, _, _] => "This row is all-combinatorial, since it has partners of all four kinds."
+    else => "This row is combinatorial by {listed(kinds.map(kind => Text(kind.title)), "and")}."
+  }
 }

@@ -1,0 +1,17 @@
+// The form that's being matched, and which of its partners is being looked at.
+import ./form { Form }
+import ./notebook
+import ./partners
+
+pub var chosen = form.top_row
+var preferred: Form? = none
+
+pub live matches: List<Form> =
+  notebook.finished_row.map(row => partners.partners_of(row, @chosen)) else []
+
+// A new row or form has other partners, so the first stands in until one is picked.
+pub live partner: Form? = @matches.first_where(it => it == @preferred) else @matches.first()
+
+pub fn choose(form: Form) { @chosen = form }
+
+pub fn prefer(form: Form) { @preferred = form }

@@ -1,0 +1,44 @@
+.partners { container-type: inline-size }
+.partners > header > h2 { margin-inline-end: 0 }
+select { width: auto }
+header select { font-weight: 600 }
+ul { display: grid; gap: 0.15rem; margin: -0.35rem 0 0; padding: 0; list-style: none }
+
+.line {
+  display: grid;
+  grid-template-columns: 2.4rem minmax(0, 1fr) 1.9rem 4.6rem;
+  align-items: center;
+  gap: 0.3rem;
+  margin: 0 -0.5rem;
+  padding: 0.25rem 0.5rem;
+  border-radius: 0.5rem;
+}
+
+.line b { font-size: 0.9rem }
+.chosen b { color: var(--upper) }
+li { cursor: pointer }
+li:hover, li[aria-current=true] { background: var(--muted) }
+li[aria-current=true] b { color: var(--lower) }
+
+.notes { display: flex; gap: 2px; font: clamp(0.72rem, 2.7cqw, 0.95rem) / 1.75rem var(--font-heading) }
+.notes span { flex: 1; min-width: 0; border-radius: 0.25rem; color: var(--muted-foreground); text-align: center }
+.notes span:nth-child(-n + 6) { background: var(--pitch-pale); color: var(--pitch-ink) }
+.notes span:nth-child(6) { margin-inline-end: 0.4rem }
+.notes span.sounding { background: var(--pitch-solid); color: var(--on-solid) }
+
+footer {
+  display: flex;
+  flex-wrap: wrap;
+  justify-content: space-between;
+  gap: 0.5rem;
+  padding-top: 0.6rem;
+  border-top: 1px solid var(--border);
+}
+
+footer label { display: flex; align-items: center; gap: 0.6rem }
+
+@container (width < 28rem) {
+  .line { grid-template-columns: 1fr auto auto }
+  .notes { grid-area: 2 / 1 / 3 / -1; font-size: 0.85rem }
+  .chosen { grid-template-columns: 1fr auto }
+}
