@@ -58,7 +58,6 @@ html, body { background: var(--paper) }
 }
 
 .panel > header { display: flex; flex-wrap: wrap; align-items: center; gap: 0.25rem 0.75rem }
-.panel > header > :first-child { margin-inline-end: auto }
-.panel h2 { margin: 0; font-size: 1.2rem }
+.panel h2 { margin: 0; font: 600 1.3rem var(--font-heading) }
 .panel h2 small { font: 400 0.85rem var(--font-sans); color: var(--muted-foreground) }
 .panel p { margin: 0 }

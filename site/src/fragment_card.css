@@ -1,4 +1,5 @@
 .fragment { min-height: 7.25rem }
+h2 { flex: 1 0 auto; max-width: 100% }
 .places { display: grid; grid-template-columns: 5rem 1fr; align-items: baseline }
 .forward { --tone: var(--forward) }
 .backward { --tone: var(--backward) }

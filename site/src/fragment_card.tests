@@ -29,7 +29,7 @@ test "a fragment is listed and outlined in all four directions" {
     expect tab.count(css(".loop[transform^='{turn} ']")) == 1
   }
 
-  expect tab.attribute(css(".loop.selected rect"), "width") == "2.88"
+  expect tab.attribute(css(".loop.selected rect"), "width") == "2.96"
   tab.press("escape")
   expect tab.count(css(".loop.forward, .loop.backward, .loop.selected, .matched, .fragment")) == 0
 }

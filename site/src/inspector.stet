@@ -34,7 +34,10 @@ view CellStory() {
     }
     :typed(pitch) | :clashing(pitch) => {
       <h2>"{notebook.name(pitch)} is typed " <small>"in {@place}"</small></h2>
-      <p>"Dark notes are typed, and pale ones follow from them. Click a pale one to see why."</p>
+      <p>
+        "Bold notes were typed, and the rest follow from them. Click one of those to see why, drag "
+        "along a few notes to find them elsewhere, or click a name at the edge to hear that form."
+      </p>
     }
     :blank => {
       <h2>"Still open " <small>"in {@place}"</small></h2>

@@ -35,6 +35,10 @@ pub fn form_name(form: Form) -> Text {
   "{form.kind.symbol}{number}"
 }
 
+pub fn in_name_order(forms: [Form]) -> List<Form> {
+  forms.sorted_by(form => (Int(form.kind), form_number(form) else 0))
+}
+
 pub fn set_numbering(numbering: Numbering) { @saved_numbering.set(numbering) }
 
 pub fn set_spelling(spelling: Spelling) { @saved_spelling.set(spelling) }

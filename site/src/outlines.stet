@@ -19,7 +19,7 @@ pub view Outlines() {
   </svg>
 }
 
-const margin = 0.06
+const margin = 0.02
 
 // Each loop is drawn pointing right from its first cell, and then turned to face its own way.
 view Loop(span: Span, tone: Literal, has_arrow: Bool) {
@@ -41,7 +41,7 @@ view Loop(span: Span, tone: Literal, has_arrow: Bool) {
       y={margin}
       width={@length - 2.0 * margin}
       height={1.0 - 2.0 * margin}
-      rx="0.3"
+      rx="0.18"
     />
     if has_arrow {
       <path d="M {@length - margin} 0.3 l 0.22 0.2 l -0.22 0.2 z"/>

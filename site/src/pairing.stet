@@ -6,8 +6,10 @@ import ./partners
 pub var chosen = form.top_row
 var preferred: Form? = none
 
-pub live matches: List<Form> =
-  notebook.finished_row.map(row => partners.partners_of(row, @chosen)) else []
+pub live matches: List<Form> = match notebook.finished_row {
+  some(row) => notebook.in_name_order(partners.partners_of(row, @chosen))
+  none => []
+}
 
 // A new row or form has other partners, so the first stands in until one is picked.
 pub live partner: Form? = @matches.first_where(it => it == @preferred) else @matches.first()

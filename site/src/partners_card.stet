@@ -1,4 +1,5 @@
 // The card that lists the forms whose first halves complete the chosen form's.
+import ./dial { Dial }
 import ./form { Form, all_forms }
 import ./fragment { Span }
 import ./naming { Numbering }
@@ -8,6 +9,7 @@ import ./partners
 import ./play_button { PlayButton }
 import ./player
 import ./row { Row }
+import ./score { Score }
 import ./wording
 
 pub view PartnersCard(row: Row) {
@@ -24,9 +26,20 @@ pub view PartnersCard(row: Row) {
       "Either first half supplies the six pitches that the other lacks. "
       {wording.combinatoriality(partners.special_kinds(row))}
     </p>
+    if pairing.partner is some(partner) {
+      <div class="pictures">
+        <Score row={row} upper={pairing.chosen} lower={partner}/>
+        <Dial row={row} upper={pairing.chosen} lower={partner}/>
+      </div>
+    }
     <div class="chosen line">
       <b>{notebook.form_name(pairing.chosen)}</b>
       <Notes row={row} form={pairing.chosen}/>
+      <PlayButton
+        class="small ghost icon"
+        piece={:solo(Span.whole(pairing.chosen))}
+        name={notebook.form_name(pairing.chosen)}
+      />
     </div>
     <ul aria-label="Partners">
       for form in pairing.matches key form { <Partner row={row} form={form}/> }
@@ -36,7 +49,7 @@ pub view PartnersCard(row: Row) {
 }
 
 view FormPicker() {
-  live forms = all_forms().sorted_by(form => (Int(form.kind), notebook.form_number(form) else 0))
+  live forms = notebook.in_name_order(all_forms())
 
   <select
     aria-label="Form to match"
@@ -51,15 +64,29 @@ view FormPicker() {
 
 view Partner(row: Row, form: Form) {
   live name = notebook.form_name(form)
+  live pair = "{notebook.form_name(pairing.chosen)} with {@name}"
 
-  // Whatever is pressed in the line, it becomes the partner that's shown.
-  <li class="line" aria-current={pairing.partner == form} on.click={pairing.prefer(form)}>
-    <b>{@name}</b>
+  <li class="line" class.shown={pairing.partner == form}>
+    <button
+      class="plain show"
+      aria-label="Show {@pair}"
+      aria-pressed={pairing.partner == form}
+      on.click={pairing.prefer(form)}
+    >
+      <b>{@name}</b>
+    </button>
     <Notes row={row} form={form}/>
+    <PlayButton
+      class="small ghost icon"
+      piece={:solo(Span.whole(form))}
+      name={@name}
+      on.press={pairing.prefer(form)}
+    />
     <PlayButton
       class="small"
       piece={:duet(pairing.chosen, form)}
-      name="{notebook.form_name(pairing.chosen)} with {@name}"
+      name={@pair}
+      on.press={pairing.prefer(form)}
     >
       "Both"
     </PlayButton>
@@ -74,11 +101,6 @@ view Notes(row: Row, form: Form) {
       </span>
     }
   </div>
-  <PlayButton
-    class="small ghost icon"
-    piece={:solo(Span.whole(form))}
-    name={notebook.form_name(form)}
-  />
 }
 
 view Settings() {

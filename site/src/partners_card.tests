@@ -21,7 +21,7 @@ test "a row of two whole-tone scales has 24 partners" {
   tab = open_blank()
   type_keys(tab, "0 2 4 6 8 10 1 3 5 7 9")
   expect tab.is_visible("24 forms fit with") and summary(tab).contains("all-combinatorial")
-  expect partner_names(tab).starts_with("P11 P9 P7 P5 P3 P1 I1 I3")
+  expect partner_names(tab).starts_with("P1 P3 P5 P7 P9 P11 I1 I3")
 }
 
 test "a plain row fits only its retrograde" {
@@ -51,9 +51,9 @@ test "the grid outlines the first halves of the pair that's picked" {
   tab = open_tab("/")
   expect tab.attribute(css(".loop.upper"), "transform") == "translate(0 0) rotate(0 0.5 0.5)"
   expect tab.attribute(css(".loop.lower"), "transform") == "translate(7 0) rotate(90 0.5 0.5)"
-  tab.click(css("li b", text: "R10"))
+  tab.click("Show P10 with R10")
   expect tab.attribute(css(".loop.lower"), "transform") == "translate(11 0) rotate(180 0.5 0.5)"
-  expect tab.attribute(css(".loop.lower rect"), "width") == "5.88"
+  expect tab.attribute(css(".loop.lower rect"), "width") == "5.96"
 }
 
 test "forms can be numbered from the top row" {
@@ -73,4 +73,20 @@ test "a pair is played together, at the tempo, with a breath between its halves"
   expect heard() == [466, 156, 349, 208, 262, 139, 494, 147, 440, 165, 370, 196]
   wait(7s)
   expect heard().size == 24 and tab.is_visible("Play P10 with I3")
+}
+
+test "the staves and the dial show the pair that's picked" {
+  tab = open_tab("/")
+  expect tab.texts(css(".dial .upper text")) == ["C", "F", "G♭", "A", "B♭", "B"]
+  expect tab.texts(css(".dial .lower text")) == ["D♭", "D", "E♭", "E", "G", "A♭"]
+  expect (tab.attribute(css(".dial .upper polygon"), "points") else "").contains("-40.0 20.0,34.6 ")
+  expect tab.texts(css(".score .upper text")).join("") == "♭♮♭♭♭♮♭♮♮"
+
+  // B♭ is on the treble's middle line, and middle C has a ledger line. E♭ is in the bass's third
+  // space.
+  expect tab.count(css(".score .upper [transform='translate(62 16)']")) == 1
+  expect tab.count(css(".score .upper [transform='translate(126 40)'] .rule")) == 1
+  expect tab.count(css(".score .lower [transform='translate(62 12)'] .flat")) == 1
+  tab.click("Show P10 with R10")
+  expect tab.count(css(".score .lower [transform='translate(62 12)'] .flat")) == 0
 }

@@ -1,0 +1,73 @@
+// A pair of forms on two staves, at the pitches that they're played at.
+import ./engraving { Head }
+import ./form { Form }
+import ./notebook
+import ./player
+import ./row { Row }
+
+// `c_height` is how far the C of the voice's octave is below the top line. Lines are 8 apart.
+table Clef | top: Int | c_height: Int | tone: Literal {
+  treble   | 20       | 40            | "upper"
+  bass     | 92       | 20            | "lower"
+}
+
+const width = 440
+const bar_line = 244
+
+pub view Score(row: Row, upper: Form, lower: Form) {
+  <svg
+    class="score"
+    viewBox="0 0 {width} 132"
+    role="img"
+    aria-label="{notebook.form_name(upper)} above {notebook.form_name(lower)}, on staves"
+  >
+    <rect class="first-half" x="38" y="4" width={bar_line - 41} height="126" rx="5"/>
+    <Staff clef={:treble} row={row} form={upper}/>
+    <Staff clef={:bass} row={row} form={lower}/>
+    <path class="rule" d="M 0.5 20 V 124 M {bar_line} 20 V 124 M {width - 1} 20 V 124"/>
+  </svg>
+}
+
+view Staff(clef: Clef, row: Row, form: Form) {
+  <g class={clef.tone} transform="translate(0 {clef.top})">
+    for line in 0..5 { <path class="rule" d="M 0 {line * 8} H {width - 1}"/> }
+    <ClefSign clef={clef}/>
+    for step, head in engraving.heads(form.notes(row), notebook.spelling) key step {
+      <Note
+        x={62 + step * 32 + step / 6 * 12}
+        y={clef.c_height - head.degree * 4}
+        head={head}
+        is_sounding={player.step_in(form) == step}
+      />
+    }
+  </g>
+}
+
+view Note(x: Int, y: Int, head: Head, is_sounding: Bool) {
+  <g class="note" class.sounding={is_sounding} transform="translate({x} {y})">
+    // Only middle C lies far enough from its staff to need a ledger line.
+    if y == 40 { <path class="rule" d="M -9 0 H 9"/> }
+    if head.accidental is some(accidental) {
+      <text class={accidental.name} x="-7">{accidental.sign}</text>
+    }
+    <ellipse rx="5.4" ry="3.8" transform="rotate(-20)"/>
+  </g>
+}
+
+// These are drawn by hand, since few fonts have them.
+view ClefSign(clef: Clef) {
+  <g class="clef" transform="translate(5 0)">
+    match clef {
+      :treble => {
+        <path d="M13 28C8 26 9 18.5 15 18.5C23 18.5 24 32 14 32C4 32 0 21 8 13C13 8 19 3 17-7C16-13 10-8 11 1L17 38C18 45 9 46 8.5 40"/>
+        <circle cx="10" cy="39.5" r="2.5"/>
+      }
+      :bass => {
+        <path d="M4 8C3-2 19-3 19 9C19 18 11 24 3 28"/>
+        <circle cx="6" cy="8" r="3"/>
+        <circle cx="24" cy="4" r="1.6"/>
+        <circle cx="24" cy="12" r="1.6"/>
+      }
+    }
+  </g>
+}
