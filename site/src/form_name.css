@@ -1,5 +1,16 @@
 .name { display: grid; min-width: 0; min-height: 4.6cqw }
 
+/* The explanations speak of rows and columns by number, so those are written outside the names. */
+.prime::before, .inversion::before {
+  content: attr(data-line);
+  place-self: center;
+  color: color-mix(in oklab, var(--muted-foreground) 75%, var(--paper));
+  font: italic max(1.8cqw, 0.55rem) / 1 var(--font-heading);
+}
+
+.prime { grid-template-columns: 1fr 2.2fr }
+.inversion { grid-template-rows: auto 4cqw }
+
 button {
   display: grid;
   place-content: center;

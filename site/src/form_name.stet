@@ -9,7 +9,11 @@ pub view FormName(form: Form) {
   live number = notebook.form_number(form)
   live is_empty = Span.whole(form).cells().all(cell => notebook.solution.note(cell) is none)
 
-  <div class="name" role={if form.kind.is_across() { "rowheader" } else { "columnheader" }}>
+  <div
+    class="name {form.kind.name}"
+    data-line={form.line + 1}
+    role={if form.kind.is_across() { "rowheader" } else { "columnheader" }}
+  >
     <button
       class="plain"
       tabindex="-1"

@@ -45,7 +45,10 @@ test "a clash in another row's notes is traced there" {
   type_at(tab, 8, 10, "G#")
   type_at(tab, 3, 11, "C#")
   expect explanation(tab)[1]
-    == "Its intervals would force D♭ in row 3, column 10. Row 3 already has D♭, in column 11."
+    == "Row 3 already has D♭, in column 10. That one is forced by the ringed notes."
+  type_at(tab, 12, 12, "G")
+  expect explanation(tab)[1]
+    == "Its intervals would force G in row 5, column 5. Column 5 already has G, in row 8."
 }
 
 test "the diagonal and its mirror images are explained" {

@@ -1,7 +1,7 @@
 .matrix {
   position: relative;
   display: grid;
-  grid-template-columns: 0.85fr repeat(12, minmax(0, 1fr)) 0.85fr;
+  grid-template-columns: 1.25fr repeat(12, minmax(0, 1fr)) 0.85fr;
   font-size: max(2.8cqw, 0.78rem);
   outline: none;
   user-select: none;

@@ -1,4 +1,4 @@
-.piano { display: flex; gap: 0.5rem; margin: 0.5rem 6.2% 0 }
+.piano { display: flex; gap: 0.5rem; margin: 0.5rem 6% 0 8.9% }
 .keys { position: relative; flex: 1; height: 5.25rem }
 
 .key {

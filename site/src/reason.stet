@@ -22,6 +22,7 @@ pub type Because = diagonal | step(Step) | last_in_row | last_in_column | combin
 // Why an entry can't stand.
 pub type Objection =
   | repeat(other: Entry)
+  | repeat_of_deduced(other: Entry)
   | must_be(pitch: Pitch, because: Because)
   | leads_to_repeat(forced: Entry, other: Entry)
   | odd_mirror(other: Entry)
@@ -37,7 +38,24 @@ pub fn for_note(accepted: [Entry], cell: Cell) -> NoteReason {
 
 pub fn for_clash(accepted: [Entry], clash: Entry) -> ClashReason {
   causes = behind_clash(accepted, clash)
-  ClashReason { objection: objection(causes, clash), causes }
+  found = objection(causes, clash)
+
+  // A repeat that can be seen on the grid is easier to follow than these, even if it has more
+  // causes.
+  if found is :no_room | :leads_to_repeat(_, _) and deduced_double(accepted, clash) is some(other) {
+    return ClashReason {
+      objection: :repeat_of_deduced(other),
+      causes: behind_note(accepted, other.cell),
+    }
+  }
+
+  ClashReason { objection: found, causes }
+}
+
+fn deduced_double(accepted: [Entry], clash: Entry) -> Entry? {
+  set = judge(accepted).candidates
+  doubles = all_cells().map(cell => Entry { cell, pitch: clash.pitch })
+  doubles.first_where(it => repeats(it, clash) and set.forced(it.cell) == it.pitch)
 }
 
 fn because(causes: [Entry], cell: Cell) -> Because {
@@ -60,10 +78,12 @@ fn objection(causes: [Entry], clash: Entry) -> Objection {
 }
 
 // Looks for a cell that these notes would fill with a pitch that its row or column already has.
+// The diagonal is tried first, since that's the shortest argument.
 fn repeat_elsewhere(known: [Entry]) -> Objection? {
-  for cell in all_cells() {
-    if known.any(it => it.cell == cell) { continue }
-    forced = step_to(known, cell)?.end() else continue
+  for cell in all_cells().sorted_by(cell => not cell.is_diagonal()) {
+    given = known.first_where(it => it.cell == cell)
+    if given is not none and not cell.is_diagonal() { continue }
+    forced = given else step_to(known, cell)?.end() else continue
     if known.first_where(it => repeats(it, forced)) is some(other) {
       return :leads_to_repeat(forced, other)
     }

@@ -27,9 +27,18 @@ test "each kind of clash gets its own objection" {
 }
 
 test "a note can clash by forcing a repeat in another row" {
+  expect for_clash([entry(7, 9, 5)], entry(2, 2, 5)).objection
+    == :leads_to_repeat(entry(7, 7, 5), entry(7, 9, 5))
+
+  // With E♭ on the diagonal, row 7 rises two semitones from column 7 to 9, and so must row 4.
+  objection = for_clash([entry(7, 9, 5), entry(4, 7, 1)], entry(2, 2, 3)).objection
+  expect objection == :leads_to_repeat(entry(4, 9, 3), entry(4, 4, 3))
+}
+
+test "a repeat of a deduced note is traced to that note's causes" {
   accepted = [entry(2, 4, 0), entry(2, 7, 3), entry(5, 4, 7)]
-  objection = for_clash(accepted, entry(5, 9, 10)).objection
-  expect objection == :leads_to_repeat(entry(2, 9, 3), entry(2, 7, 3))
+  reason = for_clash(accepted, entry(5, 9, 10))
+  expect reason == ClashReason { objection: :repeat_of_deduced(entry(5, 7, 10)), causes: accepted }
 }
 
 test "a note can clash because no gap is left for its interval" {
@@ -42,11 +51,12 @@ test "a clash's causes are enough, and each is needed" (entries: [Entry; 16]) {
   verdict = judge(entries)
   clash = verdict.clashes.last() else return
   if verdict.accepted.any(it => it.cell == clash.cell) { return }
-  reason = for_clash(verdict.accepted, clash)
-  expect reason.causes.all(it => verdict.accepted.has(it))
-  expect not judge(reason.causes).candidates.allows(clash)
-  for cause in reason.causes {
-    expect judge(reason.causes.filter(it => it != cause)).candidates.allows(clash)
+  shown = for_clash(verdict.accepted, clash).causes
+  expect shown.all(it => verdict.accepted.has(it)) and not judge(shown).candidates.allows(clash)
+  fewest = behind_clash(verdict.accepted, clash)
+  expect not judge(fewest).candidates.allows(clash)
+  for cause in fewest {
+    expect judge(fewest.filter(it => it != cause)).candidates.allows(clash)
   }
 }
 

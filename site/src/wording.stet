@@ -50,6 +50,8 @@ fn step(rectangle: Step, spelling: Spelling) -> Text {
 pub fn objection(clash: Entry, reason: Objection, spelling: Spelling) -> Text {
   match reason {
     :repeat(other) => "{already_has(clash, other, spelling)} A line uses each pitch only once."
+    :repeat_of_deduced(other) =>
+      "{already_has(clash, other, spelling)} That one is forced by the ringed notes."
     :must_be(pitch, why) => "This cell has to be {spelling.write(pitch)}. {because(why, spelling)}"
     :leads_to_repeat(forced, other) => "Its intervals would force {located(forced, spelling)}. {already_has(forced, other, spelling)}"
     :odd_mirror(other) =>
