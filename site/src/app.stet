@@ -1,3 +1,5 @@
+import site
+import widgets/toasts
 import widgets/tooltips
 import ./editor
 import ./fragment_card { FragmentCard }
@@ -7,13 +9,16 @@ import ./notebook
 import ./partners_card { PartnersCard }
 import ./piano { Piano }
 import ./progress { Progress }
+import ./sharing
 import ./speaker { Speaker, WebAudio }
 import ./toolbar { Toolbar }
+
+const config = site.Config { base: "./" }
 
 with Speaker = WebAudio {}
 
 view Page() {
-  <div class="workbench">
+  <div class="workbench" on.paste={sharing.paste(event.text)}>
     <Toolbar/>
     <main>
       <section class="board" aria-label="Matrix and keyboard"><Matrix/><Piano/></section>
@@ -22,6 +27,7 @@ view Page() {
         if notebook.finished_row is some(row) { <PartnersCard row={row}/> } else { <Progress/> }
       </div>
     </main>
+    <toasts.ToastList/>
     <tooltips.Tooltips/>
   </div>
 }

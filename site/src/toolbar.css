@@ -2,3 +2,5 @@ header { display: flex; flex-wrap: wrap; align-items: center; gap: 0.5rem 1rem; 
 h1 { margin: 0 auto 0 0; font-size: 1.45rem; font-weight: 600; letter-spacing: -0.01em }
 h1 span { font-style: italic; font-weight: 400; color: var(--muted-foreground) }
 .tools { display: flex; flex-wrap: wrap; align-items: center; gap: 0.25rem }
+
+@media print { .tools, .segmented { display: none } }

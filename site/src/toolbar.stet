@@ -5,6 +5,7 @@ import ./editor
 import ./examples { Example }
 import ./notebook
 import ./pitch { Spelling }
+import ./sharing
 import ./sheet { Sheet }
 
 pub view Toolbar() {
@@ -17,6 +18,12 @@ pub view Toolbar() {
         for example in Example.all {
           <menus.MenuItem on.click={editor.open(example.sheet())}>{example.title}</menus.MenuItem>
         }
+      </menus.Menu>
+      <menus.Menu class="ghost">
+        view label() { "Share" <Icon name={icons.chevron_down}/> }
+        <menus.MenuItem on.click={sharing.copy_link()}>"Copy a link"</menus.MenuItem>
+        <menus.MenuItem on.click={sharing.copy_matrix()}>"Copy as a table"</menus.MenuItem>
+        <menus.MenuItem on.click={Window.print()}>"Print"</menus.MenuItem>
       </menus.Menu>
       <button
         class="ghost icon"

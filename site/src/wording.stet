@@ -1,5 +1,6 @@
 // The page's sentences about cells and notes. People count rows and columns from 1.
 import ./form { Form, Kind }
+import ./notation { Unreadable }
 import ./pitch { Pitch, Spelling }
 import ./reason { Because, Objection, Step }
 import ./row { Cell, Entry }
@@ -93,5 +94,12 @@ pub fn combinatoriality(kinds: [Kind]) -> Text {
     [] => "This row has only the partner that every row has, its own retrograde."
     [_, _, _] => "This row is all-combinatorial, since it has partners of all four kinds."
     else => "This row is combinatorial by {listed(kinds.map(kind => Text(kind.title)), "and")}."
+  }
+}
+
+pub fn unreadable(problem: Unreadable) -> Text {
+  match problem {
+    :not_a_note(word) => "“{word}” isn't a note."
+    :does_not_fit => "It would run off the grid from this cell."
   }
 }

@@ -1,0 +1,55 @@
+import test_tabs { open_tab }
+import ./page_helpers { labels, line, open_blank, opus_33a, square, type_at }
+
+with test_tabs
+
+test "a pasted row goes in at the cursor, as one step" {
+  tab = open_blank()
+  tab.click(square(3, 1))
+  tab.paste("Matrix", opus_33a)
+  expect line(tab, 3) == "B♭ F C B A G♭ D♭ E♭ G A♭ D E"
+  expect line(tab, 1) == "C G D D♭ B A♭ E♭ F A B♭ E G♭"
+  tab.click("Undo")
+  expect labels(tab, ".typed").is_empty()
+}
+
+test "a paste that's wrong or too long changes nothing, and says why" {
+  tab = open_blank()
+  tab.paste("Matrix", "C D H")
+  expect tab.is_visible("Nothing was pasted. “H” isn't a note.")
+  tab.click(square(1, 2))
+  tab.paste("Matrix", opus_33a)
+  expect tab.is_visible("Nothing was pasted. It would run off the grid from this cell.")
+  expect labels(tab, ".typed").is_empty()
+}
+
+test "a copied matrix is a table that can be pasted back" {
+  tab = open_tab("/")
+  tab.click("Share")
+  tab.click("Copy as a table")
+  table = tab.copied() else ""
+  expect table.lines()[1] == "E♭\tB♭\tF\tE\tD\tB\tG♭\tA♭\tC\tD♭\tG\tA"
+  tab.click("New matrix")
+  tab.paste("Matrix", table)
+  expect labels(tab, ".typed").size == 144 and tab.is_visible("2 forms fit with")
+}
+
+test "a link carries the typed notes, clashes and all, to another browser" {
+  tab = open_blank()
+  type_at(tab, 2, 11, "B B")
+  tab.click("Share")
+  tab.click("Copy a link")
+  expect (tab.copied() else "").ends_with("/?notes=1ab1bb")
+
+  friend = open_tab("/?notes=1ab1bb", browser: "friend")
+  expect labels(friend, ".clashing") == ["row 2, column 12: B, clashes"]
+  friend.click("Undo")
+  friend.reload()
+  expect line(friend, 1) == "B♭ F C B A G♭ D♭ E♭ G A♭ D E"
+}
+
+test "a damaged link leaves the sheet alone" {
+  tab = open_tab("/?notes=1a")
+  expect tab.is_visible("That link is damaged, so your own matrix is shown.")
+  expect line(tab, 1).starts_with("B♭ F C")
+}
