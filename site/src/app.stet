@@ -1,8 +1,10 @@
 import site
 import widgets/toasts
 import widgets/tooltips
+import ./commands
 import ./editor
 import ./fragment_card { FragmentCard }
+import ./help { Help }
 import ./inspector { Inspector }
 import ./matrix_view { Matrix }
 import ./notebook
@@ -18,7 +20,7 @@ const config = site.Config { base: "./" }
 with Speaker = WebAudio {}
 
 view Page() {
-  <div class="workbench" on.paste={sharing.paste(event.text)}>
+  <div class="workbench" on.keydown={commands.press(event)} on.paste={sharing.paste(event.text)}>
     <Toolbar/>
     <main>
       <section class="board" aria-label="Matrix and keyboard"><Matrix/><Piano/></section>
@@ -27,6 +29,7 @@ view Page() {
         if notebook.finished_row is some(row) { <PartnersCard row={row}/> } else { <Progress/> }
       </div>
     </main>
+    if commands.shows_help { <Help/> }
     <toasts.ToastList/>
     <tooltips.Tooltips/>
   </div>

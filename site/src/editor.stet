@@ -121,7 +121,6 @@ pub fn press(event: KeyEvent) -> Bool {
     "Enter" => go_to(moved(@trail.last() else @cursor, :down))
     " " | "," => space()
     "Backspace" => backspace()
-    "Escape" => go_to(@cursor)
     "Delete" => clear()
     else => return is_plain(event) and write(event.key)
   }

@@ -20,7 +20,12 @@ pub view Matrix() {
     aria-label="Matrix"
     aria-activedescendant="cell-{editor.cursor.row}-{editor.cursor.column}"
     class.searching={search.notes is not none}
-    on.keydown={if editor.press(event) { event.prevent_default() }}
+    on.keydown={
+      if editor.press(event) {
+        event.prevent_default()
+        event.stop_propagation()
+      }
+    }
   >
     <ColumnNames kind={:inversion}/>
     for line in 0..12 {

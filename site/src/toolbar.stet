@@ -1,6 +1,7 @@
 // The page's title, and the controls that act on the whole sheet.
 import icons { Icon }
 import widgets/menus
+import ./commands
 import ./editor
 import ./examples { Example }
 import ./notebook
@@ -25,24 +26,19 @@ pub view Toolbar() {
         <menus.MenuItem on.click={sharing.copy_matrix()}>"Copy as a table"</menus.MenuItem>
         <menus.MenuItem on.click={Window.print()}>"Print"</menus.MenuItem>
       </menus.Menu>
-      <button
-        class="ghost icon"
-        aria-label="Undo"
-        data-tip="Undo"
+      <Tool
+        label="Undo"
+        icon={icons.undo_2}
         disabled={not notebook.can_undo}
         on.click={notebook.step_back()}
-      >
-        <Icon name={icons.undo_2}/>
-      </button>
-      <button
-        class="ghost icon"
-        aria-label="Redo"
-        data-tip="Redo"
+      />
+      <Tool
+        label="Redo"
+        icon={icons.redo_2}
         disabled={not notebook.can_redo}
         on.click={notebook.step_forward()}
-      >
-        <Icon name={icons.redo_2}/>
-      </button>
+      />
+      <Tool label="Help" icon={icons.circle_help} on.click={commands.set_help(true)}/>
     </div>
     <div class="segmented" role="group" aria-label="Spelling">
       for spelling in Spelling.all {
@@ -55,4 +51,8 @@ pub view Toolbar() {
       }
     </div>
   </header>
+}
+
+view Tool(label: Str, icon: icons.Drawing, ...button) {
+  <button class="ghost icon" aria-label={label} data-tip={label} ...><Icon name={icon}/></button>
 }
