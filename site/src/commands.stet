@@ -38,7 +38,7 @@ fn run(action: Action) {
       player.stop()
       editor.go_to(editor.cursor)
     }
-    :undo => notebook.step_back()
+    :undo => editor.undo()
     :redo => notebook.step_forward()
     :help => @shows_help = true
   }

@@ -46,6 +46,13 @@ pub fn open(sheet: Sheet) {
   resume_at(Cell { row: 0, column: 0 })
 }
 
+// Undoing a single note takes the cursor back to it, ready for the note that was meant.
+pub fn undo() {
+  before = copy notebook.sheet
+  notebook.step_back()
+  if before.differences(notebook.sheet) is [cell] { go_to(cell) }
+}
+
 // Puts a note at the cursor, and moves on in reading order.
 pub fn enter(pitch: Pitch) {
   notebook.change(notebook.sheet.with_entry(Entry { cell: @cursor, pitch }))

@@ -69,6 +69,14 @@ test "a note and its accidental are one step for Undo" {
   expect line(tab, 1) == ". C E♭ . . . . . . . . ." and tab.is_disabled("Redo")
 }
 
+test "after Undo, the next note goes where the undone one was" {
+  tab = open_blank()
+  type_at(tab, 1, 2, "C D")
+  tab.click("Undo")
+  type_keys(tab, "E")
+  expect line(tab, 1) == ". C E . . . . . . . . ."
+}
+
 test "an accidental doesn't bring back a note that was undone" {
   tab = open_blank()
   type_at(tab, 1, 2, "C D")

@@ -10,10 +10,10 @@ pub fn read(text: Str, corner: Cell) -> List<Entry> {
   var entries = List<Entry>()
   for down, line in text.lines() {
     words = words_of(line)
-    has_numbers = words.any(word => word.to_int() is not none)
+    is_numeric = is_in_numbers(words)
     for across, word in words {
       if word is "" | "." { continue }
-      note = read_word(word, has_numbers) else fail Unreadable.not_a_note(word.first_bytes(20))
+      note = read_word(word, is_numeric) else fail Unreadable.not_a_note(word.first_bytes(20))
       cell = Cell.of(corner.row + down, corner.column + across) else fail Unreadable.does_not_fit
       entries.push(Entry { cell, pitch: note })
     }
@@ -28,6 +28,11 @@ fn words_of(line: Str) -> List<Text> {
   }
 
   line.replace(",", " ").words().list().map(word => Text(word))
+}
+
+fn is_in_numbers(words: [Text]) -> Bool {
+  others = words.filter(word => word.to_int() is none)
+  others.size < words.size and others.all(word => word is "" | "." | "t" | "T" | "e" | "E")
 }
 
 // Among numbers, theorists write 11 as "e".

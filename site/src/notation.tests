@@ -12,6 +12,7 @@ test "a spreadsheet's empty cells keep their places" {
 test "e is eleven among numbers, and the note E otherwise" {
   expect read("0 t e", cell(0, 0)).map(it => it.pitch) == [0, 10, 11]
   expect read("c d e", cell(0, 0)).map(it => it.pitch) == [0, 2, 4]
+  expect read("C 2 E", cell(0, 0)).map(it => it.pitch) == [0, 2, 4]
 }
 
 test "nothing is read from text that's wrong or too long" {

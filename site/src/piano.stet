@@ -15,10 +15,23 @@ pub view Piano() {
     <div class="keys" role="group" aria-label="Piano">
       for pitch in Row.chromatic().notes { <Key pitch={pitch}/> }
     </div>
-    <button class="erase" aria-label="Erase" on.click={editor.backspace()}>
+    <button
+      class="erase"
+      aria-label="Erase"
+      on.click={
+        editor.backspace()
+        return_focus(event)
+      }
+    >
       <Icon name={icons.eraser}/>"Erase"
     </button>
   </div>
+}
+
+// After a click, the arrows and Delete go on working in the grid. Someone who reached the piano by
+// keyboard stays there.
+fn return_focus(event: PointerEvent) {
+  if event.click_count > 0 and not event.touch { Window.focus("matrix") }
 }
 
 view Key(pitch: Pitch) {
@@ -35,6 +48,7 @@ view Key(pitch: Pitch) {
     on.click={
       player.strike(pitch)
       editor.enter(pitch)
+      return_focus(event)
     }
   >
     <span>{notebook.name(pitch)}</span>

@@ -52,7 +52,7 @@ test "the piano sounds a note, enters it, and lights the keys that fit next" {
   for name in ["A", "E♭", "C"] { tab.click("Enter {name}") }
   tab.click("Erase")
   expect heard() == [440, 311, 262] and line(tab, 1) == "A E♭ . . . . . . . . . ."
-  expect tab.texts(css(".key.would-clash")) == ["E♭", "A"]
+  expect tab.texts(css(".key.would-clash")) == ["E♭", "A"] and tab.is_focused("Matrix")
 
   // The note that's at the cursor would be replaced, so it doesn't count against itself.
   tab.click(square(1, 2))

@@ -1,6 +1,6 @@
 // What someone has typed. Deduced notes are never stored, so none can outlive its cause.
 import json { Json }
-import ./row { Cell, Entry }
+import ./row { Cell, Entry, all_cells }
 
 // The entries are oldest first, which decides who gives way in a clash.
 pub type Sheet { pub readonly entries: List<Entry> }
@@ -38,6 +38,12 @@ pub fn Sheet.with_entries(self, entries: [Entry]) -> Sheet {
   var sheet = self
   for entry in entries { sheet = sheet.with_entry(entry) }
   sheet
+}
+
+// The cells whose entries aren't the same in both sheets.
+pub fn Sheet.differences(self, other: Sheet) -> List<Cell> {
+  changed = (@entries + other.entries).filter(it => @entries.has(it) != other.entries.has(it))
+  all_cells().filter(cell => changed.any(it => it.cell == cell))
 }
 
 // Puts an entry ahead of all the others, so that it can't lose a clash.

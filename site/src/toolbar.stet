@@ -30,7 +30,7 @@ pub view Toolbar() {
         label="Undo"
         icon={icons.undo_2}
         disabled={not notebook.can_undo}
-        on.click={notebook.step_back()}
+        on.click={editor.undo()}
       />
       <Tool
         label="Redo"
