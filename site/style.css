@@ -32,7 +32,7 @@ html, body { background: var(--paper) }
 /* The board is as large as it can be while it and its keyboard fit the window. */
 .workbench > main {
   display: grid;
-  grid-template-columns: clamp(26rem, min(100dvh - 11.5rem, 54vw), 48rem) minmax(0, 1fr);
+  grid-template-columns: clamp(26rem, min(100dvh - 9rem, 54vw), 48rem) minmax(0, 1fr);
   align-items: start;
   gap: 1rem 2rem;
 }
@@ -61,3 +61,8 @@ html, body { background: var(--paper) }
 .panel h2 { margin: 0; font: 600 1.3rem var(--font-heading) }
 .panel h2 small { font: 400 0.85rem var(--font-sans); color: var(--muted-foreground) }
 .panel p { margin: 0 }
+
+@media print {
+  :root { --paper: #fff; print-color-adjust: exact }
+  .panel { break-inside: avoid }
+}

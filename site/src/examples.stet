@@ -1,6 +1,6 @@
 // Sheets to start from.
 import ./notation
-import ./row { Cell }
+import ./row { Cell, Row }
 import ./sheet { Sheet }
 
 pub table Example | title: Str                        | notes: Str {
@@ -36,4 +36,9 @@ pub fn Example.sheet(self) -> Sheet {
   }
 
   Sheet().with_entries(entries)
+}
+
+// The piece that this row comes from, if it's one of the examples.
+pub fn source_of(row: Row) -> Example? {
+  Example.all.first_where(example => example.sheet().entries.map(it => it.pitch) == row.notes[..])
 }

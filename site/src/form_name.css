@@ -9,7 +9,7 @@
 }
 
 .prime { grid-template-columns: 1fr 2.2fr }
-.inversion { grid-template-rows: auto 4cqw }
+.inversion { grid-template-rows: auto 4.6cqw }
 
 button {
   display: grid;
@@ -19,7 +19,7 @@ button {
   padding: 0;
   border-radius: 0.9cqw;
   color: var(--muted-foreground);
-  font-size: max(2.15cqw, 0.62rem);
+  font: max(2.3cqw, 0.65rem) var(--font-heading);
   white-space: nowrap;
 }
 

@@ -5,3 +5,5 @@
 [role=alert] { display: grid; gap: inherit }
 h2 :global(svg) { margin-inline-end: 0.4rem; vertical-align: -0.1em }
 .row { --gap: 0.5rem }
+
+@media print { .inspector:not(.has-clash), .row { display: none } }

@@ -35,8 +35,8 @@ view CellStory() {
     :typed(pitch) | :clashing(pitch) => {
       <h2>"{notebook.name(pitch)} is typed " <small>"in {@place}"</small></h2>
       <p>
-        "Bold notes were typed, and the rest follow from them. Click one of those to see why, drag "
-        "along a few notes to find them elsewhere, or click a name at the edge to hear that form."
+        "Type into any cell, and the page fills in what your notes force. Click a filled-in note to "
+        "see why, drag along a few to find them elsewhere, or click a name at the edge to hear it."
       </p>
     }
     :blank => {

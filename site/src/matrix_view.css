@@ -34,8 +34,16 @@
   font-weight: 700;
 }
 
-.matrix:not(.searching) .cursor span { position: relative; outline: 2px solid var(--muted-foreground); outline-offset: 1px }
-.matrix:not(.searching):focus-within .cursor span { outline: 3px solid var(--foreground) }
+@media screen {
+  .matrix:not(.searching) .cursor span {
+    position: relative;
+    z-index: 1;
+    outline: 2px solid var(--muted-foreground);
+    outline-offset: 1px;
+  }
+
+  .matrix:not(.searching):focus-within .cursor span { outline: 3px solid var(--foreground) }
+}
 
 .cause span { box-shadow: inset 0 0 0 2px var(--foreground), inset 0 0 0 4px var(--paper); border-radius: 50% }
 

@@ -1,7 +1,7 @@
 .partners { container-type: inline-size }
 .pictures { display: grid; grid-template-columns: 3.2fr 1fr; place-items: center; gap: 0.25rem 1rem }
 select { width: auto }
-header select { font-weight: 600 }
+header select { margin-inline-end: auto; font-weight: 600 }
 ul { display: grid; gap: 0.15rem; margin: -0.35rem 0 0; padding: 0; list-style: none }
 
 .line {
@@ -41,6 +41,10 @@ footer {
 }
 
 footer label { display: flex; align-items: center; gap: 0.6rem }
+
+.source { font: italic 0.95rem var(--font-heading); color: var(--muted-foreground) }
+
+@media print { footer, .line > :global(button:not(.show)) { display: none } }
 
 @container (width < 28rem) {
   .pictures { grid-template-columns: 1fr }

@@ -1,5 +1,6 @@
 // The card that lists the forms whose first halves complete the chosen form's.
 import ./dial { Dial }
+import ./examples
 import ./form { Form, all_forms }
 import ./fragment { Span }
 import ./naming { Numbering }
@@ -21,6 +22,7 @@ pub view PartnersCard(row: Row) {
         if @count == 1 { "1 form fits with" } else { "{@count} forms fit with" }
       </h2>
       <FormPicker/>
+      if examples.source_of(row) is some(example) { <cite class="source">{example.title}</cite> }
     </header>
     <p>
       "Either first half supplies the six pitches that the other lacks. "

@@ -11,6 +11,7 @@ fn summary(tab: BrowserTab) -> Text { tab.texts(css(".partners > p")).join("") }
 test "Op. 33a is listed with its two partners, and their notes" {
   tab = open_tab("/")
   expect tab.is_visible("2 forms fit with") and partner_names(tab) == "I3 R10"
+  expect tab.texts(css("cite")) == ["Schoenberg, Piano Piece Op. 33a"]
   expect summary(tab).ends_with("This row is combinatorial by inversion.")
   expect tab.texts(css(".chosen .notes span")).join(" ") == "B♭ F C B A G♭ D♭ E♭ G A♭ D E"
   expect tab.texts(css("li .notes span")).join(" ")
@@ -28,6 +29,7 @@ test "a plain row fits only its retrograde" {
   tab = open_blank()
   type_keys(tab, "0 1 2 3 5 6 4 7 8 9 10")
   expect tab.is_visible("1 form fits with") and partner_names(tab) == "R0"
+  expect tab.count(css("cite")) == 0
   expect summary(tab).ends_with("its own retrograde.")
 }
 

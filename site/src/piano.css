@@ -36,4 +36,5 @@
 
 .erase { flex-direction: column; gap: 0.2rem; height: auto; padding-inline: 0.7rem; font-size: 0.8rem }
 
+@container (width < 28rem) { .piano { margin-inline: 0 } }
 @media print { .piano { display: none } }

@@ -26,8 +26,8 @@ pub view Progress() {
       </p>
     } else {
       <p class="muted">
-        "Type notes anywhere. Three corners of a rectangle force the fourth, and one note fills the "
-        "diagonal. When just one row fits, the forms that go with it appear here."
+        "Type notes anywhere. Three corners of a rectangle force the fourth, and the diagonal is "
+        "all one note. When just one row fits, the forms that go with it appear here."
       </p>
       <div>
         <button on.click={finish()}><Icon name={icons.dices}/>"Finish it at random"</button>

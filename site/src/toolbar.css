@@ -3,4 +3,10 @@ h1 { margin: 0 auto 0 0; font-size: 1.45rem; font-weight: 600; letter-spacing: -
 h1 span { font-style: italic; font-weight: 400; color: var(--muted-foreground) }
 .tools { display: flex; flex-wrap: wrap; align-items: center; gap: 0.25rem }
 
+@media (width < 36rem) {
+  header { justify-content: space-between; gap: 0.4rem }
+  h1, h1 + .tools { width: 100% }
+  h1 { font-size: 1.3rem }
+}
+
 @media print { .tools, .segmented { display: none } }

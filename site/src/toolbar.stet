@@ -26,6 +26,8 @@ pub view Toolbar() {
         <menus.MenuItem on.click={sharing.copy_matrix()}>"Copy as a table"</menus.MenuItem>
         <menus.MenuItem on.click={Window.print()}>"Print"</menus.MenuItem>
       </menus.Menu>
+    </div>
+    <div class="tools">
       <Tool
         label="Undo"
         icon={icons.undo_2}
