@@ -1,19 +1,19 @@
 import site
 import widgets/toasts
 import widgets/tooltips
-import ./commands
-import ./editor
-import ./fragment_card { FragmentCard }
-import ./help { Help }
-import ./inspector { Inspector }
-import ./matrix_view { Matrix }
-import ./notebook
-import ./partners_card { PartnersCard }
-import ./piano { Piano }
-import ./progress { Progress }
-import ./sharing
-import ./speaker { Speaker, WebAudio }
-import ./toolbar { Toolbar }
+import ./state/commands
+import ./state/editor
+import ./state/notebook
+import ./state/sharing
+import ./state/speaker { Speaker, WebAudio }
+import ./views/fragment_card { FragmentCard }
+import ./views/help { Help }
+import ./views/inspector { Inspector }
+import ./views/matrix_view { Matrix }
+import ./views/partners_card { PartnersCard }
+import ./views/piano { Piano }
+import ./views/progress { Progress }
+import ./views/toolbar { Toolbar }
 
 const config = site.Config { base: "./" }
 

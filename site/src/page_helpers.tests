@@ -1,5 +1,5 @@
 import test_tabs { BrowserTab, css, open_tab }
-import ./speaker { Speaker, Tone }
+import ./state/speaker { Speaker, Tone }
 
 pub const opus_33a = "Bb F C B A F# C# D# G Ab D E"
 

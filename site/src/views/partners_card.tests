@@ -1,6 +1,6 @@
 import test_tabs { BrowserTab, css, open_tab, wait }
-import ./page_helpers { Listener, heard, labels, open_blank, type_at, type_keys }
-import ./speaker { Speaker }
+import ../page_helpers { Listener, heard, labels, open_blank, type_at, type_keys }
+import ../state/speaker { Speaker }
 
 with test_tabs, Speaker = Listener {}
 

@@ -1,5 +1,5 @@
 import test_tabs { css, open_tab, wait }
-import ./page_helpers { Listener, heard, labels, line, open_blank, square, type_at }
+import ../page_helpers { Listener, heard, labels, line, open_blank, square, type_at }
 
 with test_tabs, Speaker = Listener {}
 

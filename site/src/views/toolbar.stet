@@ -1,13 +1,13 @@
 // The page's title, and the controls that act on the whole sheet.
 import icons { Icon }
 import widgets/menus
-import ./commands
-import ./editor
-import ./examples { Example }
-import ./notebook
-import ./pitch { Spelling }
-import ./sharing
-import ./sheet { Sheet }
+import ../rules/examples { Example }
+import ../rules/pitch { Spelling }
+import ../rules/sheet { Sheet }
+import ../state/commands
+import ../state/editor
+import ../state/notebook
+import ../state/sharing
 
 pub view Toolbar() {
   <header>

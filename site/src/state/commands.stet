@@ -1,7 +1,7 @@
 // The keys that work anywhere on the page.
 import widgets/shortcuts { Command }
+import ../rules/fragment { Span }
 import ./editor
-import ./fragment { Span }
 import ./notebook
 import ./pairing
 import ./player { Piece }

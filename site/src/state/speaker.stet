@@ -1,6 +1,6 @@
 // Synthesized tones. They're behind a port so that a test can hear what the page plays.
 import browser
-import ./pitch { Pitch }
+import ../rules/pitch { Pitch }
 
 // A second voice is an octave lower and a little to one side, so that the ear can follow both.
 pub table Voice | lowest_key: Int | pan: F64 {

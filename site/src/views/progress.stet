@@ -1,9 +1,9 @@
 // The card that says how far an unfinished matrix has got.
 import icons { Icon }
-import ./completion
-import ./editor
-import ./notebook
-import ./row { all_cells }
+import ../rules/completion
+import ../rules/row { all_cells }
+import ../state/editor
+import ../state/notebook
 
 pub view Progress() {
   live known = all_cells().count(cell => notebook.solution.note(cell) is not none)

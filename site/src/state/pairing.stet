@@ -1,7 +1,7 @@
 // The form that's being matched, and which of its partners is being looked at.
-import ./form { Form }
+import ../rules/form { Form }
+import ../rules/partners
 import ./notebook
-import ./partners
 
 pub var chosen = form.top_row
 var preferred: Form? = none

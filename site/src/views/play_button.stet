@@ -1,5 +1,5 @@
 import icons { Icon }
-import ./player { Piece }
+import ../state/player { Piece }
 
 // Plays a piece, or stops it if it's playing. `name` says what the piece is.
 pub view PlayButton(piece: Piece, name: Text, on.press, children: view(), ...button) {

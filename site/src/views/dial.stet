@@ -1,10 +1,10 @@
 // The twelve pitches round a clock face, where two first halves can be seen to interlock.
 import math { tau }
-import ./form { Form }
-import ./notebook
-import ./pitch { Pitch }
-import ./player
-import ./row { Row }
+import ../rules/form { Form }
+import ../rules/pitch { Pitch }
+import ../rules/row { Row }
+import ../state/notebook
+import ../state/player
 
 const radius = 50.0
 

@@ -1,12 +1,12 @@
 // The cursor and the selection, and what the keys do to the sheet.
 import extra/data_table/cells
-import ./form
-import ./fragment { Span }
+import ../rules/form
+import ../rules/fragment { Span }
+import ../rules/pitch { Pitch }
+import ../rules/row { Cell, Entry }
+import ../rules/sheet { Sheet }
 import ./notebook
 import ./pairing
-import ./pitch { Pitch }
-import ./row { Cell, Entry }
-import ./sheet { Sheet }
 
 // A note goes in at its first key. This lets the next key turn that E into E♭, or that 1 into 11.
 data Word { text: Text, cell: Cell, before: Sheet, after: Sheet }

@@ -1,11 +1,11 @@
 // One octave of keys, for entering notes without a keyboard.
 import icons { Icon }
-import ./editor
-import ./inquiry
-import ./notebook
-import ./pitch { Pitch }
-import ./player
-import ./row { Row }
+import ../rules/pitch { Pitch }
+import ../rules/row { Row }
+import ../state/editor
+import ../state/inquiry
+import ../state/notebook
+import ../state/player
 
 // Where each key begins, in quarters of a white key.
 const left_edges = [0, 3, 4, 7, 8, 12, 15, 16, 19, 20, 23, 24]

@@ -1,9 +1,9 @@
 // The card that lists where the selected fragment occurs.
-import ./editor
-import ./fragment { Span }
-import ./notebook
+import ../rules/fragment { Span }
+import ../state/editor
+import ../state/notebook
+import ../state/search
 import ./play_button { PlayButton }
-import ./search
 
 pub view FragmentCard() {
   <section class="panel fragment" aria-label="Fragment">

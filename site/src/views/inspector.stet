@@ -1,13 +1,13 @@
 // The card that explains a clash, or the cell at the cursor.
 import icons { Icon }
-import ./dispute
-import ./editor
-import ./inquiry
-import ./notebook
-import ./reason { ClashReason }
-import ./row { Entry }
-import ./sheet { Sheet }
-import ./wording
+import ../rules/dispute
+import ../rules/reason { ClashReason }
+import ../rules/row { Entry }
+import ../rules/sheet { Sheet }
+import ../rules/wording
+import ../state/editor
+import ../state/inquiry
+import ../state/notebook
 
 pub view Inspector() {
   <section

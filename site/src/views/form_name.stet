@@ -1,9 +1,9 @@
 // A form's name at the edge of the grid, which plays that form and chooses it for matching.
-import ./form { Form }
-import ./fragment { Span }
-import ./notebook
-import ./pairing
-import ./player
+import ../rules/form { Form }
+import ../rules/fragment { Span }
+import ../state/notebook
+import ../state/pairing
+import ../state/player
 
 pub view FormName(form: Form) {
   live number = notebook.form_number(form)

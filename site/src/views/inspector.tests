@@ -1,5 +1,5 @@
 import test_tabs { css }
-import ./page_helpers {
+import ../page_helpers {
   cursor, explanation, labels, line, open_blank, opus_33a, square, type_at, type_keys,
 }
 

@@ -1,5 +1,5 @@
 import test_tabs { css, open_tab }
-import ./page_helpers { cursor, line, open_blank, opus_33a, square, type_at, type_keys }
+import ../page_helpers { cursor, line, open_blank, opus_33a, square, type_at, type_keys }
 
 with test_tabs
 

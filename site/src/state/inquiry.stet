@@ -1,10 +1,10 @@
 // What the page is explaining just now: a clash if there is one, or else the cursor's cell.
+import ../rules/pitch { Pitch }
+import ../rules/reason
+import ../rules/row { Entry }
+import ../rules/solution { judge }
 import ./editor
 import ./notebook
-import ./pitch { Pitch }
-import ./reason
-import ./row { Entry }
-import ./solution { judge }
 
 pub live clashes = notebook.solution.verdict.clashes
 live accepted = notebook.solution.verdict.accepted

@@ -1,5 +1,5 @@
 import test_tabs { open_tab }
-import ./page_helpers { labels, line, open_blank, opus_33a, square, type_at }
+import ../page_helpers { labels, line, open_blank, opus_33a, square, type_at }
 
 with test_tabs
 

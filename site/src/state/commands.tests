@@ -1,5 +1,5 @@
 import test_tabs { css, open_tab, role, wait }
-import ./page_helpers { Listener, heard, line, open_blank, type_at, type_keys }
+import ../page_helpers { Listener, heard, line, open_blank, type_at, type_keys }
 import ./speaker { Speaker }
 
 with test_tabs, Speaker = Listener {}

@@ -1,6 +1,6 @@
 import widgets/dialog
 import widgets/shortcuts
-import ./commands
+import ../state/commands
 
 pub view Help() {
   <dialog.Dialog class="help" aria-label="How it works" on.close={commands.set_help(false)}>

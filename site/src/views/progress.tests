@@ -1,5 +1,5 @@
 import test_tabs { css, open_tab }
-import ./page_helpers { line, open_blank, type_at, type_keys }
+import ../page_helpers { line, open_blank, type_at, type_keys }
 
 with test_tabs
 

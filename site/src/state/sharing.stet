@@ -3,12 +3,12 @@ import browser
 import router
 import extra/data_table/clipboard_text
 import widgets/toasts
+import ../rules/link
+import ../rules/notation
+import ../rules/row { Cell }
+import ../rules/wording
 import ./editor
-import ./link
-import ./notation
 import ./notebook
-import ./row { Cell }
-import ./wording
 
 pub fn paste(text: Str) {
   entries = notation.read(text, editor.cursor) catch problem {

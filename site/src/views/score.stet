@@ -1,9 +1,9 @@
 // A pair of forms on two staves, at the pitches that they're played at.
-import ./engraving { Head }
-import ./form { Form }
-import ./notebook
-import ./player
-import ./row { Row }
+import ../rules/engraving { Head }
+import ../rules/form { Form }
+import ../rules/row { Row }
+import ../state/notebook
+import ../state/player
 
 // `c_height` is how far the C of the voice's octave is below the top line. Lines are 8 apart.
 table Clef | top: Int | c_height: Int | tone: Literal {

@@ -1,5 +1,5 @@
 import test_tabs { BrowserTab, css, open_tab }
-import ./page_helpers { labels, line, open_blank, square, type_at }
+import ../page_helpers { labels, line, open_blank, square, type_at }
 
 with test_tabs
 

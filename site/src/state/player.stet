@@ -1,9 +1,9 @@
 // Plays notes from the matrix, and keeps track of which are sounding.
-import ./form { Form }
-import ./fragment { Span }
+import ../rules/form { Form }
+import ../rules/fragment { Span }
+import ../rules/pitch { Pitch }
+import ../rules/row { Cell }
 import ./notebook
-import ./pitch { Pitch }
-import ./row { Cell }
 import ./speaker { Speaker, Voice }
 
 pub type Piece = solo(Span) | duet(upper: Form, lower: Form)

@@ -1,17 +1,17 @@
 // The card that lists the forms whose first halves complete the chosen form's.
+import ../rules/examples
+import ../rules/form { Form, all_forms }
+import ../rules/fragment { Span }
+import ../rules/naming { Numbering }
+import ../rules/partners
+import ../rules/row { Row }
+import ../rules/wording
+import ../state/notebook
+import ../state/pairing
+import ../state/player
 import ./dial { Dial }
-import ./examples
-import ./form { Form, all_forms }
-import ./fragment { Span }
-import ./naming { Numbering }
-import ./notebook
-import ./pairing
-import ./partners
 import ./play_button { PlayButton }
-import ./player
-import ./row { Row }
 import ./score { Score }
-import ./wording
 
 pub view PartnersCard(row: Row) {
   live count = pairing.matches.size

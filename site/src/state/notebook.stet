@@ -1,13 +1,13 @@
 // The sheet that's being worked on, which is saved in the browser, and all that follows from it.
 import storage
 import extra/undo
-import ./examples { Example }
-import ./form { Form }
-import ./naming { Numbering }
-import ./pitch { Pitch, Spelling }
-import ./sheet { Sheet }
-import ./solution { solve }
-import ./wording
+import ../rules/examples { Example }
+import ../rules/form { Form }
+import ../rules/naming { Numbering }
+import ../rules/pitch { Pitch, Spelling }
+import ../rules/sheet { Sheet }
+import ../rules/solution { solve }
+import ../rules/wording
 
 var history = undo.History<Sheet>.new()
 

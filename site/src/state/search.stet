@@ -1,6 +1,6 @@
 // Where else the selected fragment occurs.
+import ../rules/fragment { Span }
 import ./editor
-import ./fragment { Span }
 import ./notebook
 
 pub var is_any_order = false

@@ -1,14 +1,14 @@
 // The twelve-by-twelve grid, with each form's name at the edge where that form begins.
-import ./editor
-import ./form { Form, Kind }
+import ../rules/form { Form, Kind }
+import ../rules/row { Cell }
+import ../rules/wording
+import ../state/editor
+import ../state/inquiry
+import ../state/notebook
+import ../state/player
+import ../state/search
 import ./form_name { FormName }
-import ./inquiry
-import ./notebook
 import ./outlines { Outlines }
-import ./player
-import ./row { Cell }
-import ./search
-import ./wording
 
 pub view Matrix() {
   <div

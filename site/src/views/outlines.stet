@@ -1,8 +1,8 @@
 // The loops that are drawn over the grid. One unit of the drawing is one cell.
-import ./editor
-import ./fragment { Span }
-import ./pairing
-import ./search
+import ../rules/fragment { Span }
+import ../state/editor
+import ../state/pairing
+import ../state/search
 
 pub view Outlines() {
   <svg viewBox="0 0 12 12" aria-hidden="true">
