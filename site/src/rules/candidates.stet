@@ -51,6 +51,8 @@ pub fn Candidates.allows(self, entry: Entry) -> Bool {
 
 // The notes that the rows have in this cell, from C up.
 pub fn Candidates.choices(self, cell: Cell) -> List<Pitch> {
+  claim every pitch: Pitch { result.has(pitch) == @allows(Entry { cell, pitch }) }
+
   Row.chromatic().notes.filter(pitch => @allows(Entry { cell, pitch }))
 }
 

@@ -38,6 +38,7 @@ pub fn Span.between(from: Cell, to: Cell) -> Span? {
 // The span's notes, unless one of its cells is blank or clashes.
 pub fn Span.notes(self, solution: Solution) -> List<Pitch>? {
   claim if result is some(notes) { spells(solution, self, notes) }
+  claim (result is none) == any step in @first..=@last { solution.note(@form.cell(step)) is none }
 
   var notes = List<Pitch>()
   for step in @first..@last + 1 { notes.push(try solution.note(@form.cell(step))) }

@@ -129,6 +129,13 @@ pub proof fn notes_need_their_entries(entries: [Entry], cell: Cell) {
   claim if solution.note(cell) is some(pitch) { forces(entries, cell, pitch) }
 }
 
+// A cell that nobody has typed in is filled whenever the entries that count force its note.
+pub proof fn forced_notes_are_filled(entries: [Entry], cell: Cell, pitch: Pitch) {
+  require every entry in entries { entry.cell != cell }
+  require forces(judge(entries).accepted, cell, pitch)
+  claim solve(entries).mark(cell) == :deduced(pitch)
+}
+
 // With every entry cleared, nothing is left.
 pub proof fn no_entries_leave_no_notes(cell: Cell) {
   claim solve([]).mark(cell) == :blank
