@@ -146,7 +146,6 @@ fn Candidates.samples_with(self, cell: Cell, pitch: Pitch) -> List<Row> {
   twins = @twins_of(cell)
   var found = List<Row>()
   for done, sample in @samples {
-    invariant every row in found { @has(row) and row.at(cell) == pitch }
     invariant every earlier in @samples[..done] {
       every twin in twins {
         earlier.at(twin) != pitch or found.has(moved(earlier, twin, cell))

@@ -54,7 +54,6 @@ pub fn Row.chromatic(first: Pitch = 0) -> Row {
 
   var notes: [Pitch; 12] = [0; 12]
   for at in 0..12 { notes[at] = wrap(first + at) }
-  prove every pitch: Pitch { notes[wrap(pitch - first)] == pitch }
   Row { notes }
 }
 

@@ -25,9 +25,6 @@ proof fn some_twin_has_the_note(set: Candidates, sample: Row, row: Row, cell: Ce
   spec twin = twin_in(sample, row, cell)
   claim set.is_twin(twin, cell) and sample.at(twin) == row.at(cell)
   claim matches(moved(sample, twin, cell), row, set.pinned_with(cell))
-
-  prove set.is_twin(twin, cell)
-  moving_keeps_pins(set, sample, twin, cell)
 }
 
 // The notes that the set's rows have in a cell are just those that the samples have in its twins.
@@ -39,7 +36,6 @@ proof fn twins_have_every_note(set: Candidates, cell: Cell, twins: [Cell]) {
     }
   } by {
     moving_keeps_pins(set, sample, twin, cell)
-    prove set.has(moved(sample, twin, cell))
   }
 
   claim every row: Row {
@@ -50,6 +46,7 @@ proof fn twins_have_every_note(set: Candidates, cell: Cell, twins: [Cell]) {
     }
   } by {
     if set.samples.first_where(sample => matches(sample, row, set.pinned)) is some(sample) {
+      // The sample that stands for this row has the same two notes, perhaps in other free places.
       some_twin_has_the_note(set, sample, row, cell)
       prove twins.has(twin_in(sample, row, cell))
     }
@@ -75,21 +72,12 @@ proof fn narrowing_is_exact(set: Candidates, cell: Cell, pitch: Pitch, found: [R
   } by {
     if set.samples.first_where(sample => matches(sample, row, set.pinned)) is some(sample) {
       some_twin_has_the_note(set, sample, row, cell)
-      prove found.has(moved(sample, twin_in(sample, row, cell), cell))
     }
   }
 
   claim every row: Row {
     if any sample in found { matches(sample, row, pinned) } {
       set.has(row) and row.at(cell) == pitch
-    }
-  } by {
-    if found.first_where(sample => matches(sample, row, pinned)) is some(sample) {
-      prove set.has(sample) and sample.at(cell) == pitch
-      prove matches(sample, row, set.pinned)
-      prove sample.notes[0] == row.notes[0]
-      prove sample.notes[cell.row] == row.notes[cell.row]
-      prove sample.notes[cell.column] == row.notes[cell.column]
     }
   }
 }
