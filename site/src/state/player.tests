@@ -43,6 +43,9 @@ test "a fragment is played the way that it was selected" {
   for _ in 0..2 { tab.press("shift+left") }
   tab.click("Play the fragment")
   expect tab.is_visible("Stop the fragment")
+
+  // The fragment lies in R10, which is in the list of partners, so its note lights there too.
+  expect tab.texts(css(".notes .sounding")) == ["A"]
   wait(5s)
   expect heard() == [440, 494, 262] and tab.is_visible("Play the fragment")
 }

@@ -91,3 +91,15 @@ test "each form's name is at the edge where it begins" {
   expect columns[..3] == ["I10", "I5", "I0"] and columns[12..15] == ["RI10", "RI5", "RI0"]
   expect tab.texts(css("[role=rowheader]"))[..4] == ["P10", "R10", "P3", "R3"]
 }
+
+test "Shift and a click select too, and the rings give way to the loops" {
+  tab = open_webern()
+  tab.click(square(10, 10))
+  expect tab.count(css(".cause")) == 1
+  tab.key_down("shift")
+  tab.click(square(12, 10))
+  tab.key_up("shift")
+  expect heading(tab) == "B B♭ D occurs in 4 places" and tab.count(css(".cause")) == 0
+  expect tab.count(css(".loop.backward[transform*='rotate(180 ']")) == 1
+  expect tab.count(css(".loop.forward[transform*='rotate(90 ']")) == 1
+}

@@ -91,3 +91,17 @@ test "several clashes are visited in turn" {
   tab.click("Next of 2 clashes")
   expect explanation(tab)[0] == "D clashes in row 1, column 5"
 }
+
+test "a rising interval, a line's last note and a longer argument each get their words" {
+  tab = open_blank()
+  type_keys(tab, "C C# D D# E F F# G G# A A#")
+  expect explanation(tab)[1] == "It's the only pitch that this row hasn't used."
+  tab.click(square(2, 3))
+  expect explanation(tab)[1].contains("row 1 goes D♭ to D, up 1 semitone. Row 2 must")
+  tab.click(square(5, 12))
+  expect explanation(tab)[1].starts_with("Taken together, the intervals")
+  tab.click("New matrix")
+  tab.paste("Matrix", "0 1 2 3 4 5 6 7 8 9 10".replace(" ", "\n"))
+  tab.click(square(12, 1))
+  expect explanation(tab)[1] == "It's the only pitch that this column hasn't used."
+}

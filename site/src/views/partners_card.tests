@@ -47,6 +47,9 @@ test "any form can be matched, from the list or from the grid's edge" {
   expect partner_names(tab) == "I5 R0"
   tab.click("Hear RI3")
   expect partner_names(tab) == "I3 R10" and tab.texts(css(".chosen b")) == ["RI3"]
+  tab.click("Examples")
+  tab.click("Berg, Lyric Suite")
+  expect tab.texts(css(".chosen b")) == ["P5"]
 }
 
 test "the grid outlines the first halves of the pair that's picked" {
@@ -71,6 +74,7 @@ test "a pair is played together, at the tempo, with a breath between its halves"
   wait(1500ms)
   expect labels(tab, ".sounding") == ["row 1, column 2: F, typed", "row 2, column 8: A♭, deduced"]
   expect tab.texts(css(".notes .sounding")) == ["F", "A♭"]
+  expect tab.texts(css(".dial .sounding")) == ["F", "A♭"]
   wait(5s)
   expect heard() == [466, 156, 349, 208, 262, 139, 494, 147, 440, 165, 370, 196]
   wait(7s)

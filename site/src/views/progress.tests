@@ -40,3 +40,12 @@ test "an example replaces the sheet, and the keys go back to the grid" {
   expect line(tab, 1) == "G B♭ D G♭ A C E A♭ B D♭ E♭ F" and tab.count(css(".cell.typed")) == 12
   expect tab.is_focused("Matrix")
 }
+
+test "the bar shows the typed and the deduced shares of the grid" {
+  tab = open_blank()
+  type_keys(tab, "C E G")
+  tab.reload()  // The bar then starts at its full width, with no transition to wait for.
+  cell_width = tab.bounding_box(css(".bar")).width / 144.0
+  shares = tab.bounding_boxes(css(".bar div"))
+  expect shares.map(box => (box.width / cell_width).round()) == [3.0, 15.0]
+}
