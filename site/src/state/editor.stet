@@ -102,6 +102,12 @@ fn space() {
   if @word is none { go_to(@cursor.next()) } else { @word = none }
 }
 
+// A comma can't be extended into a note, and leaves the word open so that a space won't skip a
+// cell.
+fn comma() {
+  if edit @word is some(last) { last.text.add(",") }
+}
+
 fn moved(from: Cell, move: cells.Move) -> Cell {
   corner = cells.Cell { line: 11, column: 11 }
   to = cells.Cell { line: from.row, column: from.column }.after(move, corner, 6)
@@ -126,7 +132,8 @@ pub fn press(event: KeyEvent) -> Bool {
   match event.key {
     // Enter goes below the note that was just typed, so that a column is as easy to type as a row.
     "Enter" => go_to(moved(@trail.last() else @cursor, :down))
-    " " | "," => space()
+    " " => space()
+    "," => comma()
     "Backspace" => backspace()
     "Delete" => clear()
     else => return is_plain(event) and write(event.key)

@@ -41,6 +41,12 @@ test "other keys write nothing, and a spare space skips a cell" {
   expect line(tab, 1) == ". C . D . . . . . . . ."
 }
 
+test "commas separate notes, with or without a space" {
+  tab = open_blank()
+  type_at(tab, 1, 2, "c, a,b, d")
+  expect line(tab, 1) == ". C A B D . . . . . . ."
+}
+
 test "Enter types down a column, and the arrows stop at the edge" {
   tab = open_blank()
   type_at(tab, 11, 1, "C")
