@@ -43,7 +43,12 @@ pub fn Form.cell(self, step: Position) -> Cell {
   }
 }
 
-pub fn Form.reversed(self) -> Form { Form { kind: @kind.reversed(), line: @line } }
+pub fn Form.reversed(self) -> Form {
+  claim every step: Position { result.cell(step) == @cell(11 - step) }
+  claim result.kind.is_backward() != @kind.is_backward()
+
+  Form { kind: @kind.reversed(), line: @line }
+}
 
 // The cell whose note gives the form its number. A backward form takes the number of the form that
 // it reverses, so R4 ends where P4 begins.
@@ -66,4 +71,34 @@ pub fn Form.step_of(self, row: Row, pitch: Pitch) -> Position {
   source = if @kind.is_across() { pitch + own - first } else { first + own - pitch }
   forward = row.position_of(wrap(source))
   if @kind.is_backward() { 11 - forward } else { forward }
+}
+
+spec fn notes_of(row: Row, kind: Kind, line: Position) -> [Pitch] { Form { kind, line }.notes(row) }
+
+// These say what the four kinds are, as a textbook would, with no mention of cells. Each note of a
+// prime is as far above its first note as the row's is, and each of an inversion is as far below.
+pub proof fn primes_shift_and_inversions_mirror(row: Row, line: Position, step: Position) {
+  spec rise = row.notes[step] - row.notes[0]
+  claim notes_of(row, :prime, line)[step] == wrap(notes_of(row, :prime, line)[0] + rise)
+  claim notes_of(row, :inversion, line)[step] == wrap(notes_of(row, :inversion, line)[0] - rise)
+  claim top_row.notes(row)[step] == row.notes[step]
+}
+
+// R is P backward, and RI is I backward.
+pub proof fn retrogrades_run_backward(row: Row, line: Position, step: Position) {
+  claim notes_of(row, :retrograde, line)[step] == notes_of(row, :prime, line)[11 - step]
+  claim notes_of(row, :retrograde_inversion, line)[step]
+    == notes_of(row, :inversion, line)[11 - step]
+}
+
+// No shift of the row is missing from the 48. Each kind can begin on any pitch, in just one line.
+pub proof fn each_kind_begins_once_on_each_pitch(row: Row, kind: Kind, pitch: Pitch) {
+  spec edge = Form {
+    kind: if kind.is_across() { :inversion } else { :prime },
+    line: if kind.is_backward() { 11 } else { 0 },
+  }
+
+  claim every line: Position {
+    (notes_of(row, kind, line)[0] == pitch) == (line == edge.step_of(row, pitch))
+  }
 }

@@ -19,3 +19,20 @@ pub fn Numbering.number(self, form: Form, solution: Solution) -> Pitch? {
     :from_top_row => wrap(note - try solution.note(top_row.naming_cell()))
   }
 }
+
+// P4 and I4 begin on the same note, and R4 and RI4 end on it. It's four semitones above C, or above
+// the top row's first note.
+pub proof fn a_number_gives_the_first_note(numbering: Numbering, form: Form, solution: Solution) {
+  claim if solution.finished_row() is some(row) {
+    zero = if numbering == :from_c { 0 } else { row.notes[0] }
+    step = if form.kind is :prime | :inversion { 0 } else { 11 }
+    numbering.number(form, solution) == wrap(form.notes(row)[step] - zero)
+  }
+}
+
+// A name in the list of partners never stands for two forms.
+pub proof fn no_two_forms_share_a_name(numbering: Numbering, a: Form, b: Form, solution: Solution) {
+  require a != b and a.kind == b.kind
+  claim numbering.number(a, solution) is none
+    or numbering.number(a, solution) != numbering.number(b, solution)
+}

@@ -14,7 +14,11 @@ pub table Spelling | label: Str {
 pub Spelling is Json
 
 // Brings any number of semitones into one octave.
-pub fn wrap(semitones: Int) -> Pitch { semitones.floor_mod(12) }
+pub fn wrap(semitones: Int) -> Pitch {
+  claim (semitones - result) % 12 == 0
+
+  semitones.floor_mod(12)
+}
 
 const sharp_names: [Str; 12] = ["C", "C♯", "D", "D♯", "E", "F", "F♯", "G", "G♯", "A", "A♯", "B"]
 const flat_names: [Str; 12] = ["C", "D♭", "D", "E♭", "E", "F", "G♭", "G", "A♭", "A", "B♭", "B"]
