@@ -1,4 +1,7 @@
+import json
 import test_tabs { BrowserTab, css, open_tab }
+import ./rules/row { Cell, Entry }
+import ./rules/sheet { Sheet }
 import ./state/speaker { Speaker, Tone }
 
 pub const opus_33a = "Bb F C B A F# C# D# G Ab D E"
@@ -7,6 +10,21 @@ pub fn open_blank() -> BrowserTab {
   tab = open_tab("/")
   tab.click("New matrix")
   tab
+}
+
+// Opens the page on a sheet that was saved earlier.
+pub fn open_sheet(entries: [Entry]) -> BrowserTab {
+  tab = open_tab("/")
+  tab.store(:local, "sheet", json.encode(Sheet().with_entries(entries)))
+  tab
+}
+
+pub fn square_at(cell: Cell) -> Text { square(cell.row + 1, cell.column + 1) }
+
+// Whether the selector fits these cells, and no others.
+pub fn are_just(tab: BrowserTab, selector: Str, cells: [Cell]) -> Bool {
+  tab.count(css(".cell{selector}")) == cells.size
+    and cells.all(cell => tab.count(css("#cell-{cell.row}-{cell.column}{selector}")) == 1)
 }
 
 // Rows and columns are counted from 1 here, as they are on the page.

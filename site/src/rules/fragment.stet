@@ -1,7 +1,8 @@
 // A few neighboring notes of a form, and the other places where they occur.
 import ./form { Form, Kind, all_forms }
 import ./pitch { Pitch }
-import ./row { Cell, Position }
+import ./row { Cell, Entry, Position }
+import ./sheet { Sheet }
 import ./solution { Solution }
 
 // Some of a form's notes, from one step to a later one. Both ends are included.
@@ -13,14 +14,24 @@ pub fn Span.first_half(form: Form) -> Span { Span { form, first: 0, last: 5 } }
 
 pub fn Span.size(self) -> Size { @last - @first + 1 }
 
-pub fn Span.cells(self) -> List<Cell> { List.filled_by(@size(), at => @form.cell(@first + at)) }
+pub fn Span.cells(self) -> List<Cell> {
+  claim result.size == @last - @first + 1
+  claim every step in @first..=@last { result[step - @first] == @form.cell(step) }
+
+  List.filled_by(@size(), at => @form.cell(@first + at))
+}
 
 // The span from one cell toward another. If they aren't in line, it follows the longer direction.
 pub fn Span.between(from: Cell, to: Cell) -> Span? {
   claim (result is none) == (from == to)
   claim if result is some(span) { span.form.cell(span.first) == from }
-  claim if result is some(span) and (from.row == to.row or from.column == to.column) {
-    span.form.cell(span.last) == to
+  claim if result is some(span) {
+    span.form.cell(span.last)
+      == if (to.column - from.column).abs() >= (to.row - from.row).abs() {
+        Cell { row: from.row, column: to.column }
+      } else {
+        Cell { row: to.row, column: from.column }
+      }
   }
 
   if from == to { return none }
@@ -35,6 +46,35 @@ pub fn Span.between(from: Cell, to: Cell) -> Span? {
   Span { form: form.reversed(), first: 11 - first, last: 11 - last }
 }
 
+spec fn is_between(cell: Cell, from: Cell, to: Cell) -> Bool {
+  min(from.row, to.row) <= cell.row <= max(from.row, to.row)
+    and min(from.column, to.column) <= cell.column <= max(from.column, to.column)
+}
+
+// A selection along a line has both of its ends, every cell between them, and no other.
+pub proof fn a_selection_has_just_its_cells(from: Cell, to: Cell, cell: Cell) {
+  require from.row == to.row or from.column == to.column
+  claim if Span.between(from, to) is some(span) {
+    span.cells().has(cell) == is_between(cell, from, to)
+  }
+
+  if Span.between(from, to) is some(span) {
+    spec steps = (cell.row - from.row).abs() + (cell.column - from.column).abs()
+    prove if is_between(cell, from, to) { span.cells()[steps] == cell }
+  }
+}
+
+// Clearing a selection leaves no entry in it, and loses none outside it.
+pub proof fn clearing_takes_just_the_selection(sheet: Sheet, from: Cell, to: Cell, entry: Entry) {
+  require from.row == to.row or from.column == to.column
+  claim if Span.between(from, to) is some(span) {
+    sheet.without(span.cells()).entries.has(entry)
+      == (sheet.entries.has(entry) and not is_between(entry.cell, from, to))
+  }
+
+  a_selection_has_just_its_cells(from, to, entry.cell)
+}
+
 // The span's notes, unless one of its cells is blank or clashes.
 pub fn Span.notes(self, solution: Solution) -> List<Pitch>? {
   claim if result is some(notes) { spells(solution, self, notes) }
@@ -46,7 +86,7 @@ pub fn Span.notes(self, solution: Solution) -> List<Pitch>? {
 }
 
 spec fn spells(solution: Solution, span: Span, notes: [Pitch]) -> Bool {
-  notes.size == span.size()
+  notes.size == span.last - span.first + 1
     and every at, pitch in notes { solution.note(span.form.cell(span.first + at)) == pitch }
 }
 

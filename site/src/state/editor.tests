@@ -1,5 +1,9 @@
 import test_tabs { css, open_tab }
-import ../page_helpers { cursor, line, open_blank, opus_33a, square, type_at, type_keys }
+import ../page_helpers {
+  are_just, cursor, line, open_blank, open_sheet, opus_33a, square, square_at, type_at, type_keys,
+}
+import ../rules/helpers { cell }
+import ../rules/row { Row, all_cells }
 
 with test_tabs
 
@@ -115,4 +119,24 @@ test "typing goes on when the browser's storage is full" {
   tab.set_storage_full(true)
   type_at(tab, 1, 2, "C Eb")
   expect line(tab, 1) == ". C E♭ . . . . . . . . ."
+}
+
+test "a selection in any direction is marked and cleared from end to end, and no further" {
+  (from, to) = each(
+    (cell(2, 3), cell(2, 11)),
+    (cell(7, 11), cell(7, 0)),
+    (cell(0, 4), cell(1, 4)),
+    (cell(9, 6), cell(5, 6)),
+  )
+  inside = all_cells().filter(it => {
+    (it.row - from.row) * (it.row - to.row) <= 0
+      and (it.column - from.column) * (it.column - to.column) <= 0
+  })
+
+  // Every cell is typed, so one that's cleared turns into a deduced one.
+  tab = open_sheet(all_cells().map(it => Entry { cell: it, pitch: Row.chromatic().at(it) }))
+  tab.drag(square_at(from), square_at(to))
+  expect are_just(tab, "[aria-selected=true]", inside)
+  tab.press("delete")
+  expect are_just(tab, ".deduced", inside) and tab.count(css(".cell.typed")) == 144 - inside.size
 }

@@ -1,5 +1,6 @@
 import test_tabs { BrowserTab, css, open_tab }
-import ../page_helpers { labels, line, open_blank, square, type_at }
+import ../page_helpers { are_just, labels, line, open_blank, square, type_at }
+import ../rules/helpers { cell }
 
 with test_tabs
 
@@ -21,6 +22,9 @@ test "a fragment is listed and outlined in all four directions" {
 
   // B is the diagonal's note, so each loop starts there: I0 in row 10, R5 in row 9, RI6 in row 6.
   expect tab.count(css(".loop")) == 5 and labels(tab, ".matched").size == 12
+  four_places =
+    [0, 1, 2].flat_map(n => [cell(0, n), cell(9 + n, 9), cell(8, 8 - n), cell(5 - n, 5)])
+  expect are_just(tab, ".matched", four_places)
   for turn in [
     "translate(9 9) rotate(90",
     "translate(8 8) rotate(180",
