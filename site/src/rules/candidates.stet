@@ -52,6 +52,7 @@ pub fn Candidates.allows(self, entry: Entry) -> Bool {
 // The notes that the rows have in this cell, from C up.
 pub fn Candidates.choices(self, cell: Cell) -> List<Pitch> {
   claim every pitch: Pitch { result.has(pitch) == @allows(Entry { cell, pitch }) }
+  claim result.all_distinct(pitch => pitch)
 
   Row.chromatic().notes.filter(pitch => @allows(Entry { cell, pitch }))
 }

@@ -26,6 +26,7 @@ pub data Form { kind: Kind, line: Position }
 pub const top_row = Form { kind: :prime, line: 0 }
 
 pub fn all_forms() -> List<Form> {
+  claim result.size == 48 and result.all_distinct(form => form)
   claim every form: Form {
     result[Int(form.kind) * 12 + form.line] == form and result.has(form)
   }

@@ -95,6 +95,8 @@ fn spans_in(form: Form, size: Size) -> List<Span> {
     result.has(span) == (span.form == form and span.size() == size)
   }
 
+  claim result.all_distinct(span => span)
+
   if not (2 <= size <= 12) { return [] }
   spans = List.filled_by(13 - size, first => Span { form, first, last: first + size - 1 })
   prove every span: Span {
@@ -106,13 +108,28 @@ fn spans_in(form: Form, size: Size) -> List<Span> {
 
 fn all_spans(size: Size) -> List<Span> {
   claim every span: Span { result.has(span) == (span.size() == size) }
+  claim result.all_distinct(span => span)
 
-  all_forms().flat_map(form => spans_in(form, size))
+  forms = all_forms()
+  var spans = List<Span>()
+  for done, form in forms {
+    invariant every span: Span {
+      spans.has(span) == (span.size() == size and forms[..done].has(span.form))
+    }
+
+    invariant spans.all_distinct(span => span)
+
+    prove not forms[..done].has(form)
+    spans.extend(spans_in(form, size))
+  }
+
+  spans
 }
 
 // Every place where these notes come in this order, reading in any of the four directions.
 pub fn occurrences(solution: Solution, notes: [Pitch]) -> List<Span> {
   claim every span: Span { result.has(span) == spells(solution, span, notes) }
+  claim result.all_distinct(span => span)
 
   all_spans(notes.size).filter(span => has_in_order(solution, span, notes))
 }
@@ -128,8 +145,29 @@ fn has_in_order(solution: Solution, span: Span, notes: [Pitch]) -> Bool {
   true
 }
 
+spec fn gathers(solution: Solution, span: Span, notes: [Pitch]) -> Bool {
+  span.notes(solution) is some(found) and is_permutation(found, notes)
+}
+
 // Every place where these notes come side by side, in any order. Each is given once, read forward.
 pub fn gatherings(solution: Solution, notes: [Pitch]) -> List<Span> {
+  claim every span: Span {
+    result.has(span) == (span.form.kind is :prime | :inversion and gathers(solution, span, notes))
+  }
+
+  claim result.all_distinct(span => span)
+
   forward = all_spans(notes.size).filter(span => not span.form.kind.is_backward())
-  forward.filter(span => span.notes(solution)?.sorted() == notes.sorted())
+  forward.filter(span => has_in_any_order(solution, span, notes))
+}
+
+fn has_in_any_order(solution: Solution, span: Span, notes: [Pitch]) -> Bool {
+  claim result == gathers(solution, span, notes)
+
+  found = span.notes(solution) else return false
+  proof if is_permutation(found, notes) {
+    permutation_sorted(found.sorted(), notes.sorted(), (a, b) => a < b)
+  }
+
+  found.sorted() == notes.sorted()
 }

@@ -36,3 +36,9 @@ pub proof fn no_two_forms_share_a_name(numbering: Numbering, a: Form, b: Form, s
   claim numbering.number(a, solution) is none
     or numbering.number(a, solution) != numbering.number(b, solution)
 }
+
+pub fn Numbering.in_name_order(self, forms: [Form], solution: Solution) -> List<Form> {
+  claim is_permutation(result, forms)
+
+  forms.sorted_by(form => (Int(form.kind), @number(form, solution) else 0))
+}

@@ -30,6 +30,7 @@ fn completes(row: Row, a: Form, b: Form) -> Bool {
 
 pub fn partners_of(row: Row, form: Form) -> List<Form> {
   claim every other: Form { result.has(other) == are_partners(row, form, other) }
+  claim result.all_distinct(other => other)
 
   all_forms().filter(other => completes(row, form, other))
 }
@@ -46,6 +47,15 @@ pub proof fn a_form_fits_its_retrograde(row: Row, form: Form) {
 // The kinds of form, besides the retrograde that every row has, among the top row's partners.
 // A row that has all three is called all-combinatorial.
 pub fn special_kinds(row: Row) -> List<Kind> {
+  claim every kind: Kind {
+    result.has(kind)
+      == (kind != :retrograde and any other: Form {
+        other.kind == kind and are_partners(row, form.top_row, other)
+      })
+  }
+
+  claim result.all_distinct(kind => kind)
+
   partners = partners_of(row, form.top_row)
   Kind.all.filter(kind => kind != :retrograde and partners.any(partner => partner.kind == kind))
 }

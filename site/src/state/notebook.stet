@@ -35,9 +35,7 @@ pub fn form_name(form: Form) -> Text {
   "{form.kind.symbol}{number}"
 }
 
-pub fn in_name_order(forms: [Form]) -> List<Form> {
-  forms.sorted_by(form => (Int(form.kind), form_number(form) else 0))
-}
+pub fn in_name_order(forms: [Form]) -> List<Form> { @numbering.in_name_order(forms, @solution) }
 
 pub fn set_numbering(numbering: Numbering) { @saved_numbering.set(numbering) }
 
