@@ -30,6 +30,12 @@ pub fn Sheet.with_entry(self, entry: Entry) -> Sheet {
       == if other.cell == entry.cell { other == entry } else { @entries.has(other) }
   }
 
+  claim if @entries.has(entry) {
+    result.entries == @entries
+  } else {
+    result.entries == @entries.filter(other => other.cell != entry.cell) + [entry]
+  }
+
   if @entries.has(entry) { return self }
   Sheet { entries: @without([entry.cell]).entries + [entry] }
 }
@@ -48,5 +54,7 @@ pub fn Sheet.differences(self, other: Sheet) -> List<Cell> {
 
 // Puts an entry ahead of all the others, so that it can't lose a clash.
 pub fn Sheet.with_oldest(self, entry: Entry) -> Sheet {
+  claim result.entries == [entry] + @entries.filter(other => other.cell != entry.cell)
+
   Sheet { entries: [entry] + @without([entry.cell]).entries }
 }

@@ -1,12 +1,17 @@
 // What a list of entries adds up to: which of them clash, and what shows in each cell.
 import ./candidates { Candidates }
-import ./pitch { Pitch }
-import ./row { Cell, Entry, Row, all_cells }
+import ./pitch { Pitch, wrap }
+import ./row { Cell, Entry, Position, Row, all_cells }
+import ./sheet { Sheet }
 
 pub type Mark = blank | typed(Pitch) | deduced(Pitch) | clashing(Pitch)
 
 // The matrix's note in this cell. An entry that clashes isn't part of the matrix.
 pub fn Mark.note(self) -> Pitch? {
+  claim every pitch: Pitch {
+    (result == pitch) == (self == :typed(pitch) or self == :deduced(pitch))
+  }
+
   match self {
     :typed(pitch) | :deduced(pitch) => pitch
     :blank | :clashing(_) => none
@@ -40,16 +45,30 @@ pub type Verdict {
   claim any row: Row { fits(row, @accepted) }
   claim every clash in @clashes { rules_out(@accepted, clash) }
 
+// The entries that count. It's the later note that gives way, since the newest entry counts unless
+// those before it that count rule it out, and it makes no difference to them.
+pub spec fn counted(entries: [Entry]) -> [Entry] {
+  newest = entries.last() else return []
+  earlier = counted(entries[..entries.size - 1])
+  if rules_out(earlier, newest) { earlier } else { earlier + [newest] }
+}
+
 // Accepts each entry in turn, unless those that came before rule it out.
 pub fn judge(entries: [Entry]) -> Verdict {
   claim every entry: Entry {
     entries.has(entry) == (result.accepted.has(entry) or result.clashes.has(entry))
   }
 
+  claim result.accepted == counted(entries)
+
   // With no entries, any row at all shows that a matrix is possible.
   prove fits(Row.chromatic(), [])
   var verdict = Verdict { accepted: [], clashes: [], candidates: Candidates.all() }
-  for entry in entries { verdict.add(entry) }
+  for done, entry in entries {
+    invariant verdict.accepted == counted(entries[..done])
+
+    verdict.add(entry)
+  }
 
   verdict
 }
@@ -110,6 +129,7 @@ pub fn Solution.note(self, cell: Cell) -> Pitch? { @mark(cell).note() }
 // The top row, once every cell has a note and nothing clashes.
 pub fn Solution.finished_row(self) -> Row? {
   claim (result is not none) == every cell: Cell { @note(cell) is not none }
+  claim result is none or @verdict.clashes.is_empty()
   claim if result is some(row) {
     every cell: Cell { @note(cell) == row.at(cell) }
   }
@@ -151,4 +171,45 @@ pub proof fn true_notes_never_clash(row: Row, entries: [Entry]) {
 pub proof fn no_line_repeats_a_note(solution: Solution, a: Cell, b: Cell) {
   require a != b and (a.row == b.row or a.column == b.column)
   claim solution.note(a) is none or solution.note(a) != solution.note(b)
+}
+
+// Whatever is typed later, a note that counts goes on counting, and one that clashes still clashes.
+pub proof fn later_notes_unseat_none(entries: [Entry], so_far: Size, entry: Entry) {
+  require so_far <= entries.size and entries[..so_far].has(entry)
+  claim judge(entries).accepted.has(entry) == judge(entries[..so_far]).accepted.has(entry)
+
+  counting_only_adds(entries, so_far)
+}
+
+proof fn counting_only_adds(entries: [Entry], so_far: Size) {
+  require so_far <= entries.size
+  claim every entry in counted(entries[..so_far]) { counted(entries).has(entry) }
+
+  if so_far < entries.size { counting_only_adds(entries[..entries.size - 1], so_far) }
+}
+
+// On the grid, each of a sheet's entries shows as it was typed, and is striped just if it clashes.
+pub proof fn every_entry_shows(sheet: Sheet, entry: Entry) {
+  require sheet.entries.has(entry)
+  claim solve(sheet.entries).mark(entry.cell)
+    == if judge(sheet.entries).clashes.has(entry) {
+      Mark.clashing(entry.pitch)
+    } else {
+      Mark.typed(entry.pitch)
+    }
+}
+
+// A finished grid shows each pitch in every row and column. It shows none twice, by
+// `no_line_repeats_a_note`.
+pub proof fn a_finished_line_has_every_pitch(solution: Solution, line: Position, pitch: Pitch) {
+  require solution.finished_row() is not none
+  claim any column: Position { solution.note(Cell { row: line, column }) == pitch }
+  claim any row: Position { solution.note(Cell { row, column: line }) == pitch }
+
+  if solution.finished_row() is some(tones) {
+    spec column = tones.position_of(wrap(pitch + tones.notes[line] - tones.notes[0]))
+    spec row = tones.position_of(wrap(tones.notes[0] + tones.notes[line] - pitch))
+    prove solution.note(Cell { row: line, column }) == pitch
+    prove solution.note(Cell { row, column: line }) == pitch
+  }
 }
