@@ -1,6 +1,7 @@
 import random
 import ./pitch { Pitch }
 import ./row { Cell, Entry, Row }
+import ./sheet { Sheet }
 
 // Schoenberg's row for the piano piece Op. 33a.
 pub fn opus_33a() -> Row { row_of([10, 5, 0, 11, 9, 6, 1, 3, 7, 8, 2, 4]) }
@@ -25,4 +26,27 @@ pub fn entry(row: Int, column: Int, pitch: Pitch) -> Entry {
 
 pub fn top_row_entries(row: Row) -> List<Entry> {
   List.filled_by(12, column => entry(0, column, row.notes[column]))
+}
+
+// A sheet like those that people type: notes from one matrix, with some wrong ones among them. They
+// keep to a few lines, so that they bear on each other. Some sheets start with most of a line.
+pub fn drawn_sheet(seed: u32) -> Sheet {
+  var generator = random.new(seed), sheet = Sheet()
+  (tones, order) = (shuffled_row(seed), shuffled_row(seed ^ 1).notes)
+  lines = order[..3 + generator.below(4)].map(line => Int(line))
+  if generator.below(3) == 0 {
+    (is_across, open) = (generator.below(2) == 0, 1 + generator.below(4))
+    for at in order[open..] {
+      spot = if is_across { cell(order[11], at) } else { cell(at, order[11]) }
+      sheet = sheet.with_entry(Entry { cell: spot, pitch: tones.at(spot) })
+    }
+  }
+
+  for _ in 0..2 + generator.below(8) {
+    spot = cell(lines[generator.below(lines.size)], lines[generator.below(lines.size)])
+    pitch = if generator.below(2) == 0 { Pitch(generator.below(12)) } else { tones.at(spot) }
+    sheet = sheet.with_entry(Entry { cell: spot, pitch })
+  }
+
+  sheet
 }

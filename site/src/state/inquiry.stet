@@ -1,8 +1,7 @@
 // What the page is explaining just now: a clash if there is one, or else the cursor's cell.
-import ../rules/pitch { Pitch }
+import ../rules/choices { notes_that_fit }
 import ../rules/reason
 import ../rules/row { Entry }
-import ../rules/solution { judge }
 import ./editor
 import ./notebook
 
@@ -28,14 +27,4 @@ pub live causes: List<Entry> = if editor.selection is not none {
 }
 
 // The notes that could be typed at the cursor without a clash.
-pub live choices = choices_at_cursor()
-
-fn choices_at_cursor() -> List<Pitch> {
-  cell = editor.cursor
-  if notebook.solution.mark(cell) is :blank | :deduced(_) {
-    return notebook.solution.verdict.candidates.choices(cell)
-  }
-
-  // A new note would replace the one that's there, so that one is left out.
-  judge(notebook.sheet.without([cell]).entries).candidates.choices(cell)
-}
+pub live choices = notes_that_fit(notebook.sheet, notebook.solution.verdict, editor.cursor)

@@ -1,5 +1,11 @@
 import test_tabs { css, open_tab, wait }
-import ../page_helpers { Listener, heard, labels, line, open_blank, square, type_at }
+import ../page_helpers {
+  Listener, heard, labels, line, open_blank, open_sheet, square, square_at, type_at,
+}
+import ../rules/helpers { cell, drawn_sheet }
+import ../rules/pitch { Spelling }
+import ../rules/row { Entry, Row }
+import ../rules/solution { solve }
 
 with test_tabs, Speaker = Listener {}
 
@@ -60,4 +66,28 @@ test "the piano sounds a note, enters it, and lights the keys that fit next" {
   // The note that's at the cursor would be replaced, so it doesn't count against itself.
   tab.click(square(1, 2))
   expect tab.texts(css(".key.would-clash")) == ["A"]
+}
+
+test "the key of a note that counts is lit, though a later note clashes with it" {
+  tab = open_blank()
+  type_at(tab, 1, 2, "C C D")
+  tab.click(square(1, 2))
+  expect tab.texts(css(".key.would-clash")) == ["D"]
+  tab.click("Enter C")
+  expect labels(tab, ".clashing") == ["row 1, column 3: C, clashes"]
+}
+
+test "on a drawn sheet, a key is lit just if pressing it makes no clash in that cell" {
+  sheet = drawn_sheet(each(1, 2, 3, 4))
+  tab = open_sheet(sheet.entries)
+
+  // The oldest entry is the one that later notes may clash with, and the newest may be a clash.
+  for spot in [sheet.entries[0].cell, sheet.entries[sheet.entries.size - 1].cell, cell(5, 7)] {
+    tab.click(square_at(spot))
+    clashing = Row.chromatic().notes.filter(pitch => {
+      solve(sheet.with_entry(Entry { cell: spot, pitch }).entries).mark(spot) is :clashing(_)
+    })
+
+    expect tab.texts(css(".key.would-clash")) == clashing.map(pitch => Spelling.flats.write(pitch))
+  }
 }
