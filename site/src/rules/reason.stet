@@ -2,7 +2,7 @@
 import ./causes { behind_clash, behind_note, repeats }
 import ./pitch { Pitch, wrap }
 import ./row { Cell, Entry, all_cells }
-import ./solution { judge }
+import ./solution { Verdict, judge }
 
 // Three corners of a rectangle. One row goes from `from` to `to`, so the row that has `start` has
 // to take the same step between the same columns.
@@ -36,26 +36,26 @@ pub fn for_note(accepted: [Entry], cell: Cell) -> NoteReason {
   NoteReason { because: because(causes, cell), causes }
 }
 
-pub fn for_clash(accepted: [Entry], clash: Entry) -> ClashReason {
-  causes = behind_clash(accepted, clash)
+pub fn for_clash(verdict: Verdict, clash: Entry) -> ClashReason {
+  causes = behind_clash(verdict.accepted, clash)
   found = objection(causes, clash)
 
   // A repeat that can be seen on the grid is easier to follow than these, even if it has more
   // causes.
-  if found is :no_room | :leads_to_repeat(_, _) and deduced_double(accepted, clash) is some(other) {
+  if found is :no_room | :leads_to_repeat(_, _) and deduced_double(verdict, clash) is some(other) {
     return ClashReason {
       objection: :repeat_of_deduced(other),
-      causes: behind_note(accepted, other.cell),
+      causes: behind_note(verdict.accepted, other.cell),
     }
   }
 
   ClashReason { objection: found, causes }
 }
 
-fn deduced_double(accepted: [Entry], clash: Entry) -> Entry? {
-  set = judge(accepted).candidates
+// A cell that holds another clash doesn't show the note that's forced there, so it won't do.
+fn deduced_double(verdict: Verdict, clash: Entry) -> Entry? {
   doubles = all_cells().map(cell => Entry { cell, pitch: clash.pitch })
-  doubles.first_where(it => repeats(it, clash) and set.forced(it.cell) == it.pitch)
+  doubles.first_where(it => repeats(it, clash) and verdict.mark(it.cell) == :deduced(it.pitch))
 }
 
 fn because(causes: [Entry], cell: Cell) -> Because {

@@ -19,39 +19,45 @@ test "the twelfth note of a line is the only one left" {
 
 test "each kind of clash gets its own objection" {
   top = top_row_entries(opus_33a())
-  expect for_clash(top, entry(4, 1, 5)).objection == :repeat(entry(0, 1, 5))
-  expect for_clash(top[..1], entry(4, 7, 10)).objection == :repeat(entry(4, 4, 10))
-  expect for_clash(top, entry(4, 4, 2)).objection == :must_be(10, :diagonal)
-  expect for_clash(top, entry(3, 5, 0)).objection is :must_be(5, :step(_))
-  expect for_clash([entry(1, 2, 0)], entry(2, 1, 3)).objection == :odd_mirror(entry(1, 2, 0))
+  expect for_clash(judge(top), entry(4, 1, 5)).objection == :repeat(entry(0, 1, 5))
+  expect for_clash(judge(top[..1]), entry(4, 7, 10)).objection == :repeat(entry(4, 4, 10))
+  expect for_clash(judge(top), entry(4, 4, 2)).objection == :must_be(10, :diagonal)
+  expect for_clash(judge(top), entry(3, 5, 0)).objection is :must_be(5, :step(_))
+  expect for_clash(judge([entry(1, 2, 0)]), entry(2, 1, 3)).objection == :odd_mirror(entry(1, 2, 0))
 }
 
 test "a note can clash by forcing a repeat in another row" {
-  expect for_clash([entry(7, 9, 5)], entry(2, 2, 5)).objection
+  expect for_clash(judge([entry(7, 9, 5)]), entry(2, 2, 5)).objection
     == :leads_to_repeat(entry(7, 7, 5), entry(7, 9, 5))
 
   // With E♭ on the diagonal, row 7 rises two semitones from column 7 to 9, and so must row 4.
-  objection = for_clash([entry(7, 9, 5), entry(4, 7, 1)], entry(2, 2, 3)).objection
+  objection = for_clash(judge([entry(7, 9, 5), entry(4, 7, 1)]), entry(2, 2, 3)).objection
   expect objection == :leads_to_repeat(entry(4, 9, 3), entry(4, 4, 3))
 }
 
 test "a repeat of a deduced note is traced to that note's causes" {
   accepted = [entry(2, 4, 0), entry(2, 7, 3), entry(5, 4, 7)]
-  reason = for_clash(accepted, entry(5, 9, 10))
+  reason = for_clash(judge(accepted), entry(5, 9, 10))
   expect reason == ClashReason { objection: :repeat_of_deduced(entry(5, 7, 10)), causes: accepted }
+}
+
+test "a deduced note isn't pointed to while another clash covers it" {
+  (clash, cover) = (entry(5, 9, 10), entry(5, 7, 1))
+  verdict = judge([entry(2, 4, 0), entry(2, 7, 3), entry(5, 4, 7), cover, clash])
+  expect for_clash(verdict, clash).objection == :leads_to_repeat(entry(2, 9, 3), entry(2, 7, 3))
 }
 
 test "a note can clash because no gap is left for its interval" {
   // The last three places hold A, A♯ and B, and no two of those are three semitones apart.
   accepted = top_row_entries(Row.chromatic())[..9]
-  expect for_clash(accepted, entry(9, 10, 3)).objection == :no_room
+  expect for_clash(judge(accepted), entry(9, 10, 3)).objection == :no_room
 }
 
 test "a clash's causes are enough, and each is needed" (entries: [Entry; 16]) {
   verdict = judge(entries)
   clash = verdict.clashes.last() else return
   if verdict.accepted.any(it => it.cell == clash.cell) { return }
-  shown = for_clash(verdict.accepted, clash).causes
+  shown = for_clash(verdict, clash).causes
   expect shown.all(it => verdict.accepted.has(it)) and not judge(shown).candidates.allows(clash)
   fewest = behind_clash(verdict.accepted, clash)
   expect not judge(fewest).candidates.allows(clash)

@@ -98,7 +98,7 @@ spec fn is_right(mark: Mark, cell: Cell, verdict: Verdict) -> Bool {
   }
 }
 
-fn Verdict.mark(self, cell: Cell) -> Mark {
+pub fn Verdict.mark(self, cell: Cell) -> Mark {
   claim is_right(result, cell, self)
   claim (result is :clashing(_)) == any clash in @clashes { clash.cell == cell }
 

@@ -50,11 +50,16 @@ fn step(rectangle: Step, spelling: Spelling) -> Text {
 
 pub fn objection(clash: Entry, reason: Objection, spelling: Spelling) -> Text {
   match reason {
-    :repeat(other) => "{already_has(clash, other, spelling)} A line uses each pitch only once."
+    :repeat(other) => "{double(clash, other, spelling)} A line uses each pitch only once."
     :repeat_of_deduced(other) =>
-      "{already_has(clash, other, spelling)} That one is forced by the ringed notes."
+      "{double(clash, other, spelling)} That one is forced by the ringed notes."
     :must_be(pitch, why) => "This cell has to be {spelling.write(pitch)}. {because(why, spelling)}"
-    :leads_to_repeat(forced, other) => "Its intervals would force {located(forced, spelling)}. {already_has(forced, other, spelling)}"
+    :leads_to_repeat(forced, other) => {
+      // The other note may be the clash itself, or the diagonal that it would fill.
+      is_its_own = other == clash or (other.cell.is_diagonal() and clash.cell.is_diagonal())
+      verb = if is_its_own { "would also have" } else { "already has" }
+      "Its intervals would force {located(forced, spelling)}. {double(forced, other, spelling, verb: verb)}"
+    }
     :odd_mirror(other) =>
       "It faces the {located(other, spelling)} across the diagonal. Such notes lie equally far "
         + "above and below the diagonal's note, so they can't be an odd number of semitones apart."
@@ -64,7 +69,7 @@ pub fn objection(clash: Entry, reason: Objection, spelling: Spelling) -> Text {
   }
 }
 
-fn already_has(entry: Entry, other: Entry, spelling: Spelling) -> Text {
+fn double(entry: Entry, other: Entry, spelling: Spelling, verb: Str = "already has") -> Text {
   (row, column) = (other.cell.row + 1, other.cell.column + 1)
   (line, spot) = if entry.cell.row == other.cell.row {
     ("Row {row}", "in column {column}")
@@ -73,7 +78,7 @@ fn already_has(entry: Entry, other: Entry, spelling: Spelling) -> Text {
   }
 
   where_it_is = if other.cell.is_diagonal() { "on the diagonal" } else { spot }
-  "{line} already has {spelling.write(other.pitch)}, {where_it_is}."
+  "{line} {verb} {spelling.write(other.pitch)}, {where_it_is}."
 }
 
 // Gives "C, D or E" for the conjunction "or".

@@ -5,14 +5,14 @@ import ../rules/row { Entry }
 import ./editor
 import ./notebook
 
-pub live clashes = notebook.solution.verdict.clashes
-live accepted = notebook.solution.verdict.accepted
+live verdict = notebook.solution.verdict
+pub live clashes = @verdict.clashes
 live clash = @clashes.first_where(it => it.cell == editor.cursor) else @clashes.last()
 
-pub live objection = @clash.map(entry => (entry, reason.for_clash(@accepted, entry)))
+pub live objection = @clash.map(entry => (entry, reason.for_clash(@verdict, entry)))
 
 pub live deduction = if @clash is none and notebook.solution.mark(editor.cursor) is :deduced(_) {
-  some(reason.for_note(@accepted, editor.cursor))
+  some(reason.for_note(@verdict.accepted, editor.cursor))
 } else {
   none
 }
@@ -27,4 +27,4 @@ pub live causes: List<Entry> = if editor.selection is not none {
 }
 
 // The notes that could be typed at the cursor without a clash.
-pub live choices = notes_that_fit(notebook.sheet, notebook.solution.verdict, editor.cursor)
+pub live choices = notes_that_fit(notebook.sheet, @verdict, editor.cursor)

@@ -1,7 +1,11 @@
 import test_tabs { css }
 import ../page_helpers {
-  cursor, explanation, labels, line, open_blank, opus_33a, square, type_at, type_keys,
+  are_just, cursor, explanation, labels, line, open_blank, open_sheet, opus_33a, square, square_at,
+  type_at, type_keys,
 }
+import ../rules/helpers { drawn_sheet }
+import ../rules/reason
+import ../rules/solution { judge }
 
 with test_tabs
 
@@ -104,4 +108,20 @@ test "a rising interval, a line's last note and a longer argument each get their
   tab.paste("Matrix", "0 1 2 3 4 5 6 7 8 9 10".replace(" ", "\n"))
   tab.click(square(12, 1))
   expect explanation(tab)[1] == "It's the only pitch that this column hasn't used."
+}
+
+// rules/wording.tests holds the sentences against the grid. This checks that the page shows those.
+test "on a drawn sheet, the clash at the cursor is the one that's explained and ringed" {
+  sheets = List.filled_by(40, seed => drawn_sheet(u32(seed)))
+  entries = sheets.filter(it => judge(it.entries).clashes.size >= 2)[each(0..3)].entries
+  verdict = judge(entries)
+  tab = open_sheet(entries)
+  expect are_just(tab, ".clashing", verdict.clashes.map(it => it.cell))
+  for clash in verdict.clashes {
+    tab.click(square_at(clash.cell))
+    why = reason.for_clash(verdict, clash)
+    expect explanation(tab)[0].ends_with("clashes in {wording.place(clash.cell)}")
+    expect explanation(tab)[1] == wording.objection(clash, why.objection, :flats)
+    expect are_just(tab, ".cause", why.causes.map(it => it.cell))
+  }
 }
