@@ -1,5 +1,5 @@
-// The twelve pitches, and how they're written. A spelling exists only here, where a pitch becomes
-// text. Every other rule works on numbers, so a spelling has no way to change its result.
+// The twelve pitches, and how they're written. Every rule but the wording and the engraving works
+// on numbers alone, and only spelled.stet knows which spelling is chosen.
 import json { Json }
 
 // The number of semitones above C, in any octave.

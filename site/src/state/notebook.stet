@@ -4,7 +4,7 @@ import extra/undo
 import ../rules/examples { Example }
 import ../rules/form { Form }
 import ../rules/naming { Numbering }
-import ../rules/pitch { Pitch, Spelling }
+import ../rules/pitch { Pitch }
 import ../rules/sheet { Sheet }
 import ../rules/solution { solve }
 import ../rules/wording
@@ -15,18 +15,14 @@ var history = undo.History<Sheet>.new()
 live saved_sheet =
   storage.slot("sheet", Example.piano_piece.sheet(), on.outside_change: @history.clear())
 
-live saved_spelling = storage.slot("spelling", Spelling.flats)
 live saved_numbering = storage.slot("numbering", Numbering.from_c)
 
 pub live sheet = @saved_sheet.value
 pub live solution = solve(@sheet.entries)
 pub live finished_row = @solution.finished_row()
-pub live spelling = @saved_spelling.value
 pub live numbering = @saved_numbering.value
 pub live can_undo = @history.can_undo()
 pub live can_redo = @history.can_redo()
-
-pub fn name(pitch: Pitch) -> Text { @spelling.write(pitch) }
 
 pub fn form_number(form: Form) -> Pitch? { @numbering.number(form, @solution) }
 
@@ -38,8 +34,6 @@ pub fn form_name(form: Form) -> Text {
 pub fn in_name_order(forms: [Form]) -> List<Form> { @numbering.in_name_order(forms, @solution) }
 
 pub fn set_numbering(numbering: Numbering) { @saved_numbering.set(numbering) }
-
-pub fn set_spelling(spelling: Spelling) { @saved_spelling.set(spelling) }
 
 // Replaces the sheet, as one step for Undo.
 pub fn change(next: Sheet) {

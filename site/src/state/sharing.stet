@@ -1,12 +1,12 @@
 // Getting notes into the page and out of it, by the clipboard and by links.
 import browser
 import router
-import extra/data_table/clipboard_text
 import widgets/toasts
 import ../rules/link
 import ../rules/notation
 import ../rules/row { Cell }
 import ../rules/wording
+import ../spelled
 import ./editor
 import ./notebook
 
@@ -20,24 +20,27 @@ pub fn paste(text: Str) {
   editor.resume_at(editor.cursor)
 }
 
-pub fn copy_matrix() {
-  lines = List.filled_by(12, row => List.filled_by(12, column => cell_text(Cell { row, column })))
-  copy_text(clipboard_text.write(lines), "The matrix is copied, ready for a spreadsheet.")
-}
-
-fn cell_text(cell: Cell) -> Text {
-  notebook.solution.note(cell).map(pitch => notebook.name(pitch)) else ""
-}
-
-pub fn copy_link() {
-  page_address = window.location.origin + window.location.pathname
-  copy_text("{page_address}?notes={link.encode(notebook.sheet)}", "The link is copied.")
-}
-
-action copy_text(text: Text, success: Text) {
+pub action copy_matrix() {
   queue if running
 
-  if await Clipboard.write(text) {
+  lines = List.filled_by(12, row => List.filled_by(12, column => notebook.solution.note(Cell {
+    row,
+    column,
+  })))
+
+  report(await spelled.copy_table(lines), "The matrix is copied, ready for a spreadsheet.")
+}
+
+pub action copy_link() {
+  queue if running
+
+  page_address = window.location.origin + window.location.pathname
+  address = "{page_address}?notes={link.encode(notebook.sheet)}"
+  report(await Clipboard.write(address), "The link is copied.")
+}
+
+fn report(is_copied: Bool, success: Text) {
+  if is_copied {
     toasts.show(success, kind: :success)
   } else {
     toasts.show("This browser wouldn't copy it.", kind: :error)

@@ -3,7 +3,7 @@ import math { tau }
 import ../rules/form { Form }
 import ../rules/pitch { Pitch }
 import ../rules/row { Row }
-import ../state/notebook
+import ../spelled
 import ../state/player
 
 const radius = 50.0
@@ -38,7 +38,7 @@ view Half(tone: Literal, row: Row, form: Form) {
       (x, y) = point(pitch)
       <g class.sounding={player.step_in(form) == form.step_of(row, pitch)}>
         <circle cx={x} cy={y} r="10.5"/>
-        <text x={x} y={y}>{notebook.name(pitch)}</text>
+        <text x={x} y={y}><spelled.Name pitch={pitch}/></text>
       </g>
     }
   </g>

@@ -1,5 +1,6 @@
 // The card that lists where the selected fragment occurs.
 import ../rules/fragment { Span }
+import ../spelled
 import ../state/editor
 import ../state/notebook
 import ../state/search
@@ -10,7 +11,7 @@ pub view FragmentCard() {
     if search.notes is some(notes) {
       <header>
         <h2>
-          "{notes.map(pitch => notebook.name(pitch)).join(" ")} "
+          <spelled.Names pitches={notes}/>" "
           <small>"occurs in {search.matches.size.with_noun("place", "places")}"</small>
         </h2>
         <label>

@@ -5,6 +5,7 @@ import ../rules/reason { ClashReason }
 import ../rules/row { Entry }
 import ../rules/sheet { Sheet }
 import ../rules/wording
+import ../spelled
 import ../state/editor
 import ../state/inquiry
 import ../state/notebook
@@ -25,15 +26,14 @@ pub view Inspector() {
 
 view CellStory() {
   live place = wording.place(editor.cursor)
-  live choices = inquiry.choices.map(pitch => notebook.name(pitch))
 
   match notebook.solution.mark(editor.cursor) {
     :deduced(pitch) => {
-      <h2>"{notebook.name(pitch)} is deduced " <small>"in {@place}"</small></h2>
-      if inquiry.deduction is some(why) { <p>{wording.because(why.because, notebook.spelling)}</p> }
+      <h2><spelled.Name pitch={pitch}/>" is deduced " <small>"in {@place}"</small></h2>
+      if inquiry.deduction is some(why) { <p><spelled.Because why={why.because}/></p> }
     }
     :typed(pitch) | :clashing(pitch) => {
-      <h2>"{notebook.name(pitch)} is typed " <small>"in {@place}"</small></h2>
+      <h2><spelled.Name pitch={pitch}/>" is typed " <small>"in {@place}"</small></h2>
       <p>
         "Type into any cell, and the page fills in what your notes force. Click a filled-in note to "
         "see why, drag along a few to find them elsewhere, or click a name at the edge to hear it."
@@ -41,30 +41,29 @@ view CellStory() {
     }
     :blank => {
       <h2>"Still open " <small>"in {@place}"</small></h2>
-      if @choices.size == 12 {
+      if inquiry.choices.size == 12 {
         <p>"Any note fits here. Type a letter, then # or b if it needs one."</p>
       } else {
-        <p>"It could be {wording.listed(@choices, "or")}."</p>
+        <p>"It could be " <spelled.Choices pitches={inquiry.choices}/> "."</p>
       }
     }
   }
 }
 
 view Clash(clash: Entry, why: ClashReason) {
-  live name = notebook.name(clash.pitch)
   live opponents = dispute.opponents(notebook.sheet, clash).size
 
   <div role="alert">
     <h2>
       <Icon name={icons.triangle_alert}/>
-      "{@name} clashes "
+      <spelled.Name pitch={clash.pitch}/>" clashes "
       <small>"in {wording.place(clash.cell)}"</small>
     </h2>
-    <p>{wording.objection(clash, why.objection, notebook.spelling)}</p>
+    <p><spelled.Objection clash={clash} why={why.objection}/></p>
   </div>
   <div class="row">
     <button class="small" on.click={settle(notebook.sheet.without([clash.cell]), clash)}>
-      "Clear this {@name}"
+      "Clear this " <spelled.Name pitch={clash.pitch}/>
     </button>
     <button class="small" on.click={settle(dispute.insist(notebook.sheet, clash), clash)}>
       "Keep it, and clear {@opponents.with_noun("other note", "other notes")}"

@@ -1,7 +1,7 @@
 // The twelve-by-twelve grid, with each form's name at the edge where that form begins.
 import ../rules/form { Form, Kind }
 import ../rules/row { Cell }
-import ../rules/wording
+import ../spelled
 import ../state/editor
 import ../state/inquiry
 import ../state/notebook
@@ -60,12 +60,12 @@ view Square(cell: Cell) {
   live mark = notebook.solution.mark(cell)
   live is_cursor = editor.cursor == cell
 
-  <div
+  <spelled.GridCell
+    cell={cell}
+    mark={@mark}
     id="cell-{cell.row}-{cell.column}"
     class="cell"
-    role="gridcell"
     aria-selected={editor.selection?.cells().has(cell) else @is_cursor}
-    aria-label="{wording.place(cell)}: {wording.mark(@mark, notebook.spelling)}"
     class.typed={@mark is :typed(_)}
     class.deduced={@mark is :deduced(_)}
     class.clashing={@mark is :clashing(_)}
@@ -85,7 +85,7 @@ view Square(cell: Cell) {
     on.pointercancel={@is_held = false}
   >
     <span>
-      if @mark.written() is some(pitch) { {notebook.name(pitch)} }
+      if @mark.written() is some(pitch) { <spelled.Name pitch={pitch}/> }
     </span>
-  </div>
+  </spelled.GridCell>
 }

@@ -6,6 +6,7 @@ import ../rules/naming { Numbering }
 import ../rules/partners
 import ../rules/row { Row }
 import ../rules/wording
+import ../spelled
 import ../state/notebook
 import ../state/pairing
 import ../state/player
@@ -99,7 +100,7 @@ view Notes(row: Row, form: Form) {
   <div class="notes">
     for step, pitch in form.notes(row) key step {
       <span style.--pitch={pitch} class.sounding={player.step_in(form) == step}>
-        {notebook.name(pitch)}
+        <spelled.Name pitch={pitch}/>
       </span>
     }
   </div>

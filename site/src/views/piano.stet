@@ -2,9 +2,9 @@
 import icons { Icon }
 import ../rules/pitch { Pitch }
 import ../rules/row { Row }
+import ../spelled
 import ../state/editor
 import ../state/inquiry
-import ../state/notebook
 import ../state/player
 
 // Where each key begins, in quarters of a white key.
@@ -37,13 +37,13 @@ fn return_focus(event: PointerEvent) {
 view Key(pitch: Pitch) {
   live would_clash = not inquiry.choices.has(pitch)
 
-  <button
+  <spelled.PianoKey
+    pitch={pitch}
     class="plain key"
     class.black={left_edges[pitch] % 4 != 0}
     class.would-clash={@would_clash}
     style.--pitch={pitch}
     style.--left={left_edges[pitch]}
-    aria-label="Enter {notebook.name(pitch)}"
     aria-description={if @would_clash { some("Would clash") } else { none }}
     on.click={
       player.strike(pitch)
@@ -51,6 +51,6 @@ view Key(pitch: Pitch) {
       return_focus(event)
     }
   >
-    <span>{notebook.name(pitch)}</span>
-  </button>
+    <span><spelled.Name pitch={pitch}/></span>
+  </spelled.PianoKey>
 }

@@ -5,7 +5,3 @@ svg { width: 100%; height: auto }
 .clef path { fill: none; stroke: var(--foreground); stroke-width: 1.8; stroke-linecap: round }
 .upper { fill: var(--upper) }
 .lower { fill: var(--lower) }
-text { font-size: 18px; text-anchor: end; translate: 0 6px }
-text.flat { translate: 0 3.5px }
-.sounding { fill: var(--foreground) }
-.sounding ellipse { stroke: var(--foreground); stroke-width: 3 }

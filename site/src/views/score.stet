@@ -1,7 +1,7 @@
 // A pair of forms on two staves, at the pitches that they're played at.
-import ../rules/engraving { Head }
 import ../rules/form { Form }
 import ../rules/row { Row }
+import ../spelled
 import ../state/notebook
 import ../state/player
 
@@ -32,25 +32,11 @@ view Staff(clef: Clef, row: Row, form: Form) {
   <g class={clef.tone} transform="translate(0 {clef.top})">
     for line in 0..5 { <path class="rule" d="M 0 {line * 8} H {width - 1}"/> }
     <ClefSign clef={clef}/>
-    for step, head in engraving.heads(form.notes(row), notebook.spelling) key step {
-      <Note
-        x={62 + step * 32 + step / 6 * 12}
-        y={clef.c_height - head.degree * 4}
-        head={head}
-        is_sounding={player.step_in(form) == step}
-      />
-    }
-  </g>
-}
-
-view Note(x: Int, y: Int, head: Head, is_sounding: Bool) {
-  <g class="note" class.sounding={is_sounding} transform="translate({x} {y})">
-    // Only middle C lies far enough from its staff to need a ledger line.
-    if y == 40 { <path class="rule" d="M -9 0 H 9"/> }
-    if head.accidental is some(accidental) {
-      <text class={accidental.name} x="-7">{accidental.sign}</text>
-    }
-    <ellipse rx="5.4" ry="3.8" transform="rotate(-20)"/>
+    <spelled.StaffNotes
+      notes={form.notes(row)}
+      c_height={clef.c_height}
+      sounding={player.step_in(form)}
+    />
   </g>
 }
 

@@ -2,8 +2,8 @@
 import icons { Icon }
 import widgets/menus
 import ../rules/examples { Example }
-import ../rules/pitch { Spelling }
 import ../rules/sheet { Sheet }
+import ../spelled
 import ../state/commands
 import ../state/editor
 import ../state/notebook
@@ -42,16 +42,7 @@ pub view Toolbar() {
       />
       <Tool label="Help" icon={icons.circle_help} on.click={commands.set_help(true)}/>
     </div>
-    <div class="segmented" role="group" aria-label="Spelling">
-      for spelling in Spelling.all {
-        <button
-          aria-pressed={notebook.spelling == spelling}
-          on.click={notebook.set_spelling(spelling)}
-        >
-          {spelling.label}
-        </button>
-      }
-    </div>
+    <spelled.Picker class="segmented"/>
   </header>
 }
 

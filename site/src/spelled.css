@@ -1,0 +1,5 @@
+.rule { fill: none; stroke: var(--muted-foreground); stroke-width: 0.7 }
+text { font-size: 18px; text-anchor: end; translate: 0 6px }
+text.flat { translate: 0 3.5px }
+.note.sounding { fill: var(--foreground) }
+.note.sounding ellipse { stroke: var(--foreground); stroke-width: 3 }
