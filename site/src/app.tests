@@ -1,12 +1,23 @@
 // Tests of the page as a whole.
+import random
 import test_tabs { BrowserTab, css, open_blank_tab, open_tab, wait }
-import ./page_helpers { explanation, labels, line, open_blank, square, type_at, type_keys }
+import ./page_helpers {
+  explanation, labels, line, open_blank, open_sheet, square, square_at, type_at, type_keys,
+}
+import ./rules/helpers { cell, drawn_sheet, shuffled_row, top_row_entries }
+import ./rules/pitch { Pitch }
+import ./rules/row { Cell }
+import ./rules/sheet { Sheet }
 
 with test_tabs
 
 // All that the page has worked out, with each flat turned into its sharp.
 fn results(tab: BrowserTab) -> Text {
-  var text = tab.texts(css(".cell, .name, .panel h2, .panel p, .panel li")).join("|")
+  in_sharps(tab.texts(css(".cell, .name, .panel h2, .panel p, .panel li, .panel button")))
+}
+
+fn in_sharps(texts: [Text]) -> Text {
+  var text = texts.join("|")
   for (flat, sharp) in [("D♭", "C♯"), ("E♭", "D♯"), ("G♭", "F♯"), ("A♭", "G♯"), ("B♭", "A♯")] {
     text = text.replace(flat, sharp)
   }
@@ -29,6 +40,87 @@ test "a row gives the same results whichever way it's typed and shown" {
   type_at(flats, 7, 2, "Eb")
   type_at(sharps, 7, 2, "D#")
   expect results(flats).contains("clashes") and results(flats) == results(sharps)
+}
+
+const sharp_keys = ["B#", "C#", "D", "D#", "E", "E#", "F#", "G", "G#", "A", "A#", "B"]
+const flat_keys = ["C", "Db", "D", "Eb", "Fb", "F", "Gb", "G", "Ab", "A", "Bb", "Cb"]
+
+type Move =
+  | write(Cell, Pitch)
+  | paste(Cell, Pitch)
+  | piano(Pitch)
+  | visit(Cell)
+  | press(Text)
+  | button(Text)
+
+// The moves keep to a corner of the grid, where they bear on each other. Some type a note again.
+fn drawn_moves(seed: u32, sheet: Sheet) -> List<Move> {
+  var generator = random.new(seed), moves = List<Move>()
+  keys = ["shift+right", "shift+down", "delete", "backspace", "ctrl+z", "ctrl+shift+z", "p"]
+  buttons = [
+    ".inspector button:nth-child(1)",
+    ".inspector button:nth-child(2)",
+    ".fragment input",
+    "li:last-child .show",
+  ]
+  for _ in 0..14 {
+    (spot, pitch) = (cell(generator.below(3), generator.below(4)), Pitch(generator.below(12)))
+    again = sheet.entries[generator.below(sheet.entries.size)]
+    moves.push(match generator.below(10) {
+      0 => :write(spot, pitch)
+      1 | 2 => :write(again.cell, again.pitch)
+      3 => :paste(spot, pitch)
+      4 => :piano(pitch)
+      5 => :visit(spot)
+      6 => :button(buttons[generator.below(buttons.size)])
+      else => :press(keys[generator.below(keys.size)])
+    })
+  }
+
+  moves
+}
+
+fn make(tab: BrowserTab, move: Move, keys: [Str]) {
+  match move {
+    :write(spot, pitch) => type_at(tab, spot.row + 1, spot.column + 1, "{keys[pitch]} ")
+    :paste(spot, pitch) => {
+      tab.click(square_at(spot))
+      tab.paste("Matrix", "{keys[pitch]} {keys[(pitch + 1) % 12]}")
+    }
+    :piano(pitch) => tab.press_in(css(".key:nth-child({pitch + 1})"), "enter")
+    :visit(spot) => tab.click(square_at(spot))
+    :press(key) => tab.press_in("Matrix", key)
+    :button(selector) => if tab.count(css(selector)) == 1 { tab.click(css(selector)) }
+  }
+}
+
+// All that's saved and shown, and what the marks, the keys and the buttons say.
+fn everything(tab: BrowserTab) -> List<Text> {
+  marks = [".typed", ".deduced", ".clashing", ".cause", ".matched", ".cursor", ".would-clash"]
+  [
+    tab.stored(:local, "sheet") else "",
+    results(tab),
+    "undo {not tab.is_disabled("Undo")}, redo {not tab.is_disabled("Redo")}",
+  ] + marks.map(mark => "{mark} {in_sharps(tab.texts(css(mark)))}")
+}
+
+test "a drawn session goes the same way in flats as in sharps and numbers" {
+  set_time_limit(120s)
+  seed = u32(each(0..6))
+  sheet = if seed % 2 == 0 {
+    drawn_sheet(seed)
+  } else {
+    Sheet().with_entries(top_row_entries(shuffled_row(seed)))
+  }
+
+  (flats, sharps) = (open_sheet(sheet.entries), open_sheet(sheet.entries, browser: "other"))
+  for turn, move in drawn_moves(seed, sheet) {
+    if turn % 3 == 2 { sharps.click("Numbers") }
+    make(flats, move, flat_keys)
+    make(sharps, move, sharp_keys)
+    sharps.click("Sharps")
+    expect everything(flats) == everything(sharps)
+  }
 }
 
 test "changing the spelling changes nothing that's saved, selected or found" {

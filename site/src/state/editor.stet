@@ -80,7 +80,7 @@ fn extend_word(key: Str) -> Bool {
   if last.after != notebook.sheet { return false }
 
   // The first key's step is taken back, so that the whole note is one step.
-  if last.before != last.after { notebook.step_back() }
+  if last.before != last.after { notebook.take_back() }
   notebook.change(last.before.with_entry(Entry { cell: last.cell, pitch: note }))
   @word = Word { ..last, text: last.text + key, after: notebook.sheet }
   true

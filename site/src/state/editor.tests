@@ -79,6 +79,26 @@ test "a note and its accidental are one step for Undo" {
   expect line(tab, 1) == ". C E♭ . . . . . . . . ." and tab.is_disabled("Redo")
 }
 
+test "a note that's typed again, in either spelling, leaves Undo and Redo as they were" {
+  tab = open_blank()
+  type_at(tab, 1, 2, "Eb G")
+  tab.click("Undo")
+  type_at(tab, 1, 2, each("Eb", "D#"))
+  tab.click("Redo")
+  expect line(tab, 1) == ". E♭ G . . . . . . . . ." and tab.is_disabled("Redo")
+  for _ in 0..2 { tab.click("Undo") }
+  expect line(tab, 1) == ". . . . . . . . . . . ."
+}
+
+test "a new note ends the steps for Redo, by its key too" {
+  tab = open_blank()
+  type_at(tab, 1, 2, "C D")
+  tab.click("Undo")
+  type_keys(tab, "F#")
+  tab.press("ctrl+shift+z")
+  expect line(tab, 1) == ". C G♭ . . . . . . . . ." and tab.is_disabled("Redo")
+}
+
 test "after Undo, the next note goes where the undone one was" {
   tab = open_blank()
   type_at(tab, 1, 2, "C D")

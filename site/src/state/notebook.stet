@@ -11,9 +11,12 @@ import ../rules/wording
 
 var history = undo.History<Sheet>.new()
 
+// The sheet from before the latest change. That step stays out of the history until the next one,
+// since recording it would lose the steps for Redo, and it may yet be taken back.
+var unrecorded: Sheet? = none
+
 // Undo would erase another tab's work, so a change from there ends the history.
-live saved_sheet =
-  storage.slot("sheet", Example.piano_piece.sheet(), on.outside_change: @history.clear())
+live saved_sheet = storage.slot("sheet", Example.piano_piece.sheet(), on.outside_change: forget())
 
 live saved_numbering = storage.slot("numbering", Numbering.from_c)
 
@@ -21,8 +24,8 @@ pub live sheet = @saved_sheet.value
 pub live solution = solve(@sheet.entries)
 pub live finished_row = @solution.finished_row()
 pub live numbering = @saved_numbering.value
-pub live can_undo = @history.can_undo()
-pub live can_redo = @history.can_redo()
+pub live can_undo = @unrecorded is not none or @history.can_undo()
+pub live can_redo = @unrecorded is none and @history.can_redo()
 
 pub fn form_number(form: Form) -> Pitch? { @numbering.number(form, @solution) }
 
@@ -38,16 +41,33 @@ pub fn set_numbering(numbering: Numbering) { @saved_numbering.set(numbering) }
 // Replaces the sheet, as one step for Undo.
 pub fn change(next: Sheet) {
   if next == @sheet { return }
-  @history.record(@sheet)
+  record()
+  @unrecorded = @sheet
   @saved_sheet.set(next)
 }
 
+// Takes back the change that was just made. Unlike Undo, it leaves no trace in the history.
+pub fn take_back() {
+  if @unrecorded.take() is some(before) { @saved_sheet.set(before) }
+}
+
+fn record() {
+  if @unrecorded.take() is some(before) { @history.record(before) }
+}
+
+fn forget() {
+  @unrecorded = none
+  @history.clear()
+}
+
 pub fn step_back() {
+  record()
   var version = copy @sheet
   if @history.undo(edit version) { @saved_sheet.set(version) }
 }
 
 pub fn step_forward() {
+  record()
   var version = copy @sheet
   if @history.redo(edit version) { @saved_sheet.set(version) }
 }
