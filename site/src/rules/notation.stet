@@ -8,9 +8,10 @@ pub type Unreadable = not_a_note(word: Text) | does_not_fit
 // empty cell of a spreadsheet.
 pub fn read(text: Str, corner: Cell) -> List<Entry> {
   var entries = List<Entry>()
+  is_all_numeric = is_in_numbers(text.lines().flat_map(line => words_of(line)))
   for down, line in text.lines() {
     words = words_of(line)
-    is_numeric = is_in_numbers(words)
+    is_numeric = is_all_numeric or is_in_numbers(words)
     for across, word in words {
       if word is "" | "." { continue }
       note = read_word(word, is_numeric) else fail Unreadable.not_a_note(word.first_bytes(20))

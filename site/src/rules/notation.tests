@@ -1,4 +1,7 @@
 import ./helpers { cell, entry }
+import ./pitch { Spelling }
+import ./row { all_cells }
+import ./sheet { Sheet }
 
 test "notes are laid out from the corner, and a dot skips a cell" {
   expect read("C, eb . F♯\n\n10", cell(2, 3))
@@ -18,4 +21,19 @@ test "e is eleven among numbers, and the note E otherwise" {
 test "nothing is read from text that's wrong or too long" {
   expect read("C H", cell(0, 0)) fails :not_a_note("H")
   expect read(each("C D", "C\nD"), cell(11, 11)) fails :does_not_fit
+}
+
+test "e is eleven in a column of numbers too" {
+  expect read("0\nt\ne", cell(0, 0)).map(it => it.pitch) == [0, 10, 11]
+  expect read("c\n2\ne", cell(0, 0)).map(it => it.pitch) == [0, 2, 4]
+}
+
+test "a table reads back the same in each spelling" (entries: List<Entry>, spelling: Spelling) {
+  sheet = Sheet().with_entries(entries)
+  cells = all_cells().map(spot => {
+    sheet.entries.first_where(it => it.cell == spot).map(it => spelling.write(it.pitch)) else ""
+  })
+
+  table = List.filled_by(12, line => cells[line * 12..line * 12 + 12].join("\t")).join("\n")
+  expect read(table, cell(0, 0)) == sheet.entries.sorted_by(it => it.cell.index())
 }

@@ -66,3 +66,15 @@ const reads_back: Bool = Spelling.all.all(spelling => {
 
 // However a pitch is spelled, it's read back as the same pitch.
 claim reads_back
+
+// A sharp is a semitone above its letter and a flat is one below, however they're typed.
+const signs_agree: Bool = ["C", "D", "E", "F", "G", "A", "B"].all(letter => {
+  natural = read(letter) else return false
+  [Text(letter), letter.lower_ascii()].all(typed => {
+    read(typed) == natural
+      and ["#", "♯"].all(sign => read(typed + sign) == wrap(natural + 1))
+      and ["b", "♭"].all(sign => read(typed + sign) == wrap(natural - 1))
+  })
+})
+
+claim signs_agree

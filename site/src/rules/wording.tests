@@ -235,3 +235,33 @@ test "a diagonal that only the clash would fill isn't said to be there already" 
   expect objection(clash, why.objection, :flats)
     == "Its intervals would force E♭ in row 5, column 10. Row 5 would also have E♭, on the diagonal."
 }
+
+// Spells each note's name as a number. The "A" of "A line" isn't one.
+fn in_numbers(sentence: Str) -> Text {
+  sentence.replace("A line", "A_line")
+    .words()
+    .list()
+    .map(word => {
+      name = word.strip_suffix(".") else word.strip_suffix(",") else word
+      if pitch.read(name) is some(note) {
+        "{note}{word[name.size..]}"
+      } else {
+        word.replace("_", " ")
+      }
+    })
+    .join(" ")
+}
+
+test "an explanation says the same in each spelling, but for the names" (
+  seed: u32,
+  spelling: Spelling,
+  spot: Cell,
+) {
+  grid = solve(drawn_sheet(seed).entries)
+  for clash in grid.verdict.clashes {
+    why = reason.for_clash(grid.verdict, clash).objection
+    expect in_numbers(objection(clash, why, spelling)) == objection(clash, why, :numbers)
+  }
+
+  expect in_numbers(mark(grid.mark(spot), spelling)) == mark(grid.mark(spot), :numbers)
+}

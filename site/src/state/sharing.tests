@@ -34,6 +34,14 @@ test "a copied matrix is a table that can be pasted back" {
   expect labels(tab, ".typed").size == 144 and tab.is_visible("2 forms fit with")
 }
 
+test "a matrix is copied in the spelling that's shown" {
+  (spelling, start) = each(("Sharps", "A♯\tF\tC\t"), ("Numbers", "10\t5\t0\t"))
+  tab = open_tab("/")
+  for name in [spelling, "Share", "Copy as a table"] { tab.click(name) }
+  expect (tab.copied() else "").starts_with(start)
+  expect tab.is_visible("The matrix is copied, ready for a spreadsheet.")
+}
+
 test "a link carries the typed notes, clashes and all, to another browser" {
   tab = open_blank()
   type_at(tab, 2, 11, "B B")
