@@ -147,6 +147,7 @@ fn Candidates.samples_with(self, cell: Cell, pitch: Pitch) -> List<Row> {
   twins = @twins_of(cell)
   var found = List<Row>()
   for done, sample in @samples {
+    // Every shuffle of the samples so far has been found.
     invariant every earlier in @samples[..done] {
       every twin in twins {
         earlier.at(twin) != pitch or found.has(moved(earlier, twin, cell))

@@ -46,10 +46,5 @@ proof fn what_typing_does(sheet: Sheet, entry: Entry) {
   spec after = sheet.with_entry(entry)
   spec others = sheet.without([entry.cell]).entries
   solution.every_entry_shows(after, entry)
-  if not sheet.entries.has(entry) {
-    prove after.entries == others + [entry]
-    prove after.entries[..after.entries.size - 1] == others
-    prove not judge(others).accepted.has(entry)
-    prove counted(after.entries).has(entry) == not rules_out(counted(others), entry)
-  }
+  if not sheet.entries.has(entry) { prove after.entries == others + [entry] }
 }

@@ -117,9 +117,6 @@ fn all_spans(size: Size) -> List<Span> {
       spans.has(span) == (span.size() == size and forms[..done].has(span.form))
     }
 
-    invariant spans.all_distinct(span => span)
-
-    prove not forms[..done].has(form)
     spans.extend(spans_in(form, size))
   }
 
@@ -165,9 +162,5 @@ fn has_in_any_order(solution: Solution, span: Span, notes: [Pitch]) -> Bool {
   claim result == gathers(solution, span, notes)
 
   found = span.notes(solution) else return false
-  proof if is_permutation(found, notes) {
-    permutation_sorted(found.sorted(), notes.sorted(), (a, b) => a < b)
-  }
-
   found.sorted() == notes.sorted()
 }

@@ -65,6 +65,7 @@ pub fn judge(entries: [Entry]) -> Verdict {
   prove fits(Row.chromatic(), [])
   var verdict = Verdict { accepted: [], clashes: [], candidates: Candidates.all() }
   for done, entry in entries {
+    // The verdict so far is just what it would be if nothing came later.
     invariant verdict.accepted == counted(entries[..done])
 
     verdict.add(entry)

@@ -48,7 +48,6 @@ proof fn twins_have_every_note(set: Candidates, cell: Cell, twins: [Cell]) {
     if set.samples.first_where(sample => matches(sample, row, set.pinned)) is some(sample) {
       // The sample that stands for this row has the same two notes, perhaps in other free places.
       some_twin_has_the_note(set, sample, row, cell)
-      prove twins.has(twin_in(sample, row, cell))
     }
   }
 }
