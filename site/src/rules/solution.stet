@@ -20,6 +20,10 @@ pub fn Mark.note(self) -> Pitch? {
 
 // The note that's drawn in this cell, whether or not it clashes.
 pub fn Mark.written(self) -> Pitch? {
+  claim every pitch: Pitch {
+    (result == pitch) == (self == :clashing(pitch) or @note() == pitch)
+  }
+
   if self is :clashing(pitch) { pitch } else { @note() }
 }
 
@@ -143,6 +147,11 @@ pub fn Solution.finished_row(self) -> Row? {
 pub proof fn notes_need_their_entries(entries: [Entry], cell: Cell) {
   spec solution = solve(entries)
   claim if solution.note(cell) is some(pitch) { forces(entries, cell, pitch) }
+
+  // Entries that clash fit no row, and so force anything. Those that count always fit one, by
+  // Verdict's claim, and they're enough.
+  claim if solution.note(cell) is some(pitch) { forces(solution.verdict.accepted, cell, pitch) }
+  claim every entry in solution.verdict.accepted { entries.has(entry) }
 }
 
 // A cell that nobody has typed in is filled whenever the entries that count force its note.
