@@ -140,6 +140,9 @@ pub fn Solution.finished_row(self) -> Row? {
   }
 
   if all_cells().any(cell => @note(cell) is none) { return none }
+
+  // A clash would leave its own cell without a note.
+  prove if @verdict.clashes.first() is some(clash) { @note(clash.cell) is none }
   @verdict.candidates.example()
 }
 
@@ -152,6 +155,14 @@ pub proof fn notes_need_their_entries(entries: [Entry], cell: Cell) {
   // Verdict's claim, and they're enough.
   claim if solution.note(cell) is some(pitch) { forces(solution.verdict.accepted, cell, pitch) }
   claim every entry in solution.verdict.accepted { entries.has(entry) }
+
+  // A row that fits all of the entries fits those that count.
+  prove every entry in solution.verdict.accepted { entries.has(entry) }
+  prove every row: Row {
+    not fits(row, entries) or fits(row, solution.verdict.accepted)
+  }
+
+  prove is_right(solution.mark(cell), cell, solution.verdict)
 }
 
 // A cell that nobody has typed in is filled whenever the entries that count force its note.
