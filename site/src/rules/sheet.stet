@@ -58,3 +58,14 @@ pub fn Sheet.with_oldest(self, entry: Entry) -> Sheet {
 
   Sheet { entries: [entry] + @without([entry.cell]).entries }
 }
+
+// Puts some of the entries ahead of the rest. Each group keeps its own order.
+pub fn Sheet.favoring(self, favored: [Entry]) -> Sheet {
+  claim result.entries
+    == @entries.filter(it => favored.has(it)) + @entries.filter(it => not favored.has(it))
+  claim every entry: Entry { result.entries.has(entry) == @entries.has(entry) }
+
+  Sheet {
+    entries: @entries.filter(it => favored.has(it)) + @entries.filter(it => not favored.has(it)),
+  }
+}

@@ -209,6 +209,23 @@ proof fn counting_only_adds(entries: [Entry], so_far: Size) {
   if so_far < entries.size { counting_only_adds(entries[..entries.size - 1], so_far) }
 }
 
+// If the oldest entries all fit one matrix, they all count.
+pub proof fn a_true_start_counts(row: Row, start: [Entry], rest: [Entry]) {
+  require fits(row, start)
+  claim every entry in start { counted(start + rest).has(entry) }
+
+  true_notes_all_count(row, start)
+  prove (start + rest)[..start.size] == start
+  counting_only_adds(start + rest, start.size)
+}
+
+proof fn true_notes_all_count(row: Row, entries: [Entry]) {
+  require fits(row, entries)
+  claim counted(entries) == entries
+
+  if entries.size > 0 { true_notes_all_count(row, entries[..entries.size - 1]) }
+}
+
 // On the grid, each of a sheet's entries shows as it was typed, and is striped just if it clashes.
 pub proof fn every_entry_shows(sheet: Sheet, entry: Entry) {
   require sheet.entries.has(entry)
