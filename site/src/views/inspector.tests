@@ -125,3 +125,15 @@ test "on a drawn sheet, the clash at the cursor is the one that's explained and 
     expect are_just(tab, ".cause", why.causes.map(it => it.cell))
   }
 }
+
+test "an objection that rests on the diagonal says so when another clash covers it" {
+  tab = open_blank()
+  for (row, column, note) in [(1, 1, "C"), (3, 3, "D"), (3, 6, "C")] {
+    type_at(tab, row, column, note)
+  }
+
+  expect line(tab, 3) == ". . D . . C . . . . . ."
+  expect explanation(tab)[1]
+    == "Row 3 already has C, on the diagonal. A line uses each pitch only once. "
+      + "The diagonal's C belongs in row 3, column 3, where another clash covers it."
+}
