@@ -6,7 +6,8 @@ import ./row { all_cells }
 import ./solution { Solution, judge, solve }
 
 // What the reader has in front of her: the grid, the cell that's explained, and the ringed notes.
-data Scene { grid: Solution, subject: Cell, ringed: List<Entry> }
+// She has been told that a clash is hiding the diagonal's note in the `covered` cells.
+data Scene { grid: Solution, subject: Cell, ringed: List<Entry>, covered: List<Cell> = [] }
 
 // Turns "Row 3 already has 10" into "Row # already has #", with 3 and 10.
 fn taken_apart(sentence: Str) -> (Text, List<Int>) {
@@ -34,6 +35,11 @@ fn at(row: Int, column: Int) -> Cell { cell(row - 1, column - 1) }
 // The note that the ringed ones give a cell at a glance. One on the diagonal stands for all twelve.
 fn given(ringed: [Entry], spot: Cell) -> Pitch? {
   ringed.first_where(it => it.cell == spot or (it.cell.is_diagonal() and spot.is_diagonal()))?.pitch
+}
+
+// Whether the reader will find a note that a sentence says is there.
+fn is_in_sight(scene: Scene, spot: Cell, pitch: Int) -> Bool {
+  given(scene.ringed, spot) == pitch and (scene.grid.note(spot) == pitch or scene.covered.has(spot))
 }
 
 // Whether the notes give a cell this pitch, at a glance or as the fourth corner of a rectangle.
@@ -69,8 +75,8 @@ fn check_reason(scene: Scene, take reason: (Text, List<Int>), pitch: Int) -> Tex
     sign = if said.0.starts_with("up") { 1 } else { -1 }
     expect said.0.cut(' ').1 == "# semitone. Row # must do the same, from # to #."
     (distance, own_row, start, end) = (said.1[0], said.1[1], said.1[2], said.1[3])
-    expect given(ringed, at(r, a)) == from and given(ringed, at(r, b)) == to
-    expect given(ringed, at(own_row, a)) == start and at(own_row, b) == scene.subject
+    expect is_in_sight(scene, at(r, a), from) and is_in_sight(scene, at(r, b), to)
+    expect is_in_sight(scene, at(own_row, a), start) and at(own_row, b) == scene.subject
     expect 1 <= distance <= 6 and wrap(from + sign * distance) == to
     expect wrap(start + sign * distance) == end and end == pitch
     return "step"
@@ -127,7 +133,7 @@ fn check_objection(scene: Scene, sentence: Str, clash: Entry) -> Text {
   expect not judge(ringed).candidates.allows(clash)
   if named_double(edit said, "already has", clash) is some(other) {
     if said.0 == "A line uses each pitch only once." {
-      expect given(ringed, other) == clash.pitch
+      expect is_in_sight(scene, other, clash.pitch)
       return "repeat"
     }
 
@@ -145,7 +151,7 @@ fn check_objection(scene: Scene, sentence: Str, clash: Entry) -> Text {
     forced = Entry { cell: at(r, c), pitch }
     expect leads_to(ringed + [clash], forced.cell, pitch)
     if named_double(edit said, "already has", forced) is some(other) {
-      expect given(ringed, other) == pitch
+      expect is_in_sight(scene, other, pitch)
       return "leads to repeat"
     }
 
@@ -173,13 +179,26 @@ fn scene_of(grid: Solution, subject: Cell, ringed: [Entry]) -> Scene {
   Scene { grid, subject, ringed }
 }
 
+// Checks what follows "The diagonal's", and returns the cell that's said to be covered.
+fn check_cover(grid: Solution, remark: Str) -> Cell {
+  (pattern, figures) = taken_apart(remark)
+  expect pattern == "# belongs in row #, column #, where another clash covers it."
+  spot = at(figures[1], figures[2])
+  expect spot.is_diagonal() and grid.mark(spot) is :clashing(_)
+  expect force(grid.verdict.accepted, spot, figures[0])
+  spot
+}
+
 // Checks what's said of each clash on a sheet, and returns the kinds of objection.
 fn check_clashes(entries: [Entry]) -> List<Text> {
   grid = solve(entries)
   grid.verdict.clashes.map(clash => {
     why = reason.for_clash(grid.verdict, clash)
-    sentence = objection(clash, why.objection, :numbers)
-    check_objection(scene_of(grid, clash.cell, why.causes), sentence, clash)
+    text = objection(clash, why.objection, :numbers)
+    parts = text.split_text(" The diagonal's ").list()
+    covered = parts[1..].map(remark => check_cover(grid, remark))
+    expect not covered.has(clash.cell)
+    check_objection(Scene { ..scene_of(grid, clash.cell, why.causes), covered }, parts[0], clash)
   })
 }
 
@@ -191,11 +210,15 @@ fn check_deductions(entries: [Entry]) -> List<Text> {
   })
 
   if deduced.is_empty() { return [] }
+
+  // The page gives these reasons only once the clashes have gone, so none is in the reader's way.
+  covered = grid.verdict.clashes.map(it => it.cell)
   [0, deduced.size / 2, deduced.size - 1].map(index => {
     spot = deduced[index]
     why = reason.for_note(grid.verdict.accepted, spot)
     said = taken_apart(because(why.because, :numbers))
-    check_reason(scene_of(grid, spot, why.causes), said, grid.note(spot) else panic("it's deduced"))
+    scene = Scene { ..scene_of(grid, spot, why.causes), covered }
+    check_reason(scene, said, grid.note(spot) else panic("it's deduced"))
   })
 }
 
