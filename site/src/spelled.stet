@@ -34,7 +34,7 @@ pub view Choices(pitches: List<Pitch>) { {wording.listed(names(pitches), "or")} 
 
 pub view Because(why: reason.Because) { {wording.because(why, @spelling)} }
 
-pub view Objection(clash: Entry, why: reason.Objection) {
+pub view Objection(clash: Entry, why: reason.ClashReason) {
   {wording.objection(clash, why, @spelling)}
 }
 

@@ -29,7 +29,19 @@ pub type Objection =
   | no_room
 
 pub data NoteReason { causes: List<Entry>, because: Because }
-pub data ClashReason { causes: List<Entry>, objection: Objection }
+
+// `hidden` has the notes of the diagonal that the objection cites, but that other clashes cover.
+pub data ClashReason { causes: List<Entry>, objection: Objection, hidden: List<Entry> = [] }
+
+// The notes that an objection says are on the grid.
+fn Objection.cited(self) -> List<Entry> {
+  match self {
+    :repeat(other) | :repeat_of_deduced(other) | :odd_mirror(other) => [other]
+    :leads_to_repeat(_, other) => [other]
+    :must_be(_, :step(step)) => [step.from, step.to, step.start]
+    :must_be(_, _) | :no_room => []
+  }
+}
 
 pub fn for_note(accepted: [Entry], cell: Cell) -> NoteReason {
   causes = behind_note(accepted, cell)
@@ -49,7 +61,9 @@ pub fn for_clash(verdict: Verdict, clash: Entry) -> ClashReason {
     }
   }
 
-  ClashReason { objection: found, causes }
+  given = with_diagonal(causes)
+  hidden = found.cited().filter(it => given.has(it) and verdict.mark(it.cell) is :clashing(_))
+  ClashReason { objection: found, causes, hidden }
 }
 
 // A cell that holds another clash doesn't show the note that's forced there, so it won't do.

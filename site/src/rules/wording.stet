@@ -2,7 +2,7 @@
 import ./form { Form, Kind }
 import ./notation { Unreadable }
 import ./pitch { Pitch, Spelling }
-import ./reason { Because, Objection, Step }
+import ./reason { Because, ClashReason, Objection, Step }
 import ./row { Cell, Entry }
 import ./solution { Mark }
 
@@ -48,7 +48,17 @@ fn step(rectangle: Step, spelling: Spelling) -> Text {
     + "{spelling.write(start.pitch)} to {spelling.write(rectangle.end().pitch)}."
 }
 
-pub fn objection(clash: Entry, reason: Objection, spelling: Spelling) -> Text {
+pub fn objection(clash: Entry, reason: ClashReason, spelling: Spelling) -> Text {
+  var text = argument(clash, reason.objection, spelling)
+  for note in reason.hidden {
+    text += " The diagonal's {spelling.write(note.pitch)} belongs in {place(note.cell)}, where "
+      + "another clash covers it."
+  }
+
+  text
+}
+
+fn argument(clash: Entry, reason: Objection, spelling: Spelling) -> Text {
   match reason {
     :repeat(other) => "{double(clash, other, spelling)} A line uses each pitch only once."
     :repeat_of_deduced(other) =>

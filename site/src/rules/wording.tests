@@ -194,7 +194,7 @@ fn check_clashes(entries: [Entry]) -> List<Text> {
   grid = solve(entries)
   grid.verdict.clashes.map(clash => {
     why = reason.for_clash(grid.verdict, clash)
-    text = objection(clash, why.objection, :numbers)
+    text = objection(clash, why, :numbers)
     parts = text.split_text(" The diagonal's ").list()
     covered = parts[1..].map(remark => check_cover(grid, remark))
     expect not covered.has(clash.cell)
@@ -255,7 +255,7 @@ test "two hundred drawn sheets meet each kind of deduction, and all are true" {
 test "a diagonal that only the clash would fill isn't said to be there already" {
   clash = entry(2, 2, 3)
   why = reason.for_clash(judge([entry(7, 9, 5), entry(4, 7, 1), clash]), clash)
-  expect objection(clash, why.objection, :flats)
+  expect objection(clash, why, :flats)
     == "Its intervals would force E♭ in row 5, column 10. Row 5 would also have E♭, on the diagonal."
 }
 
@@ -282,7 +282,7 @@ test "an explanation says the same in each spelling, but for the names" (
 ) {
   grid = solve(drawn_sheet(seed).entries)
   for clash in grid.verdict.clashes {
-    why = reason.for_clash(grid.verdict, clash).objection
+    why = reason.for_clash(grid.verdict, clash)
     expect in_numbers(objection(clash, why, spelling)) == objection(clash, why, :numbers)
   }
 

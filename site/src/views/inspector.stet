@@ -59,7 +59,7 @@ view Clash(clash: Entry, why: ClashReason) {
       <spelled.Name pitch={clash.pitch}/>" clashes "
       <small>"in {wording.place(clash.cell)}"</small>
     </h2>
-    <p><spelled.Objection clash={clash} why={why.objection}/></p>
+    <p><spelled.Objection clash={clash} why={why}/></p>
   </div>
   <div class="row">
     <button class="small" on.click={settle(notebook.sheet.without([clash.cell]), clash)}>

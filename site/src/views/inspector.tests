@@ -121,7 +121,7 @@ test "on a drawn sheet, the clash at the cursor is the one that's explained and 
     tab.click(square_at(clash.cell))
     why = reason.for_clash(verdict, clash)
     expect explanation(tab)[0].ends_with("clashes in {wording.place(clash.cell)}")
-    expect explanation(tab)[1] == wording.objection(clash, why.objection, :flats)
+    expect explanation(tab)[1] == wording.objection(clash, why, :flats)
     expect are_just(tab, ".cause", why.causes.map(it => it.cell))
   }
 }
