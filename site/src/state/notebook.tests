@@ -1,5 +1,7 @@
 import test_tabs { BrowserTab, css, open_tab }
-import ../page_helpers { line, open_blank, type_keys }
+import ../page_helpers { line, open_blank, open_sheet, type_keys }
+import ../rules/helpers { drawn_sheet }
+import ../rules/link
 
 with test_tabs
 
@@ -16,4 +18,36 @@ test "a matrix outlasts a link that's opened in another tab" {
   list_earlier(tab)
   tab.click("3 notes: C D E")
   expect line(tab, 1) == "C D E . . . . . . . . ."
+}
+
+fn shown_code(tab: BrowserTab) -> Text {
+  tab.click("Share")
+  tab.click("Copy a link")
+  (tab.copied() else "").cut('=').1 else panic("no link was copied")
+}
+
+type Replacement = by_link | by_link_elsewhere | by_new_matrix | by_example
+
+test "whatever replaces a drawn sheet, it comes back whole after another link and a reload" {
+  set_time_limit(120s)
+  way = Replacement.all[each(0..4)]
+  own = drawn_sheet(u32(Int(way)))
+  tab = open_sheet(own.entries)
+  match way {
+    :by_link => tab.visit("/?notes=1ab")
+    :by_link_elsewhere => open_tab("/?notes=1ab").close()
+    :by_new_matrix => tab.click("New matrix")
+    :by_example => for name in ["Examples", "Berg, Lyric Suite"] { tab.click(name) }
+  }
+
+  open_tab("/?notes=000").close()
+  tab.reload()
+  list_earlier(tab)
+  tab.click(css(".earlier:last-child"))
+  expect shown_code(tab) == link.encode(own)
+
+  // Going back to it replaced the link's sheet, which is kept in its turn.
+  list_earlier(tab)
+  tab.click(css(".earlier:first-child"))
+  expect shown_code(tab) == "000"
 }
