@@ -39,9 +39,9 @@ pub fn resume_at(cell: Cell) {
   Window.focus("matrix")
 }
 
-// Starts afresh from another sheet. Undo brings back the old one.
+// Starts afresh from another sheet. Undo or the shelf brings back the old one.
 pub fn open(sheet: Sheet) {
-  notebook.change(sheet)
+  notebook.open(sheet)
   pairing.choose(form.top_row)
   resume_at(Cell { row: 0, column: 0 })
 }

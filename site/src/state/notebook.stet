@@ -6,6 +6,7 @@ import ../rules/form { Form }
 import ../rules/naming { Numbering }
 import ../rules/pitch { Pitch }
 import ../rules/sheet { Sheet }
+import ../rules/shelf { Shelf, is_worth_keeping }
 import ../rules/solution { solve }
 import ../rules/wording
 
@@ -18,9 +19,11 @@ var unrecorded: Sheet? = none
 // Undo would erase another tab's work, so a change from there ends the history.
 live saved_sheet = storage.slot("sheet", Example.piano_piece.sheet(), on.outside_change: forget())
 
+live saved_shelf = storage.slot("shelf", Shelf())
 live saved_numbering = storage.slot("numbering", Numbering.from_c)
 
 pub live sheet = @saved_sheet.value
+pub live earlier_sheets = @saved_shelf.value.sheets
 pub live solution = solve(@sheet.entries)
 pub live finished_row = @solution.finished_row()
 pub live numbering = @saved_numbering.value
@@ -38,7 +41,14 @@ pub fn in_name_order(forms: [Form]) -> List<Form> { @numbering.in_name_order(for
 
 pub fn set_numbering(numbering: Numbering) { @saved_numbering.set(numbering) }
 
-// Replaces the sheet, as one step for Undo.
+// Starts on another sheet, and puts this one on the shelf.
+pub fn open(next: Sheet) {
+  present = copy @sheet
+  if next != present and is_worth_keeping(present) { @saved_shelf.change(it => it.add(present)) }
+  change(next)
+}
+
+// Edits the sheet, as one step for Undo.
 pub fn change(next: Sheet) {
   if next == @sheet { return }
   record()

@@ -51,3 +51,14 @@ test "whatever replaces a drawn sheet, it comes back whole after another link an
   tab.click(css(".earlier:first-child"))
   expect shown_code(tab) == "000"
 }
+
+test "a sheet is listed once, and a blank one or an example isn't listed" {
+  tab = open_blank()
+  for notes in ["C D", "", "E", "C D"] {
+    type_keys(tab, notes)
+    tab.click("New matrix")
+  }
+
+  list_earlier(tab)
+  expect tab.texts(css(".earlier")) == ["2 notes: C D", "1 note: E"]
+}

@@ -54,7 +54,7 @@ task open_link {
   if link.decode(code) is some(sheet) {
     if sheet == notebook.sheet { return }
     editor.open(sheet)
-    toasts.show("This is the matrix from the link. Undo brings back the one you had.")
+    toasts.show("This is the matrix from the link. Any that you made is kept under Examples.")
   } else {
     toasts.show("That link is damaged, so your own matrix is shown.", kind: :error)
   }

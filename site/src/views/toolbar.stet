@@ -16,6 +16,7 @@ pub view Toolbar() {
       <button class="primary" on.click={editor.open(Sheet())}>"New matrix"</button>
       <menus.Menu class="ghost">
         view label() { "Examples" <Icon name={icons.chevron_down}/> }
+        if not notebook.earlier_sheets.is_empty() { <Earlier/> }
         for example in Example.all {
           <menus.MenuItem on.click={editor.open(example.sheet())}>{example.title}</menus.MenuItem>
         }
@@ -44,6 +45,19 @@ pub view Toolbar() {
     </div>
     <spelled.Picker class="segmented"/>
   </header>
+}
+
+view Earlier() {
+  <menus.Submenu>
+    view label() { "Your earlier matrices" }
+    for index, sheet in notebook.earlier_sheets key index {
+      size = sheet.entries.size
+      notes = sheet.entries.sorted_by(it => it.cell.index()).map(it => it.pitch)
+      <menus.MenuItem class="earlier" on.click={editor.open(sheet)}>
+        "{size.with_noun("note", "notes")}: " <spelled.Names pitches={copy notes[..min(size, 12)]}/>
+      </menus.MenuItem>
+    }
+  </menus.Submenu>
 }
 
 view Tool(label: Str, icon: icons.Drawing, ...button) {
