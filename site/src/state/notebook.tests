@@ -62,3 +62,17 @@ test "a sheet is listed once, and a blank one or an example isn't listed" {
   list_earlier(tab)
   expect tab.texts(css(".earlier")) == ["2 notes: C D", "1 note: E"]
 }
+
+test "the sheet and the shelf outlast a browser that's killed" {
+  tab = open_blank()
+  type_keys(tab, "C D E")
+  tab.click("New matrix")
+  type_keys(tab, "F G")
+
+  // A test can't kill the browser, so this takes away all that a crash may lose.
+  for key in tab.stored_keys(:local) { tab.store(:local, key, none, is_heard: false) }
+  tab.reload()
+  expect line(tab, 1) == "F G . . . . . . . . . ."
+  list_earlier(tab)
+  expect tab.texts(css(".earlier")) == ["3 notes: C D E"]
+}
