@@ -98,7 +98,7 @@ fn make(tab: BrowserTab, move: Move, keys: [Str]) {
 fn everything(tab: BrowserTab) -> List<Text> {
   marks = [".typed", ".deduced", ".clashing", ".cause", ".matched", ".cursor", ".would-clash"]
   [
-    tab.stored(:local, "sheet") else "",
+    tab.stored(:unsent, "sheet") else "",
     results(tab),
     "undo {not tab.is_disabled("Undo")}, redo {not tab.is_disabled("Redo")}",
   ] + marks.map(mark => "{mark} {in_sharps(tab.texts(css(mark)))}")
@@ -127,11 +127,11 @@ test "changing the spelling changes nothing that's saved, selected or found" {
   tab = open_tab("/")
   type_at(tab, 3, 3, "Bb")
   tab.press("shift+right")
-  (saved, found) = (tab.stored(:local, "sheet"), results(tab))
+  (saved, found) = (tab.stored(:unsent, "sheet"), results(tab))
   tab.click("Numbers")
   expect line(tab, 1) == "10 5 0 11 9 6 1 3 7 8 2 4"
   tab.click("Sharps")
-  expect saved is not none and tab.stored(:local, "sheet") == saved and results(tab) == found
+  expect saved is not none and tab.stored(:unsent, "sheet") == saved and results(tab) == found
 }
 
 test "scattered notes, which leave the most rows to track, are solved and explained" {
@@ -154,7 +154,7 @@ test "a grid that's full of clashes still answers" {
 
 test "a damaged save gives the first example" {
   tab = open_tab("/")
-  tab.store(:local, "sheet", `{"entries":[{"cell":{"row":12,"column":0},"pitch":1}]}`)
+  tab.store(each(:local, :unsent), "sheet", `{"entries":[{"cell":{"row":12,"column":0},"pitch":1}]}`)
   tab.reload()
   expect line(tab, 1).starts_with("B♭ F C")
 }

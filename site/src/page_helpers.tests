@@ -15,7 +15,7 @@ pub fn open_blank() -> BrowserTab {
 // Opens the page on a sheet that was saved earlier.
 pub fn open_sheet(entries: [Entry], browser: Str = "tab") -> BrowserTab {
   tab = open_tab("/", browser: browser)
-  tab.store(:local, "sheet", json.encode(Sheet().with_entries(entries)))
+  tab.store(:unsent, "sheet", json.encode(Sheet().with_entries(entries)))
   tab
 }
 

@@ -16,10 +16,15 @@ var history = undo.History<Sheet>.new()
 // since recording it would lose the steps for Redo, and it may yet be taken back.
 var unrecorded: Sheet? = none
 
-// Undo would erase another tab's work, so a change from there ends the history.
-live saved_sheet = storage.slot("sheet", Example.piano_piece.sheet(), on.outside_change: forget())
+// Earlier versions of the page saved the sheet here. It stands in until the first edit.
+live local_sheet = storage.slot("sheet", Example.piano_piece.sheet())
 
-live saved_shelf = storage.slot("shelf", Shelf())
+// Only `:unsent` outlasts a browser that's killed. Undo would erase another tab's work, so a change
+// from there ends the history.
+live saved_sheet =
+  storage.slot("sheet", @local_sheet.value, area: :unsent, on.outside_change: forget())
+
+live saved_shelf = storage.slot("shelf", Shelf(), area: :unsent)
 live saved_numbering = storage.slot("numbering", Numbering.from_c)
 
 pub live sheet = @saved_sheet.value

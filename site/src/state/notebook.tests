@@ -76,3 +76,15 @@ test "the sheet and the shelf outlast a browser that's killed" {
   list_earlier(tab)
   expect tab.texts(css(".earlier")) == ["3 notes: C D E"]
 }
+
+test "a sheet that an earlier version saved is opened, and doesn't come back over later work" {
+  tab = open_tab("/")
+  tab.store(:local, "sheet", `{"entries":[{"cell":{"row":0,"column":1},"pitch":2}]}`)
+  tab.reload()
+  type_keys(tab, "C")
+  tab.reload()
+  expect line(tab, 1) == "C D . . . . . . . . . ."
+  tab.click("New matrix")
+  tab.reload()
+  expect line(tab, 1) == ". . . . . . . . . . . ."
+}
