@@ -1,4 +1,4 @@
-import test_tabs { css, open_tab }
+import test_tabs { BrowserTab, css, open_tab }
 import ../page_helpers {
   are_just, cursor, line, open_blank, open_sheet, opus_33a, square, square_at, type_at, type_keys,
 }
@@ -159,4 +159,16 @@ test "a selection in any direction is marked and cleared from end to end, and no
   expect are_just(tab, "[aria-selected=true]", inside)
   tab.press("delete")
   expect are_just(tab, ".deduced", inside) and tab.count(css(".cell.typed")) == 144 - inside.size
+}
+
+fn is_on_screen(tab: BrowserTab, target: Str, height: F64) -> Bool {
+  box = tab.bounding_box(target)
+  box.y > -1.0 and box.y + box.height < height + 1.0
+}
+
+test "the page scrolls to follow the cursor, on a laptop that's zoomed to 200%" {
+  tab = open_tab("/")
+  tab.resize(683, 340)
+  for _ in 0..11 { tab.press("down") }
+  expect is_on_screen(tab, square(12, 1), 340.0)
 }
