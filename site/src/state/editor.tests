@@ -172,3 +172,31 @@ test "the page scrolls to follow the cursor, on a laptop that's zoomed to 200%" 
   for _ in 0..11 { tab.press("down") }
   expect is_on_screen(tab, square(12, 1), 340.0)
 }
+
+test "whatever key moves the cursor or the selection's end, it stays on the screen" {
+  set_time_limit(120s)
+  tab = open_blank()
+  tab.resize(683, 200)
+
+  // Each step has a control, its keys, and the row and the column where they lead.
+  steps: List<(Text, Text, Int, Int)> = [
+    ("Matrix", "C C", 1, 3),
+    ("Matrix", "ctrl+end", 12, 12),
+    ("Matrix", "D", 1, 1),
+    ("Matrix", "backspace", 12, 12),
+    ("Matrix", "space", 1, 1),
+    ("Matrix", "ctrl+z", 12, 12),
+    ("Next of 2 clashes", "enter", 1, 2),
+    ("Next of 2 clashes", "enter", 12, 12),
+    ("Matrix", "shift+pageup", 6, 12),
+    ("Matrix", "ctrl+home", 1, 1),
+    ("Matrix", "pagedown enter enter", 9, 1),
+    ("Sharps", "G", 9, 2),
+  ]
+  for (control, keys, row, column) in steps {
+    if not tab.is_focused(control) { tab.focus(control) }
+    for key in keys.words() { tab.press(key) }
+    expect tab.attribute(square(row, column), "aria-selected") == "true"
+    expect is_on_screen(tab, square(row, column), 200.0)
+  }
+}
