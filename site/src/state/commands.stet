@@ -28,6 +28,7 @@ pub fn press(event: KeyEvent) {
   if not event.in_text_field and editor.is_plain(event) and editor.write(event.key) {
     event.prevent_default()
     Window.focus("matrix")
+    editor.scroll_to_cursor()
   }
 }
 
@@ -38,7 +39,10 @@ fn run(action: Action) {
       player.stop()
       editor.go_to(editor.cursor)
     }
-    :undo => editor.undo()
+    :undo => {
+      editor.undo()
+      editor.scroll_to_cursor()
+    }
     :redo => notebook.step_forward()
     :help => @shows_help = true
   }

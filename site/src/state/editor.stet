@@ -17,6 +17,7 @@ var word: Word? = none
 // A selection runs from the cursor toward this cell.
 var reach: Cell? = none
 pub live selection: Span? = if @reach is some(cell) { Span.between(@cursor, cell) } else { none }
+live moving_end = if @selection is some(span) { span.form.cell(span.last) } else { @cursor }
 
 // The cells that have been filled since the cursor was last placed, for Backspace to retrace.
 var trail: List<Cell> = []
@@ -33,10 +34,17 @@ pub fn select_to(cell: Cell) {
   @reach = cell
 }
 
+pub fn element_id(cell: Cell) -> HtmlName { "cell-{cell.row}-{cell.column}" }
+
+// The grid keeps the focus as a whole, so the browser doesn't follow the cursor by itself. The
+// pointer and the piano don't call this, since the page would move from under them.
+pub fn scroll_to_cursor() { Window.scroll_into_view(element_id(@moving_end)) }
+
 // For a button that acts on the grid, so that typing can go on afterward.
 pub fn resume_at(cell: Cell) {
   go_to(cell)
   Window.focus("matrix")
+  scroll_to_cursor()
 }
 
 // Starts afresh from another sheet. Undo or the shelf brings back the old one.
@@ -116,7 +124,7 @@ fn moved(from: Cell, move: cells.Move) -> Cell {
 
 // A move that would take the selection out of line starts it again in the new direction.
 fn stretch(move: cells.Move) {
-  end = moved(if @selection is some(span) { span.form.cell(span.last) } else { @cursor }, move)
+  end = moved(@moving_end, move)
   is_in_line = end.row == @cursor.row or end.column == @cursor.column
   select_to(if is_in_line { end } else { moved(@cursor, move) })
 }

@@ -18,12 +18,13 @@ pub view Matrix() {
     tabindex="0"
     autofocus
     aria-label="Matrix"
-    aria-activedescendant="cell-{editor.cursor.row}-{editor.cursor.column}"
+    aria-activedescendant={editor.element_id(editor.cursor)}
     class.searching={search.notes is not none}
     on.keydown={
       if editor.press(event) {
         event.prevent_default()
         event.stop_propagation()
+        editor.scroll_to_cursor()
       }
     }
   >
@@ -63,7 +64,7 @@ view Square(cell: Cell) {
   <spelled.GridCell
     cell={cell}
     mark={@mark}
-    id="cell-{cell.row}-{cell.column}"
+    id={editor.element_id(cell)}
     class="cell"
     aria-selected={editor.selection?.cells().has(cell) else @is_cursor}
     class.typed={@mark is :typed(_)}
