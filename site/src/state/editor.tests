@@ -90,6 +90,15 @@ test "a note that's typed again, in either spelling, leaves Undo and Redo as the
   expect line(tab, 1) == ". . . . . . . . . . . ."
 }
 
+test "Redo's key, with nothing to redo, doesn't split a note from its sign" {
+  tab = open_blank()
+  type_at(tab, 1, 2, "E")
+  tab.press("ctrl+shift+z")
+  type_keys(tab, "b")
+  tab.click("Undo")
+  expect line(tab, 1) == ". . . . . . . . . . . ."
+}
+
 test "a new note ends the steps for Redo, by its key too" {
   tab = open_blank()
   type_at(tab, 1, 2, "C D")
