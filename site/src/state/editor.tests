@@ -99,6 +99,20 @@ test "Redo's key, with nothing to redo, doesn't split a note from its sign" {
   expect line(tab, 1) == ". . . . . . . . . . . ."
 }
 
+test "a key that edits nothing leaves no trace in the history, even in the middle of a note" {
+  set_time_limit(120s)
+  (note, key) = (each("Bb", "A#", "10"), each("ctrl+shift+z", "x", "ctrl+c", "p"))
+  tab = open_blank()
+  type_at(tab, 1, 2, "Bb G")
+  tab.click("Undo")
+  type_at(tab, 1, 2, note[..1])
+  tab.press(key)
+  type_keys(tab, note[1..])
+  expect not tab.is_disabled("Redo")
+  tab.click("Undo")
+  expect line(tab, 1) == ". . . . . . . . . . . ."
+}
+
 test "a new note ends the steps for Redo, by its key too" {
   tab = open_blank()
   type_at(tab, 1, 2, "C D")
