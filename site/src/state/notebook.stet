@@ -82,7 +82,7 @@ pub fn step_back() {
 }
 
 pub fn step_forward() {
-  record()
+  if not @can_redo { return }
   var version = copy @sheet
   if @history.redo(edit version) { @saved_sheet.set(version) }
 }
