@@ -154,7 +154,11 @@ test "a grid that's full of clashes still answers" {
 
 test "a damaged save gives the first example" {
   tab = open_tab("/")
-  tab.store(each(:local, :unsent), "sheet", `{"entries":[{"cell":{"row":12,"column":0},"pitch":1}]}`)
+  tab.store(
+    each(:local, :unsent),
+    "sheet",
+    `{"entries":[{"cell":{"row":12,"column":0},"pitch":1}]}`,
+  )
   tab.reload()
   expect line(tab, 1).starts_with("B♭ F C")
 }

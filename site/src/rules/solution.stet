@@ -162,6 +162,7 @@ pub proof fn notes_need_their_entries(entries: [Entry], cell: Cell) {
     not fits(row, entries) or fits(row, solution.verdict.accepted)
   }
 
+  // This spares the prover a long search.
   prove is_right(solution.mark(cell), cell, solution.verdict)
 }
 
@@ -215,6 +216,8 @@ pub proof fn a_true_start_counts(row: Row, start: [Entry], rest: [Entry]) {
   claim every entry in start { counted(start + rest).has(entry) }
 
   true_notes_all_count(row, start)
+
+  // The rest come later, so they unseat none of those.
   prove (start + rest)[..start.size] == start
   counting_only_adds(start + rest, start.size)
 }
