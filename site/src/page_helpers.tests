@@ -12,6 +12,12 @@ pub fn open_blank() -> BrowserTab {
   tab
 }
 
+pub fn open_in_numbers() -> BrowserTab {
+  tab = open_blank()
+  tab.click("Numbers")
+  tab
+}
+
 // Opens the page on a sheet that was saved earlier.
 pub fn open_sheet(entries: [Entry], browser: Str = "tab") -> BrowserTab {
   tab = open_tab("/", browser: browser)

@@ -37,3 +37,9 @@ test "a table reads back the same in each spelling" (entries: List<Entry>, spell
   table = List.filled_by(12, line => cells[line * 12..line * 12 + 12].join("\t")).join("\n")
   expect read(table, cell(0, 0)) == sheet.entries.sorted_by(it => it.cell.index())
 }
+
+test "A and B are ten and eleven among numbers, and notes otherwise" {
+  expect read("e 0 A", cell(0, 0)).map(it => it.pitch) == [11, 0, 10]
+  expect read("A B E", cell(0, 0)).map(it => it.pitch) == [9, 11, 4]
+  expect read("C 2 A", cell(0, 0)).map(it => it.pitch) == [0, 2, 9]
+}

@@ -1,6 +1,7 @@
 import test_tabs { BrowserTab, css, open_tab }
 import ../page_helpers {
-  are_just, cursor, line, open_blank, open_sheet, opus_33a, square, square_at, type_at, type_keys,
+  are_just, cursor, line, open_blank, open_in_numbers, open_sheet, opus_33a, square, square_at,
+  type_at, type_keys,
 }
 import ../rules/helpers { cell }
 import ../rules/row { Row, all_cells }
@@ -222,4 +223,40 @@ test "whatever key moves the cursor or the selection's end, it stays on the scre
     expect tab.attribute(square(row, column), "aria-selected") == "true"
     expect is_on_screen(tab, square(row, column), 200.0)
   }
+}
+
+test "a row is typed as textbooks print it, whichever spelling is chosen" {
+  set_time_limit(120s)
+  keys = each("0 e 7 8 3 1 2 t 6 5 4 9", "0e78312t6549", "0 B 7 8 3 1 2 A 6 5 4 9")
+  tab = open_blank()
+  tab.click(each("Sharps", "Flats", "Numbers"))
+  type_keys(tab, keys)
+  tab.click("Numbers")
+  expect line(tab, 1) == "0 11 7 8 3 1 2 10 6 5 4 9" and tab.count(css(".clashing")) == 0
+  expect tab.texts(css(".partners li b")) == ["I5", "R0"]
+}
+
+test "a letter with a sign is a note's name even among numbers, and is one step for Undo" {
+  tab = open_in_numbers()
+  type_keys(tab, "0 eb 2 Ab")
+  expect line(tab, 1) == "0 3 2 8 . . . . . . . ."
+  tab.click("Undo")
+  expect line(tab, 1) == "0 3 2 . . . . . . . . ."
+}
+
+test "a letter is a number only after a number" {
+  (keys, start) = each(("C D e A", "0 2 4 9 ."), ("0 t e", "0 10 11 ."), ("0 C# e", "0 1 4 ."))
+  tab = open_in_numbers()
+  type_keys(tab, keys)
+  expect line(tab, 1).starts_with(start)
+}
+
+test "Enter carries a run of numbers on, and a click ends it" {
+  tab = open_in_numbers()
+  for key in ["0", "enter", "e"] { tab.press(key) }
+  expect line(tab, 2).starts_with("11 ")
+  tab.click("New matrix")
+  type_keys(tab, "0 2")
+  type_at(tab, 1, 5, "e")
+  expect line(tab, 1) == "0 2 . . 4 . . . . . . ."
 }

@@ -1,5 +1,5 @@
-import test_tabs { open_tab }
-import ../page_helpers { labels, line, open_blank, opus_33a, square, type_at }
+import test_tabs { css, open_tab }
+import ../page_helpers { labels, line, open_blank, open_in_numbers, opus_33a, square, type_at }
 
 with test_tabs
 
@@ -60,4 +60,13 @@ test "a damaged link leaves the sheet alone" {
   tab = open_tab("/?notes=1a")
   expect tab.is_visible("That link is damaged, so your own matrix is shown.")
   expect line(tab, 1).starts_with("B♭ F C")
+}
+
+test "a pasted row or column may have A and B for 10 and 11" {
+  tab = open_in_numbers()
+  tab.paste("Matrix", "0 B 7 8 3 1 2 A 6 5 4 9")
+  expect line(tab, 1) == "0 11 7 8 3 1 2 10 6 5 4 9" and labels(tab, ".clashing").is_empty()
+  tab.click("New matrix")
+  tab.paste("Matrix", "0 B 7 8 3 1 2 A 6 5 4 9".replace(" ", "\n"))
+  expect tab.texts(css(".cell[id$='-0']")).join(" ") == "0 11 7 8 3 1 2 10 6 5 4 9"
 }
