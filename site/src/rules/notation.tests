@@ -1,4 +1,4 @@
-import ./helpers { cell, entry }
+import ./helpers { cell, entry, shuffled_row }
 import ./pitch { Spelling }
 import ./row { all_cells }
 import ./sheet { Sheet }
@@ -42,4 +42,21 @@ test "A and B are ten and eleven among numbers, and notes otherwise" {
   expect read("e 0 A", cell(0, 0)).map(it => it.pitch) == [11, 0, 10]
   expect read("A B E", cell(0, 0)).map(it => it.pitch) == [9, 11, 4]
   expect read("C 2 A", cell(0, 0)).map(it => it.pitch) == [0, 2, 9]
+}
+
+test "any row in numbers reads back, however it's laid out and writes 10 and 11" (seed: u32) {
+  (notes, gap) = (shuffled_row(seed).notes, each(" ", ", ", "\t", "\n"))
+  for ten in ["10", "t", "T", "a", "A"] {
+    for eleven in ["11", "e", "E", "b", "B"] {
+      words = List.filled_by(10, digit => "{digit}") + [Text(ten), Text(eleven)]
+      text = notes.map(note => words[note]).join(gap)
+      expect read(text, cell(0, 0)).map(it => it.pitch) == notes[..]
+    }
+  }
+}
+
+test "any row in names reads back, even with a number in it" (seed: u32, spelling: Spelling) {
+  (notes, gap) = (shuffled_row(seed).notes, each(" ", ", ", "\t", "\n"))
+  text = notes.map(note => if note == 2 { "2" } else { spelling.write(note) }).join(gap)
+  expect read(text, cell(0, 0)).map(it => it.pitch) == notes[..]
 }

@@ -4,6 +4,7 @@ import ../page_helpers {
   type_at, type_keys,
 }
 import ../rules/helpers { cell }
+import ../rules/pitch { Spelling }
 import ../rules/row { Row, all_cells }
 
 with test_tabs
@@ -259,4 +260,54 @@ test "Enter carries a run of numbers on, and a click ends it" {
   type_keys(tab, "0 2")
   type_at(tab, 1, 5, "e")
   expect line(tab, 1) == "0 2 . . 4 . . . . . . ."
+}
+
+type Interlude = keys(Text) | click(Text) | paste(Text)
+
+// Each thing that can come between two notes, and whether a run of numbers outlasts it.
+fn interludes() -> List<(Interlude, Bool)> {
+  [
+    (:keys("space"), true),
+    (:keys(", space space"), true),
+    (:keys("enter"), true),
+    (:keys("backspace"), true),
+    (:keys("delete escape"), true),
+    (:keys("ctrl+z"), true),
+    (:keys("right"), false),
+    (:keys("shift+down"), false),
+    (:keys("end"), false),
+    (:click(square(1, 6)), false),
+    (:click("Help"), false),
+    (:click(css(".key:nth-child(8)")), false),
+    (:paste("5 6"), false),
+    (:paste("H"), false),
+  ]
+}
+
+test "a typed letter is read by the note before it and what came between, in any spelling" {
+  set_time_limit(120s)
+  turn = each(0..14)
+  (interlude, keeps_run) = interludes()[turn]
+  openings = [("7", true), ("11", true), ("t", true), ("0 A", true), ("B", false), ("0 eb", false)]
+
+  // Each has the pitch that it stands for among numbers, and then elsewhere.
+  letters = [("e", 11, 4), ("A", 10, 9), ("E", 11, 4), ("a", 10, 9)]
+  tab = open_blank()
+  for round, (opening, is_number) in openings {
+    spelling = Spelling.all[(turn + round) % 3]
+    tab.click(spelling.label)
+    type_at(tab, 1, 2, opening)
+    match interlude {
+      :keys(keys) => for key in keys.words() { tab.press(key) }
+      :click(target) => tab.click(target)
+      :paste(text) => tab.paste("Matrix", text)
+    }
+
+    if interlude == :click("Help") { tab.press("escape") }
+    target = css("#{tab.attribute("Matrix", "aria-activedescendant") else ""}")
+    (letter, as_number, as_name) = letters[(turn + round) % 4]
+    tab.press(letter)
+    meant = if is_number and keeps_run { as_number } else { as_name }
+    expect tab.texts(target) == [spelling.write(meant)]
+  }
 }
