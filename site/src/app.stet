@@ -20,7 +20,12 @@ const config = site.Config { base: "./" }
 with Speaker = WebAudio {}
 
 view Page() {
-  <div class="workbench" on.keydown={commands.press(event)} on.paste={sharing.paste(event.text)}>
+  <div
+    class="workbench"
+    on.keydown={commands.press(event)}
+    on.paste={sharing.paste(event.text)}
+    on.pointerdown={editor.end_run()}
+  >
     <Toolbar/>
     <main>
       <section class="board" aria-label="Matrix and keyboard"><Matrix/><Piano/></section>

@@ -1,4 +1,4 @@
-// Notes as lines of text, for pasting and for the examples.
+// Notes as text, for typing, for pasting and for the examples.
 import ./pitch { Pitch }
 import ./row { Cell, Entry }
 
@@ -16,7 +16,7 @@ pub fn read(text: Str, corner: Cell) -> List<Entry> {
       if word is "" | "." { continue }
       note = read_word(word, is_numeric) else fail Unreadable.not_a_note(word.first_bytes(20))
       cell = Cell.of(corner.row + down, corner.column + across) else fail Unreadable.does_not_fit
-      entries.push(Entry { cell, pitch: note })
+      entries.push(Entry { cell, pitch: note.pitch })
     }
   }
 
@@ -33,10 +33,35 @@ fn words_of(line: Str) -> List<Text> {
 
 fn is_in_numbers(words: [Text]) -> Bool {
   others = words.filter(word => word.to_int() is none)
-  others.size < words.size and others.all(word => word is "" | "." | "t" | "T" | "e" | "E")
+  others.size < words.size
+    and others.all(word => word is "" | "." or letter_number(word) is not none)
 }
 
-// Among numbers, theorists write 11 as "e".
-fn read_word(word: Str, is_among_numbers: Bool) -> Pitch? {
-  if is_among_numbers and word is "e" | "E" { 11 } else { pitch.read(word) }
+// The letters that theorists write among numbers.
+table letter_number(word: Str) -> Pitch? {
+  "t" or "T" or "a" or "A" => 10
+  "e" or "E" or "b" or "B" => 11
+  else                     => none
 }
+
+pub data Reading { pitch: Pitch, is_number: Bool }
+
+// Reads one note, whether it's typed or pasted. No note is named t, so that's a number anywhere.
+pub fn read_word(word: Str, is_among_numbers: Bool) -> Reading? {
+  if is_among_numbers and letter_number(word) is some(number) {
+    return Reading { pitch: number, is_number: true }
+  }
+
+  Reading { pitch: try pitch.read(word), is_number: word is "t" | "T" or word.to_int() is not none }
+}
+
+// A letter with a sharp or a flat is a note's name, even among numbers.
+const signs_make_names: Bool = "ABCDEFGabcdefg".chars.list().all(letter => {
+  ["#", "♯", "b", "♭"].all(sign => {
+    name = "{letter}{sign}"
+    note = pitch.read(name) else return false
+    [true, false].all(it => read_word(name, it) == Reading { pitch: note, is_number: false })
+  })
+})
+
+claim signs_make_names

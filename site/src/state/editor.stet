@@ -2,6 +2,7 @@
 import extra/data_table/cells
 import ../rules/form
 import ../rules/fragment { Span }
+import ../rules/notation
 import ../rules/pitch { Pitch }
 import ../rules/row { Cell, Entry }
 import ../rules/sheet { Sheet }
@@ -13,6 +14,10 @@ data Word { text: Text, cell: Cell, before: Sheet, after: Sheet }
 
 pub var cursor = Cell { row: 0, column: 0 }
 var word: Word? = none
+
+// Whether the last note was typed as a number, which makes a number of the next e, A or B. A click,
+// an arrow or a paste ends the run.
+var is_among_numbers = false
 
 // A selection runs from the cursor toward this cell.
 var reach: Cell? = none
@@ -29,6 +34,8 @@ pub fn go_to(cell: Cell) {
   @reach = none
 }
 
+pub fn end_run() { @is_among_numbers = false }
+
 pub fn select_to(cell: Cell) {
   go_to(@cursor)
   @reach = cell
@@ -43,6 +50,7 @@ pub fn scroll_to_cursor() { Window.scroll_into_view(element_id(@moving_end)) }
 // For a button that acts on the grid, so that typing can go on afterward.
 pub fn resume_at(cell: Cell) {
   go_to(cell)
+  end_run()
   Window.focus("matrix")
   scroll_to_cursor()
 }
@@ -66,6 +74,7 @@ pub fn enter(pitch: Pitch) {
   notebook.change(notebook.sheet.with_entry(Entry { cell: @cursor, pitch }))
   @word = none
   @reach = none
+  end_run()
   @trail.push(@cursor)
   @cursor = @cursor.next()
 }
@@ -73,23 +82,25 @@ pub fn enter(pitch: Pitch) {
 // Returns false if the key has nothing to do with writing a note.
 pub fn write(key: Str) -> Bool {
   if extend_word(key) { return true }
-  note = pitch.read(key) else return false
+  note = notation.read_word(key, @is_among_numbers) else return false
   (cell, before) = (@cursor, notebook.sheet)
-  enter(note)
+  enter(note.pitch)
+  @is_among_numbers = note.is_number
   @word = Word { text: key, cell, before, after: notebook.sheet }
   true
 }
 
 fn extend_word(key: Str) -> Bool {
   last = @word else return false
-  note = pitch.read(last.text + key) else return false
+  note = notation.read_word(last.text + key, @is_among_numbers) else return false
 
   // After an Undo, or a change in another tab, the note is no longer there to extend.
   if last.after != notebook.sheet { return false }
 
   // The first key's step is taken back, so that the whole note is one step.
   if last.before != last.after { notebook.take_back() }
-  notebook.change(last.before.with_entry(Entry { cell: last.cell, pitch: note }))
+  notebook.change(last.before.with_entry(Entry { cell: last.cell, pitch: note.pitch }))
+  @is_among_numbers = note.is_number
   @word = Word { ..last, text: last.text + key, after: notebook.sheet }
   true
 }
@@ -134,6 +145,7 @@ pub fn press(event: KeyEvent) -> Bool {
   has_command_key = event.ctrl or event.meta
   if cells.move_for(event.key, has_command_key, false) is some(move) and not event.alt {
     if event.shift { stretch(move) } else { go_to(moved(@cursor, move)) }
+    end_run()
     return true
   }
 

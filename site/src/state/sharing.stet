@@ -11,6 +11,7 @@ import ./editor
 import ./notebook
 
 pub fn paste(text: Str) {
+  editor.end_run()
   entries = notation.read(text, editor.cursor) catch problem {
     toasts.show("Nothing was pasted. {wording.unreadable(problem)}", kind: :error)
     return

@@ -18,6 +18,12 @@ pub view Help() {
         ", or numbers from 0 to 11. You can also use the piano, or paste a row."
       </li>
       <li>
+        "Among numbers, t and A are 10, and e and B are 11, small or capital. A typed letter is "
+        "among numbers if the note before it was a number, with no click, arrow or paste in "
+        "between. So to begin with 11, type 11. A pasted one is if its line, or all the text, has "
+        "numbers and no other letters. With a sharp or a flat, a letter is always a note's name."
+      </li>
+      <li>
         "A small b flattens the letter before it. For the note B, type a space first, or a capital."
       </li>
       <li>"The arrows move, Enter goes down a column, and Delete clears."</li>
