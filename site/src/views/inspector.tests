@@ -137,3 +137,17 @@ test "an objection that rests on the diagonal says so when another clash covers 
     == "Row 3 already has C, on the diagonal. A line uses each pitch only once. "
       + "The diagonal's C belongs in row 3, column 3, where another clash covers it."
 }
+
+test "an objection doesn't blame a note that was typed after the clash" {
+  tab = open_blank()
+  type_keys(tab, "C D")
+  type_at(tab, 2, 1, "E")
+  type_at(tab, 2, 5, "E")
+  tab.click(square(2, 1))
+  expect explanation(tab) == [
+    "E clashes in row 2, column 1",
+    "This cell has to be B♭. From column 2 to column 1, row 1 goes D to C, down 2 semitones. "
+      + "Row 2 must do the same, from C to B♭.",
+  ]
+  expect labels(tab, ".cause") == ["row 1, column 1: C, typed", "row 1, column 2: D, typed"]
+}
