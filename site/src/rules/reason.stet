@@ -2,7 +2,8 @@
 import ./causes { behind_clash, behind_note, repeats }
 import ./pitch { Pitch, wrap }
 import ./row { Cell, Entry, all_cells }
-import ./solution { Verdict, judge }
+import ./sheet { Sheet }
+import ./solution { Verdict, judge, rules_out }
 
 // Three corners of a rectangle. One row goes from `from` to `to`, so the row that has `start` has
 // to take the same step between the same columns.
@@ -64,6 +65,17 @@ pub fn for_clash(verdict: Verdict, clash: Entry) -> ClashReason {
   given = with_diagonal(causes)
   hidden = found.cited().filter(it => given.has(it) and verdict.mark(it.cell) is :clashing(_))
   ClashReason { objection: found, causes, hidden }
+}
+
+// The notes that an objection rings all count, are all older than the clash, and are enough by
+// themselves to rule it out.
+pub proof fn objections_rest_on_older_notes(sheet: Sheet, age: Size) {
+  require age < sheet.entries.size and judge(sheet.entries).clashes.has(sheet.entries[age])
+
+  spec verdict = judge(sheet.entries)
+  spec ringed = for_clash(verdict, sheet.entries[age]).causes
+  claim every note in ringed { verdict.accepted.has(note) and sheet.entries[..age].has(note) }
+  claim rules_out(ringed, sheet.entries[age])
 }
 
 // A cell that holds another clash doesn't show the note that's forced there, so it won't do.

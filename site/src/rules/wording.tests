@@ -194,6 +194,8 @@ fn check_clashes(entries: [Entry]) -> List<Text> {
   grid = solve(entries)
   grid.verdict.clashes.map(clash => {
     why = reason.for_clash(grid.verdict, clash)
+    older = entries[..(entries.find(clash) else panic("it was typed"))]
+    expect why.causes.all(it => older.has(it))
     text = objection(clash, why, :numbers)
     parts = text.split_text(" The diagonal's ").list()
     covered = parts[1..].map(remark => check_cover(grid, remark))
