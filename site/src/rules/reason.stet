@@ -1,9 +1,9 @@
 // Turns the causes of a note or a clash into the kind of argument that a teacher would give.
 import ./causes { behind_clash, behind_note, repeats }
 import ./pitch { Pitch, wrap }
-import ./row { Cell, Entry, all_cells }
+import ./row { Cell, Entry, Row, all_cells }
 import ./sheet { Sheet }
-import ./solution { Verdict, judge, rules_out }
+import ./solution { Verdict, fits, forces, judge, rules_out }
 
 // Three corners of a rectangle. One row goes from `from` to `to`, so the row that has `start` has
 // to take the same step between the same columns.
@@ -49,17 +49,23 @@ pub fn for_note(accepted: [Entry], cell: Cell) -> NoteReason {
   NoteReason { because: because(causes, cell), causes }
 }
 
+// A later note may disagree with the clash too, but it isn't why the clash gave way.
 pub fn for_clash(verdict: Verdict, clash: Entry) -> ClashReason {
-  causes = behind_clash(verdict.accepted, clash)
+  claim every cause in result.causes { verdict.accepted_before(clash).has(cause) }
+  claim rules_out(result.causes, clash)
+
+  older = verdict.accepted_before(clash)
+  causes = behind_clash(older, clash)
   found = objection(causes, clash)
 
   // A repeat that can be seen on the grid is easier to follow than these, even if it has more
   // causes.
-  if found is :no_room | :leads_to_repeat(_, _) and deduced_double(verdict, clash) is some(other) {
-    return ClashReason {
-      objection: :repeat_of_deduced(other),
-      causes: behind_note(verdict.accepted, other.cell),
-    }
+  if found is :no_room | :leads_to_repeat(_, _)
+      and deduced_double(verdict, older, clash) is some(other) {
+    forcing = behind_note(older, other.cell)
+    prove every row: Row { not fits(row, verdict.accepted) or fits(row, older) }
+    prove forces(forcing, other.cell, other.pitch)
+    return ClashReason { objection: :repeat_of_deduced(other), causes: forcing }
   }
 
   given = with_diagonal(causes)
@@ -73,15 +79,29 @@ pub proof fn objections_rest_on_older_notes(sheet: Sheet, age: Size) {
   require age < sheet.entries.size and judge(sheet.entries).clashes.has(sheet.entries[age])
 
   spec verdict = judge(sheet.entries)
-  spec ringed = for_clash(verdict, sheet.entries[age]).causes
-  claim every note in ringed { verdict.accepted.has(note) and sheet.entries[..age].has(note) }
-  claim rules_out(ringed, sheet.entries[age])
+  claim if for_clash(verdict, sheet.entries[age]) returns why {
+    rules_out(why.causes, sheet.entries[age]) and every note in why.causes {
+      verdict.accepted.has(note) and sheet.entries[..age].has(note)
+    }
+  }
 }
 
-// A cell that holds another clash doesn't show the note that's forced there, so it won't do.
-fn deduced_double(verdict: Verdict, clash: Entry) -> Entry? {
-  doubles = all_cells().map(cell => Entry { cell, pitch: clash.pitch })
-  doubles.first_where(it => repeats(it, clash) and verdict.mark(it.cell) == :deduced(it.pitch))
+// A repeat of the clash that shows as deduced, and that the older notes force by themselves. A cell
+// that holds another clash doesn't show the note that's forced there, so it won't do.
+fn deduced_double(verdict: Verdict, older: [Entry], clash: Entry) -> Entry? {
+  claim if result is some(other) {
+    repeats(other, clash) and forces(older, other.cell, other.pitch)
+  }
+
+  doubles = all_cells()
+    .map(cell => Entry { cell, pitch: clash.pitch })
+    .filter(it => repeats(it, clash) and verdict.mark(it.cell) == :deduced(it.pitch))
+  if doubles.is_empty() { return none }
+
+  earlier = judge(older)
+  prove every note in earlier.accepted { older.has(note) }
+  prove every row: Row { not fits(row, older) or earlier.candidates.has(row) }
+  doubles.first_where(it => earlier.candidates.forced(it.cell) == it.pitch)
 }
 
 fn because(causes: [Entry], cell: Cell) -> Because {

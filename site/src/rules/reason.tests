@@ -76,3 +76,11 @@ test "a note's causes force it, and its step ends on it" (entries: [Entry; 16], 
     expect judge(reason.causes.filter(it => it != cause)).candidates.forced(subject) is none
   }
 }
+
+test "a deduced note isn't pointed to if it takes a later note to force it" {
+  (older, clash) = (entry(7, 9, 5), entry(2, 2, 5))
+  verdict = judge([older, clash, entry(4, 5, 0), entry(4, 6, 1), entry(2, 5, 4)])
+  expect verdict.mark(cell(2, 6)) == :deduced(5)
+  expect for_clash(verdict, clash)
+    == ClashReason { objection: :leads_to_repeat(entry(7, 7, 5), older), causes: [older] }
+}

@@ -40,7 +40,9 @@ pub spec fn rules_out(entries: [Entry], entry: Entry) -> Bool {
 }
 
 // The entries that count, and those that are set aside because no matrix could have them too.
+// `entries` has both kinds, oldest first.
 pub type Verdict {
+  pub readonly entries: List<Entry>,
   pub readonly accepted: List<Entry>,
   pub readonly clashes: List<Entry>,
   pub readonly candidates: Candidates,
@@ -63,14 +65,14 @@ pub fn judge(entries: [Entry]) -> Verdict {
     entries.has(entry) == (result.accepted.has(entry) or result.clashes.has(entry))
   }
 
-  claim result.accepted == counted(entries)
+  claim result.entries == entries and result.accepted == counted(entries)
 
   // With no entries, any row at all shows that a matrix is possible.
   prove fits(Row.chromatic(), [])
-  var verdict = Verdict { accepted: [], clashes: [], candidates: Candidates.all() }
+  var verdict = Verdict { entries: [], accepted: [], clashes: [], candidates: Candidates.all() }
   for done, entry in entries {
     // The verdict so far is just what it would be if nothing came later.
-    invariant verdict.accepted == counted(entries[..done])
+    invariant verdict.entries == entries[..done] and verdict.accepted == counted(entries[..done])
 
     verdict.add(entry)
   }
@@ -79,18 +81,26 @@ pub fn judge(entries: [Entry]) -> Verdict {
 }
 
 pub fn Verdict.add(edit self, entry: Entry) {
+  claim @entries == old @entries + [entry]
   claim if rules_out(old @accepted, entry) {
     @accepted == old @accepted and @clashes == old @clashes + [entry]
   } else {
     @accepted == old @accepted + [entry] and @clashes == old @clashes
   }
 
+  @entries.push(entry)
   if @candidates.allows(entry) {
     @candidates = @candidates.narrowed(entry)
     @accepted.push(entry)
   } else {
     @clashes.push(entry)
   }
+}
+
+// The entries that count and are older than this one. If it's yet to be typed, they all are.
+pub fn Verdict.accepted_before(self, entry: Entry) -> List<Entry> {
+  age = @entries.find(entry) else @entries.size
+  @accepted.filter(it => @entries[..age].has(it))
 }
 
 spec fn is_right(mark: Mark, cell: Cell, verdict: Verdict) -> Bool {
