@@ -212,15 +212,13 @@ fn check_deductions(entries: [Entry]) -> List<Text> {
   })
 
   if deduced.is_empty() { return [] }
-
-  // The page gives these reasons only once the clashes have gone, so none is in the reader's way.
-  covered = grid.verdict.clashes.map(it => it.cell)
   [0, deduced.size / 2, deduced.size - 1].map(index => {
     spot = deduced[index]
     why = reason.for_note(grid.verdict.accepted, spot)
-    said = taken_apart(because(why.because, :numbers))
+    parts = because(why.because, :numbers).split_text(" The diagonal's ").list()
+    covered = parts[1..].map(remark => check_cover(grid, remark))
     scene = Scene { ..scene_of(grid, spot, why.causes), covered }
-    check_reason(scene, said, grid.note(spot) else panic("it's deduced"))
+    check_reason(scene, taken_apart(parts[0]), grid.note(spot) else panic("it's deduced"))
   })
 }
 

@@ -1,5 +1,16 @@
+import json
+import random
 import test_tabs { BrowserTab, css }
-import ../page_helpers { cursor, explanation, labels, open_blank, square, type_at, type_keys }
+import ../page_helpers {
+  are_just, cursor, explanation, labels, open_blank, open_sheet, square, square_at, type_at,
+  type_keys,
+}
+import ../rules/helpers { cell, drawn_sheet, entry }
+import ../rules/pitch { Pitch }
+import ../rules/row { all_cells }
+import ../rules/sheet { Sheet }
+import ../rules/solution { solve }
+import ../rules/wording { place }
 
 with test_tabs
 
@@ -37,4 +48,108 @@ test "the notice's button and a new note each bring the clash back, and clearing
   expect explanation(tab)[0] == "C clashes in row 1, column 4"
   tab.click("Clear this C")
   expect tab.count(css(".clashing")) == 0 and notice(tab).is_empty()
+}
+
+fn saved_sheet(tab: BrowserTab) -> Sheet {
+  json.try_decode<Sheet>(tab.stored(:unsent, "sheet") else "") else panic("no sheet is saved")
+}
+
+// Holds the card, the rings and the notice against the sheet that's saved.
+fn check_card(tab: BrowserTab, is_asking: Bool) {
+  grid = solve(saved_sheet(tab).entries)
+  (standing, label) = (grid.verdict.clashes, cursor(tab))
+  spot = all_cells().first_where(it => label.starts_with("{place(it)}:")) else panic("no cursor")
+  here = standing.first_where(it => it.cell == spot)
+  var explained: Entry? = none
+  if tab.count(css(".fragment")) == 1 {
+    expect are_just(tab, ".cause", [])
+  } else if (if is_asking or here is not none { here } else { standing.last() }) is some(clash) {
+    explained = clash
+    expect explanation(tab)[0].ends_with("clashes in {place(clash.cell)}")
+    expect are_just(tab, ".cause", reason.for_clash(grid.verdict, clash).causes.map(it => it.cell))
+  } else {
+    (heading, ringed) = match grid.mark(spot) {
+      :deduced(_) => ("is deduced", reason.for_note(grid.verdict.accepted, spot).causes)
+      :blank => ("Still open", List<Entry>())
+      else => ("is typed", List<Entry>())
+    }
+
+    expect explanation(tab)[0].ends_with("{heading} in {place(spot)}")
+    expect are_just(tab, ".cause", ringed.map(it => it.cell))
+  }
+
+  if standing.last() is some(latest) and explained != latest {
+    expect notice(tab) is [words] and words.ends_with("in {place(latest.cell)}.")
+  } else {
+    expect notice(tab).is_empty()
+  }
+}
+
+type Move =
+  | click
+  | drag
+  | go(Text)
+  | press(Text)
+  | write
+  | retype
+  | piano
+  | paste
+  | other_tab
+  | reload
+
+test "on a drawn sheet, a move explains the cursor's cell, and an edit explains a clash" {
+  set_time_limit(120s)
+  seed = u32(each(0..4))
+  var generator = random.new(seed)
+  var moves: List<Move> = [:click, :drag, :write, :retype, :piano, :paste, :other_tab, :reload]
+  moves += ["right", "home", "enter", "space", "shift+down"].map(key => Move.go(key))
+  moves += ["delete", "backspace", "escape", "ctrl+z", "ctrl+shift+z"].map(key => Move.press(key))
+  generator.shuffle(edit moves)
+
+  // One of these two always clashes.
+  tab = open_sheet(drawn_sheet(seed).entries + [entry(11, 9, 0), entry(11, 10, 0)])
+  var is_asking = false
+  check_card(tab, is_asking)
+
+  // Each move is tried after a click on half of the sheets, and after a note on the others.
+  for move in moves.flat_map(it => [if seed % 2 == 0 { Move.click } else { Move.write }, it]) {
+    before = saved_sheet(tab)
+    old_note = before.entries[generator.below(before.entries.size)]
+    spot = if generator.below(3) == 0 {
+      old_note.cell
+    } else {
+      cell(generator.below(11), generator.below(12))
+    }
+
+    pitch = Pitch(generator.below(12))
+    match move {
+      :click => tab.click(square_at(spot))
+      :drag => tab.drag(square(1, 1), square(1, 3))
+      :go(key) | :press(key) => tab.press_in("Matrix", key)
+      :write => type_at(tab, spot.row + 1, spot.column + 1, "{pitch} ")
+      :retype => type_at(tab, old_note.cell.row + 1, old_note.cell.column + 1, "{old_note.pitch} ")
+      :piano => tab.click(css(".key:nth-child({pitch + 1})"))
+      :paste => tab.paste("Matrix", "{pitch}")
+      :other_tab => tab.store(:unsent, "sheet", json.encode(before.without([old_note.cell])))
+      :reload => tab.reload()
+    }
+
+    is_changed = saved_sheet(tab) != before
+    if move is :click | :drag | :go(_) | :retype { expect not is_changed }
+    if is_changed or move == :reload {
+      is_asking = false
+    } else if move is :click | :drag | :go(_) | :write | :retype | :piano {
+      is_asking = true
+    }
+
+    check_card(tab, is_asking)
+  }
+}
+
+test "an edit explains the clash even if it brings back the sheet that was asked about" {
+  tab = open_blank()
+  type_keys(tab, "C D E C")
+  tab.click(square(2, 1))
+  for key in each(["ctrl+z", "ctrl+shift+z"], ["F", "ctrl+z"]) { tab.press(key) }
+  expect explanation(tab)[0] == "C clashes in row 1, column 4"
 }
