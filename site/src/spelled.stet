@@ -32,7 +32,7 @@ pub view Names(pitches: List<Pitch>) { {names(pitches).join(" ")} }
 
 pub view Choices(pitches: List<Pitch>) { {wording.listed(names(pitches), "or")} }
 
-pub view Because(why: reason.Because) { {wording.because(why, @spelling)} }
+pub view Because(why: reason.NoteReason) { {wording.deduction(why, @spelling)} }
 
 pub view Objection(clash: Entry, why: reason.ClashReason) {
   {wording.objection(clash, why, @spelling)}

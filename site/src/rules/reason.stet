@@ -29,24 +29,33 @@ pub type Objection =
   | odd_mirror(other: Entry)
   | no_room
 
-pub data NoteReason { causes: List<Entry>, because: Because }
-
-// `hidden` has the notes of the diagonal that the objection cites, but that other clashes cover.
+// In both, `hidden` has the notes of the diagonal that the argument cites, but that clashes cover.
+pub data NoteReason { causes: List<Entry>, because: Because, hidden: List<Entry> }
 pub data ClashReason { causes: List<Entry>, objection: Objection, hidden: List<Entry> = [] }
 
-// The notes that an objection says are on the grid.
+// The notes that an argument says are on the grid.
+fn Because.cited(self) -> List<Entry> {
+  if self is :step(step) { [step.from, step.to, step.start] } else { [] }
+}
+
 fn Objection.cited(self) -> List<Entry> {
   match self {
     :repeat(other) | :repeat_of_deduced(other) | :odd_mirror(other) => [other]
     :leads_to_repeat(_, other) => [other]
-    :must_be(_, :step(step)) => [step.from, step.to, step.start]
-    :must_be(_, _) | :no_room => []
+    :must_be(_, why) => why.cited()
+    :no_room => []
   }
 }
 
-pub fn for_note(accepted: [Entry], cell: Cell) -> NoteReason {
-  causes = behind_note(accepted, cell)
-  NoteReason { because: because(causes, cell), causes }
+fn covered(cited: [Entry], causes: [Entry], verdict: Verdict) -> List<Entry> {
+  given = with_diagonal(causes)
+  cited.filter(it => given.has(it) and verdict.mark(it.cell) is :clashing(_))
+}
+
+pub fn for_note(verdict: Verdict, cell: Cell) -> NoteReason {
+  causes = behind_note(verdict.accepted, cell)
+  found = because(causes, cell)
+  NoteReason { because: found, hidden: covered(found.cited(), causes, verdict), causes }
 }
 
 // A later note may disagree with the clash too, but it isn't why the clash gave way.
@@ -68,9 +77,7 @@ pub fn for_clash(verdict: Verdict, clash: Entry) -> ClashReason {
     return ClashReason { objection: :repeat_of_deduced(other), causes: forcing }
   }
 
-  given = with_diagonal(causes)
-  hidden = found.cited().filter(it => given.has(it) and verdict.mark(it.cell) is :clashing(_))
-  ClashReason { objection: found, causes, hidden }
+  ClashReason { objection: found, hidden: covered(found.cited(), causes, verdict), causes }
 }
 
 // The notes that an objection rings all count, are all older than the clash, and are enough by

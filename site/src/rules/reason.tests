@@ -2,7 +2,7 @@ import ./helpers { cell, entry, opus_33a, top_row_entries }
 import ./row { Row }
 
 test "a note in a finished matrix is traced to three notes of the top row" {
-  reason = for_note(top_row_entries(opus_33a()), cell(3, 5))
+  reason = for_note(judge(top_row_entries(opus_33a())), cell(3, 5))
   expect reason.causes == [entry(0, 0, 10), entry(0, 3, 11), entry(0, 5, 6)]
   step = Step { from: entry(0, 3, 11), to: entry(0, 5, 6), start: entry(3, 3, 10) }
   expect reason.because == :step(step)
@@ -12,9 +12,9 @@ test "a note in a finished matrix is traced to three notes of the top row" {
 test "the twelfth note of a line is the only one left" {
   across = top_row_entries(opus_33a())[..11]
   down = across.map(it => Entry { ..it, cell: it.cell.mirrored() })
-  expect for_note(across, cell(0, 11)).because == :last_in_row
-  expect for_note(down, cell(11, 0)).because == :last_in_column
-  expect for_note(across, cell(4, 11)).because == :combined
+  expect for_note(judge(across), cell(0, 11)).because == :last_in_row
+  expect for_note(judge(down), cell(11, 0)).because == :last_in_column
+  expect for_note(judge(across), cell(4, 11)).because == :combined
 }
 
 test "each kind of clash gets its own objection" {
@@ -69,7 +69,7 @@ test "a clash's causes are enough, and each is needed" (entries: [Entry; 16]) {
 test "a note's causes force it, and its step ends on it" (entries: [Entry; 16], subject: Cell) {
   verdict = judge(entries)
   pitch = verdict.candidates.forced(subject) else return
-  reason = for_note(verdict.accepted, subject)
+  reason = for_note(verdict, subject)
   expect judge(reason.causes).candidates.forced(subject) == pitch
   if reason.because is :step(step) { expect step.end() == Entry { cell: subject, pitch } }
   for cause in reason.causes {

@@ -2,7 +2,7 @@
 import ./form { Form, Kind }
 import ./notation { Unreadable }
 import ./pitch { Pitch, Spelling }
-import ./reason { Because, ClashReason, Objection, Step }
+import ./reason { Because, ClashReason, NoteReason, Objection, Step }
 import ./row { Cell, Entry }
 import ./solution { Mark }
 
@@ -30,7 +30,11 @@ pub fn interval(semitones: Pitch) -> Text {
   "down {(12 - semitones).with_noun("semitone", "semitones")}"
 }
 
-pub fn because(reason: Because, spelling: Spelling) -> Text {
+pub fn deduction(reason: NoteReason, spelling: Spelling) -> Text {
+  because(reason.because, spelling) + covers(reason.hidden, "a clash", spelling)
+}
+
+fn because(reason: Because, spelling: Spelling) -> Text {
   match reason {
     :diagonal => "The diagonal is the same note all the way down."
     :step(rectangle) => step(rectangle, spelling)
@@ -49,10 +53,14 @@ fn step(rectangle: Step, spelling: Spelling) -> Text {
 }
 
 pub fn objection(clash: Entry, reason: ClashReason, spelling: Spelling) -> Text {
-  var text = argument(clash, reason.objection, spelling)
-  for note in reason.hidden {
+  argument(clash, reason.objection, spelling) + covers(reason.hidden, "another clash", spelling)
+}
+
+fn covers(hidden: [Entry], cover: Str, spelling: Spelling) -> Text {
+  var text = ""
+  for note in hidden {
     text += " The diagonal's {spelling.write(note.pitch)} belongs in {place(note.cell)}, where "
-      + "another clash covers it."
+      + "{cover} covers it."
   }
 
   text

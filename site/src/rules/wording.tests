@@ -180,9 +180,9 @@ fn scene_of(grid: Solution, subject: Cell, ringed: [Entry]) -> Scene {
 }
 
 // Checks what follows "The diagonal's", and returns the cell that's said to be covered.
-fn check_cover(grid: Solution, remark: Str) -> Cell {
+fn check_cover(grid: Solution, remark: Str, cover: Str) -> Cell {
   (pattern, figures) = taken_apart(remark)
-  expect pattern == "# belongs in row #, column #, where another clash covers it."
+  expect pattern == "# belongs in row #, column #, where {cover} covers it."
   spot = at(figures[1], figures[2])
   expect spot.is_diagonal() and grid.mark(spot) is :clashing(_)
   expect force(grid.verdict.accepted, spot, figures[0])
@@ -198,7 +198,7 @@ fn check_clashes(entries: [Entry]) -> List<Text> {
     expect why.causes.all(it => older.has(it))
     text = objection(clash, why, :numbers)
     parts = text.split_text(" The diagonal's ").list()
-    covered = parts[1..].map(remark => check_cover(grid, remark))
+    covered = parts[1..].map(remark => check_cover(grid, remark, "another clash"))
     expect not covered.has(clash.cell)
     check_objection(Scene { ..scene_of(grid, clash.cell, why.causes), covered }, parts[0], clash)
   })
@@ -214,9 +214,9 @@ fn check_deductions(entries: [Entry]) -> List<Text> {
   if deduced.is_empty() { return [] }
   [0, deduced.size / 2, deduced.size - 1].map(index => {
     spot = deduced[index]
-    why = reason.for_note(grid.verdict.accepted, spot)
-    parts = because(why.because, :numbers).split_text(" The diagonal's ").list()
-    covered = parts[1..].map(remark => check_cover(grid, remark))
+    why = reason.for_note(grid.verdict, spot)
+    parts = deduction(why, :numbers).split_text(" The diagonal's ").list()
+    covered = parts[1..].map(remark => check_cover(grid, remark, "a clash"))
     scene = Scene { ..scene_of(grid, spot, why.causes), covered }
     check_reason(scene, taken_apart(parts[0]), grid.note(spot) else panic("it's deduced"))
   })

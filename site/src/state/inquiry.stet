@@ -12,7 +12,7 @@ live clash = @clashes.first_where(it => it.cell == editor.cursor) else @clashes.
 pub live objection = @clash.map(entry => (entry, reason.for_clash(@verdict, entry)))
 
 pub live deduction = if @clash is none and notebook.solution.mark(editor.cursor) is :deduced(_) {
-  some(reason.for_note(@verdict.accepted, editor.cursor))
+  some(reason.for_note(@verdict, editor.cursor))
 } else {
   none
 }

@@ -69,7 +69,7 @@ fn check_card(tab: BrowserTab, is_asking: Bool) {
     expect are_just(tab, ".cause", reason.for_clash(grid.verdict, clash).causes.map(it => it.cell))
   } else {
     (heading, ringed) = match grid.mark(spot) {
-      :deduced(_) => ("is deduced", reason.for_note(grid.verdict.accepted, spot).causes)
+      :deduced(_) => ("is deduced", reason.for_note(grid.verdict, spot).causes)
       :blank => ("Still open", List<Entry>())
       else => ("is typed", List<Entry>())
     }

@@ -30,7 +30,7 @@ view CellStory() {
   match notebook.solution.mark(editor.cursor) {
     :deduced(pitch) => {
       <h2><spelled.Name pitch={pitch}/>" is deduced " <small>"in {@place}"</small></h2>
-      if inquiry.deduction is some(why) { <p><spelled.Because why={why.because}/></p> }
+      if inquiry.deduction is some(why) { <p><spelled.Because why={why}/></p> }
     }
     :typed(pitch) | :clashing(pitch) => {
       <h2><spelled.Name pitch={pitch}/>" is typed " <small>"in {@place}"</small></h2>
