@@ -6,6 +6,7 @@ import ./state/editor
 import ./state/notebook
 import ./state/sharing
 import ./state/speaker { Speaker, WebAudio }
+import ./views/clash_notice { ClashNotice }
 import ./views/fragment_card { FragmentCard }
 import ./views/help { Help }
 import ./views/inspector { Inspector }
@@ -31,6 +32,7 @@ view Page() {
       <section class="board" aria-label="Matrix and keyboard"><Matrix/><Piano/></section>
       <div class="panels">
         if editor.selection is none { <Inspector/> } else { <FragmentCard/> }
+        <ClashNotice/>
         if notebook.finished_row is some(row) { <PartnersCard row={row}/> } else { <Progress/> }
       </div>
     </main>

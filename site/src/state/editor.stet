@@ -27,6 +27,12 @@ live moving_end = if @selection is some(span) { span.form.cell(span.last) } else
 // The cells that have been filled since the cursor was last placed, for Backspace to retrace.
 var trail: List<Cell> = []
 
+// Moving the cursor without an edit asks about its cell, until the sheet next changes.
+var asked_at_revision: Int? = none
+pub live is_asking = @asked_at_revision == notebook.revision
+
+fn ask() { @asked_at_revision = notebook.revision }
+
 pub fn go_to(cell: Cell) {
   @cursor = cell
   @word = none
@@ -34,12 +40,18 @@ pub fn go_to(cell: Cell) {
   @reach = none
 }
 
-pub fn end_run() { @is_among_numbers = false }
+// For a click on a cell, or a key that only moves the cursor.
+pub fn visit(cell: Cell) {
+  go_to(cell)
+  ask()
+}
 
 pub fn select_to(cell: Cell) {
-  go_to(@cursor)
+  visit(@cursor)
   @reach = cell
 }
+
+pub fn end_run() { @is_among_numbers = false }
 
 pub fn element_id(cell: Cell) -> HtmlName { "cell-{cell.row}-{cell.column}" }
 
@@ -69,9 +81,15 @@ pub fn undo() {
   if before.differences(notebook.sheet) is [cell] { go_to(cell) }
 }
 
+// A note that was there already only moves the cursor, however many keys it took to spell.
+fn put(entry: Entry, before: Sheet) {
+  notebook.change(before.with_entry(entry))
+  if before.entries.has(entry) { ask() }
+}
+
 // Puts a note at the cursor, and moves on in reading order.
 pub fn enter(pitch: Pitch) {
-  notebook.change(notebook.sheet.with_entry(Entry { cell: @cursor, pitch }))
+  put(Entry { cell: @cursor, pitch }, notebook.sheet)
   @word = none
   @reach = none
   end_run()
@@ -99,7 +117,7 @@ fn extend_word(key: Str) -> Bool {
 
   // The first key's step is taken back, so that the whole note is one step.
   if last.before != last.after { notebook.take_back() }
-  notebook.change(last.before.with_entry(Entry { cell: last.cell, pitch: note.pitch }))
+  put(Entry { cell: last.cell, pitch: note.pitch }, last.before)
   @is_among_numbers = note.is_number
   @word = Word { ..last, text: last.text + key, after: notebook.sheet }
   true
@@ -118,7 +136,7 @@ pub fn backspace() {
 
 // A space ends the note that's being typed, or else skips a cell.
 fn space() {
-  if @word is none { go_to(@cursor.next()) } else { @word = none }
+  if @word is none { visit(@cursor.next()) } else { @word = none }
 }
 
 // A comma can't be extended into a note, and leaves the word open so that a space won't skip a
@@ -144,14 +162,14 @@ fn stretch(move: cells.Move) {
 pub fn press(event: KeyEvent) -> Bool {
   has_command_key = event.ctrl or event.meta
   if cells.move_for(event.key, has_command_key, false) is some(move) and not event.alt {
-    if event.shift { stretch(move) } else { go_to(moved(@cursor, move)) }
+    if event.shift { stretch(move) } else { visit(moved(@cursor, move)) }
     end_run()
     return true
   }
 
   match event.key {
     // Enter goes below the note that was just typed, so that a column is as easy to type as a row.
-    "Enter" => go_to(moved(@trail.last() else @cursor, :down))
+    "Enter" => visit(moved(@trail.last() else @cursor, :down))
     " " => space()
     "," => comma()
     "Backspace" => backspace()

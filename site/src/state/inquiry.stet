@@ -1,4 +1,5 @@
-// What the page is explaining just now: a clash if there is one, or else the cursor's cell.
+// What the page is explaining just now. That's the cursor's cell, except that after an edit a clash
+// comes first, so that a slip is seen at once.
 import ../rules/choices { notes_that_fit }
 import ../rules/reason
 import ../rules/row { Entry }
@@ -7,7 +8,15 @@ import ./notebook
 
 live verdict = notebook.solution.verdict
 pub live clashes = @verdict.clashes
-live clash = @clashes.first_where(it => it.cell == editor.cursor) else @clashes.last()
+live clash_here = @clashes.first_where(it => it.cell == editor.cursor)
+live clash = if editor.is_asking { @clash_here } else { @clash_here else @clashes.last() }
+
+// The latest clash, unless the card is about it. A selection's card takes the explanation's place.
+pub live unexplained_clash: Entry? = if editor.selection is none and @clash == @clashes.last() {
+  none
+} else {
+  @clashes.last()
+}
 
 pub live objection = @clash.map(entry => (entry, reason.for_clash(@verdict, entry)))
 

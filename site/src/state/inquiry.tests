@@ -153,3 +153,21 @@ test "an edit explains the clash even if it brings back the sheet that was asked
   for key in each(["ctrl+z", "ctrl+shift+z"], ["F", "ctrl+z"]) { tab.press(key) }
   expect explanation(tab)[0] == "C clashes in row 1, column 4"
 }
+
+test "a note that's typed again only moves the cursor, however it's spelled" {
+  tab = open_blank()
+  type_keys(tab, "C D E C")
+  type_at(tab, 1, 1, each("C", "B#", "0"))
+  expect explanation(tab)[0] == "D is typed in row 1, column 2"
+}
+
+test "the notice counts the clashes, and its button goes to the latest" {
+  tab = open_blank()
+  type_at(tab, 5, 1, "E E")
+  type_at(tab, 1, 2, "C C")
+  tab.click(square(5, 2))
+  expect explanation(tab)[0] == "E clashes in row 5, column 2"
+  expect notice(tab) == ["2 clashes stand. The latest is in row 1, column 3."]
+  tab.click("Go to the clash")
+  expect cursor(tab) == "row 1, column 3: C, clashes" and tab.is_focused("Matrix")
+}

@@ -16,13 +16,16 @@ var history = undo.History<Sheet>.new()
 // since recording it would lose the steps for Redo, and it may yet be taken back.
 var unrecorded: Sheet? = none
 
+// How many times the sheet has changed, here or in another tab. Undo counts too.
+pub var revision = 0
+
 // Earlier versions of the page saved the sheet here. It stands in until the first edit.
 live local_sheet = storage.slot("sheet", Example.piano_piece.sheet())
 
 // Only `:unsent` outlasts a browser that's killed. Undo would erase another tab's work, so a change
 // from there ends the history.
 live saved_sheet =
-  storage.slot("sheet", @local_sheet.value, area: :unsent, on.outside_change: forget())
+  storage.slot("sheet", @local_sheet.value, area: :unsent, on.outside_change: start_over())
 
 live saved_shelf = storage.slot("shelf", Shelf(), area: :unsent)
 live saved_numbering = storage.slot("numbering", Numbering.from_c)
@@ -58,19 +61,25 @@ pub fn change(next: Sheet) {
   if next == @sheet { return }
   record()
   @unrecorded = @sheet
-  @saved_sheet.set(next)
+  save(next)
 }
 
 // Takes back the change that was just made. Unlike Undo, it leaves no trace in the history.
 pub fn take_back() {
-  if @unrecorded.take() is some(before) { @saved_sheet.set(before) }
+  if @unrecorded.take() is some(before) { save(before) }
+}
+
+fn save(next: Sheet) {
+  @saved_sheet.set(next)
+  @revision += 1
 }
 
 fn record() {
   if @unrecorded.take() is some(before) { @history.record(before) }
 }
 
-fn forget() {
+fn start_over() {
+  @revision += 1
   @unrecorded = none
   @history.clear()
 }
@@ -78,11 +87,11 @@ fn forget() {
 pub fn step_back() {
   record()
   var version = copy @sheet
-  if @history.undo(edit version) { @saved_sheet.set(version) }
+  if @history.undo(edit version) { save(version) }
 }
 
 pub fn step_forward() {
   if not @can_redo { return }
   var version = copy @sheet
-  if @history.redo(edit version) { @saved_sheet.set(version) }
+  if @history.redo(edit version) { save(version) }
 }

@@ -79,7 +79,7 @@ view Square(cell: Cell) {
     on.pointerdown={
       if event.button != 0 { return }
       @is_held = true
-      if event.shift { editor.select_to(cell) } else { editor.go_to(cell) }
+      if event.shift { editor.select_to(cell) } else { editor.visit(cell) }
     }
     on.pointermove={if @is_held { editor.select_to(cell_under(event, cell)) }}
     on.pointerup={@is_held = false}
