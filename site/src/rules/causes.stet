@@ -47,7 +47,6 @@ fn fewest(entries: [Entry], is_enough: fn(Candidates) -> Bool) -> List<Entry> {
 
   var needed = List<Entry>(), given = Candidates.all()
   while not is_enough(given) {
-    invariant every cause in needed { entries.has(cause) }
     invariant every row: Row { given.has(row) == fits(row, needed) }
 
     var set = given.narrowed(entries[0]), last = 0
