@@ -51,6 +51,19 @@ pub fn select_to(cell: Cell) {
   @reach = cell
 }
 
+// For a button that selects some cells, as a drag along them would.
+pub fn select(span: Span) {
+  go_to(span.form.cell(span.first))
+  select_to(span.form.cell(span.last))
+  end_run()
+}
+
+// After a click on a button, the arrows and Delete go on working in the grid. Someone who reached
+// the button by keyboard stays there.
+pub fn return_focus(event: PointerEvent) {
+  if event.click_count > 0 and not event.touch { Window.focus("matrix") }
+}
+
 pub fn end_run() { @is_among_numbers = false }
 
 pub fn element_id(cell: Cell) -> HtmlName { "cell-{cell.row}-{cell.column}" }

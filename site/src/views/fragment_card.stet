@@ -53,7 +53,18 @@ view Places(label: Str, tone: Literal, spans: List<Span>) {
     <h3>{label}</h3>
     <ul aria-label={label}>
       for span in spans key span {
-        <li><b>{notebook.form_name(span.form)}</b>" {span.first + 1}–{span.last + 1}"</li>
+        <li>
+          <button
+            class="plain"
+            aria-current={editor.selection == span}
+            on.click={
+              editor.select(span)
+              editor.return_focus(event)
+            }
+          >
+            <b>{notebook.form_name(span.form)}</b>" {span.first + 1}–{span.last + 1}"
+          </button>
+        </li>
       }
       if spans.is_empty() { <li class="nowhere">"nowhere"</li> }
     </ul>

@@ -107,3 +107,17 @@ test "Shift and a click select too, and the rings give way to the loops" {
   expect tab.count(css(".loop.backward[transform*='rotate(180 ']")) == 1
   expect tab.count(css(".loop.forward[transform*='rotate(90 ']")) == 1
 }
+
+test "a click on a place selects it, in its own direction" {
+  tab = open_webern()
+  for _ in 0..2 { tab.press("shift+right") }
+  tab.click("RI6 7–9")
+  expect are_just(tab, "[aria-selected=true]", [cell(5, 5), cell(4, 5), cell(3, 5)])
+  expect tab.attribute(css(".loop.selected"), "transform") == "translate(5 5) rotate(270 0.5 0.5)"
+  expect heading(tab) == "B B♭ D occurs in 4 places"
+  expect tab.texts(css(".places [aria-current=true]")) == ["RI6 7–9"]
+
+  // The selection can be stretched from there, as after a drag.
+  tab.press("shift+up")
+  expect tab.count(css(".cell[aria-selected=true]")) == 4
+}

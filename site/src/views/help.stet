@@ -27,7 +27,10 @@ pub view Help() {
         "A small b flattens the letter before it. For the note B, type a space first, or a capital."
       </li>
       <li>"The arrows move, Enter goes down a column, and Delete clears."</li>
-      <li>"To select a fragment, drag along it, or use Shift with the arrows."</li>
+      <li>
+        "To select a fragment, drag along it, or use Shift with the arrows. Click one of its places "
+        "to select that."
+      </li>
     </ul>
     <h3>"Other keys"</h3>
     <shortcuts.Sheet commands={commands.commands}/>

@@ -20,18 +20,12 @@ pub view Piano() {
       aria-label="Erase"
       on.click={
         editor.backspace()
-        return_focus(event)
+        editor.return_focus(event)
       }
     >
       <Icon name={icons.eraser}/>"Erase"
     </button>
   </div>
-}
-
-// After a click, the arrows and Delete go on working in the grid. Someone who reached the piano by
-// keyboard stays there.
-fn return_focus(event: PointerEvent) {
-  if event.click_count > 0 and not event.touch { Window.focus("matrix") }
 }
 
 view Key(pitch: Pitch) {
@@ -48,7 +42,7 @@ view Key(pitch: Pitch) {
     on.click={
       player.strike(pitch)
       editor.enter(pitch)
-      return_focus(event)
+      editor.return_focus(event)
     }
   >
     <span><spelled.Name pitch={pitch}/></span>
