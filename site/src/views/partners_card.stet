@@ -2,7 +2,6 @@
 import ../rules/examples
 import ../rules/form { Form, all_forms }
 import ../rules/fragment { Span }
-import ../rules/naming { Numbering }
 import ../rules/partners
 import ../rules/row { Row }
 import ../rules/wording
@@ -11,6 +10,7 @@ import ../state/notebook
 import ../state/pairing
 import ../state/player
 import ./dial { Dial }
+import ./numbering_picker { NumberingPicker }
 import ./play_button { PlayButton }
 import ./score { Score }
 
@@ -119,14 +119,6 @@ view Settings() {
         on.input={player.set_tempo(value)}
       />
     </label>
-    <select
-      aria-label="Numbering"
-      value={notebook.numbering}
-      on.change={notebook.set_numbering(value)}
-    >
-      for numbering in Numbering.all {
-        <option value={numbering.name}>{numbering.label}</option>
-      }
-    </select>
+    <NumberingPicker/>
   </footer>
 }

@@ -4,6 +4,7 @@ import ../rules/completion
 import ../rules/row { all_cells }
 import ../state/editor
 import ../state/notebook
+import ./numbering_picker { NumberingPicker }
 
 pub view Progress() {
   live known = all_cells().count(cell => notebook.solution.note(cell) is not none)
@@ -29,10 +30,13 @@ pub view Progress() {
         "Type notes anywhere. Three corners of a rectangle force the fourth, and the diagonal is "
         "all one note. When just one row fits, the forms that go with it appear here."
       </p>
-      <div>
-        <button on.click={finish()}><Icon name={icons.dices}/>"Finish it at random"</button>
-      </div>
     }
+    <div class="row">
+      if not @has_clash {
+        <button on.click={finish()}><Icon name={icons.dices}/>"Finish it at random"</button>
+      }
+      <NumberingPicker/>
+    </div>
   </section>
 }
 

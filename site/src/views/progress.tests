@@ -49,3 +49,11 @@ test "the bar shows the typed and the deduced shares of the grid" {
   shares = tab.bounding_boxes(css(".bar div"))
   expect shares.map(box => (box.width / cell_width).round()) == [3.0, 15.0]
 }
+
+test "P0 can be chosen before the row is finished, even beside a clash" {
+  tab = open_blank()
+  type_keys(tab, each("D F", "D F F"))
+  expect tab.texts(css("[role=rowheader]"))[..3] == ["P2", "R2", "P11"]
+  tab.type("Numbering", "P0 is the top row")
+  expect tab.texts(css("[role=rowheader]"))[..3] == ["P0", "R0", "P9"]
+}

@@ -1,0 +1,3 @@
+select { width: auto; margin-inline-start: auto }
+
+@media print { select { display: none } }
