@@ -57,9 +57,9 @@ pub fn read_word(word: Str, is_among_numbers: Bool) -> Reading? {
   Reading { pitch: try pitch.read(word), is_number: word is "t" | "T" or word.to_int() is not none }
 }
 
-// A letter with a sharp or a flat is a note's name, even among numbers.
+// A letter with a sharp, a flat or a natural is a note's name, even among numbers.
 const signs_make_names: Bool = "ABCDEFGabcdefg".chars.list().all(letter => {
-  ["#", "♯", "b", "♭"].all(sign => {
+  ["#", "♯", "b", "♭", "♮"].all(sign => {
     name = "{letter}{sign}"
     note = pitch.read(name) else return false
     [true, false].all(it => read_word(name, it) == Reading { pitch: note, is_number: false })

@@ -43,7 +43,7 @@ table letter_pitch(letter: u8) -> Pitch? {
 }
 
 table accidental_shift(sign: Str) -> Int? {
-  ""         => 0
+  "" or "♮"  => 0
   "#" or "♯" => 1
   "b" or "♭" => -1
   else       => none
@@ -67,11 +67,12 @@ const reads_back: Bool = Spelling.all.all(spelling => {
 // However a pitch is spelled, it's read back as the same pitch.
 claim reads_back
 
-// A sharp is a semitone above its letter and a flat is one below, however they're typed.
+// A sharp is a semitone above its letter and a flat is one below, however they're typed. A natural
+// is the letter itself.
 const signs_agree: Bool = ["C", "D", "E", "F", "G", "A", "B"].all(letter => {
   natural = read(letter) else return false
   [Text(letter), letter.lower_ascii()].all(typed => {
-    read(typed) == natural
+    ["", "♮"].all(sign => read(typed + sign) == natural)
       and ["#", "♯"].all(sign => read(typed + sign) == wrap(natural + 1))
       and ["b", "♭"].all(sign => read(typed + sign) == wrap(natural - 1))
   })

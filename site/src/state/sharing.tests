@@ -70,3 +70,9 @@ test "a pasted row or column may have A and B for 10 and 11" {
   tab.paste("Matrix", "0 B 7 8 3 1 2 A 6 5 4 9".replace(" ", "\n"))
   expect tab.texts(css(".cell[id$='-0']")).join(" ") == "0 11 7 8 3 1 2 10 6 5 4 9"
 }
+
+test "a pasted note may have a natural sign, which makes it a name even among numbers" {
+  tab = open_blank()
+  tab.paste("Matrix", "0 B♮ a♮ E♮")
+  expect line(tab, 1) == "C B A E . . . . . . . ."
+}

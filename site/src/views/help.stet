@@ -21,7 +21,7 @@ pub view Help() {
         "Among numbers, t and A are 10, and e and B are 11, small or capital. A typed letter is "
         "among numbers if the note before it was a number, with no click, arrow or paste in "
         "between. So to begin with 11, type 11. A pasted one is if its line, or all the text, has "
-        "numbers and no other letters. With a sharp or a flat, a letter is always a note's name."
+        "numbers and no other letters. With ♯, ♭ or ♮, a letter is always a note's name."
       </li>
       <li>
         "A small b flattens the letter before it. For the note B, type a space first, or a capital."
