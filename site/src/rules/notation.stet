@@ -31,7 +31,7 @@ fn words_of(line: Str) -> List<Text> {
   line.replace(",", " ").words().list().map(word => Text(word))
 }
 
-fn is_in_numbers(words: [Text]) -> Bool {
+pub fn is_in_numbers(words: [Text]) -> Bool {
   others = words.filter(word => word.to_int() is none)
   others.size < words.size
     and others.all(word => word is "" | "." or letter_number(word) is not none)

@@ -1,0 +1,83 @@
+// A stretch of music to trace, and how it's read from text.
+import ./notation
+import ./pitch { Pitch }
+import ./row { Row }
+
+pub const max_notes = 240
+pub const max_chord_size = 6
+
+// Chords are numbered from 0, and a note by itself is a chord of one.
+pub data Note { chord: Size, pitch: Pitch }
+
+pub spec fn is_in_order(notes: [Note]) -> Bool {
+  every later in 0..notes.size {
+    every earlier in 0..later { notes[earlier].chord <= notes[later].chord }
+  }
+}
+
+// `written` has each chord as it was written. `notes` has those that count, without the repeats and
+// doublings, and with each chord's pitches from C up.
+pub type Passage { pub readonly written: List<List<Note>>, pub readonly notes: List<Note> }
+
+pub fn Passage.new() -> Passage { Passage { written: [], notes: [] } }
+
+pub type Refusal =
+  | not_a_note(word: Text)
+  | unclosed_bracket
+  | unopened_bracket
+  | nested_bracket
+  | empty_bracket
+  | large_chord(size: Size)
+  | too_long
+
+fn Passage.add(edit self, pitches: [Pitch]) {
+  counted = Row.chromatic().notes.filter(pitch => pitches.has(pitch))
+  if counted.is_empty() { fail Refusal.empty_bracket }
+  if counted.size > max_chord_size { fail Refusal.large_chord(counted.size) }
+
+  var chord = @notes.last()?.chord else 0
+  if @notes.filter(note => note.chord == chord).map(note => note.pitch) != counted {
+    if @notes.size + counted.size > max_notes { fail Refusal.too_long }
+    if not @notes.is_empty() { chord += 1 }
+    for pitch in counted { @notes.push(Note { chord, pitch }) }
+  }
+
+  @written.push(pitches.map(pitch => Note { chord, pitch }))
+}
+
+// Notes are read as in a paste, and round brackets hold a chord.
+pub fn read(text: Str) -> Passage {
+  var passage = Passage(), open: List<Pitch>? = none
+  lines = text.lines().map(line => words_of(line))
+  is_all_numeric = is_in_numbers(lines.flat_map(words => words))
+  for words in lines {
+    is_numeric = is_all_numeric or is_in_numbers(words)
+    for word in words {
+      match word {
+        "(" if open is not none => fail Refusal.nested_bracket
+        "(" => open = some([])
+        ")" => passage.add(open.take() else fail Refusal.unopened_bracket)
+        "." => {}
+        else => {
+          note =
+            notation.read_word(word, is_numeric) else fail Refusal.not_a_note(word.first_bytes(20))
+
+          if edit open is some(chord) { chord.push(note.pitch) } else { passage.add([note.pitch]) }
+        }
+      }
+    }
+  }
+
+  if open is not none { fail Refusal.unclosed_bracket }
+  passage
+}
+
+// Each bracket is a word of its own.
+fn words_of(line: Str) -> List<Text> {
+  spaced = line.replace("(", " ( ").replace(")", " ) ").replace("|", " ").replace(",", " ")
+  spaced.words().list().map(word => Text(word))
+}
+
+fn is_in_numbers(words: [Text]) -> Bool {
+  notation.is_in_numbers(words.filter(word => word is not "(" | ")"))
+}
