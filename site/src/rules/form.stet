@@ -25,6 +25,9 @@ pub data Form { kind: Kind, line: Position }
 
 pub const top_row = Form { kind: :prime, line: 0 }
 
+// The form's place among all 48.
+pub fn Form.index(self) -> Size { Int(@kind) * 12 + @line }
+
 pub fn all_forms() -> List<Form> {
   claim result.size == 48 and result.all_distinct(form => form)
   claim every form: Form {

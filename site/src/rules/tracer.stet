@@ -1,0 +1,204 @@
+// Finds the best trace of a passage, by working back from its end.
+import ./form { Form, all_forms }
+import ./passage { Note }
+import ./row { Row }
+import ./trace { Cost, Move, Overlap, Part, Role, Statement, Trace, cost_of }
+import ./walk { Ground, Pitches, Walk, only }
+
+// All that an earlier part needs to know about a way to trace the rest of the passage: its cost,
+// and what it claims of the chord where it starts.
+data Bid { cost: Cost, needs: Pitches }
+
+// Such a way begins with `part`, and goes on as offer number `next` does, where that part ends.
+data Offer { bid: Bid, part: Part, next: Size }
+
+// The offers that start at one place, in a list for each way that the part before may end.
+type Offers = List<List<Offer>>
+
+// A part that shares nothing can be followed by anything, whatever its form.
+fn ending(form: Form, shared: Overlap) -> Size {
+  if shared == 0 { 0 } else { form.index() * 4 + shared }
+}
+
+// The offers that begin with one form, by how many of its notes they could share.
+type Openings = [List<Offer>; 5]
+
+fn Bid.is_as_good_as(self, other: Bid) -> Bool {
+  (@needs & other.needs) == @needs and @cost.is_at_most(other.cost)
+}
+
+fn is_beaten(bid: Bid, offers: [Offer]) -> Bool { offers.any(it => it.bid.is_as_good_as(bid)) }
+
+fn keep(edit offers: List<Offer>, offer: Offer) {
+  if is_beaten(offer.bid, offers) { return }
+  offers.retain(it => not offer.bid.is_as_good_as(it.bid))
+  offers.push(offer)
+}
+
+// What a part at the start of a chord claims is no concern of the parts before it.
+fn contested(ground: Ground, start: Size, needs: Pitches) -> Pitches {
+  if ground.are_together(start - 1, start) { needs } else { 0 }
+}
+
+fn stray_bid(ground: Ground, at: Size, rest: Bid) -> Bid {
+  cost = Cost { ..rest.cost, faults: rest.cost.faults + 1 }
+  Bid { cost, needs: contested(ground, at, rest.needs) }
+}
+
+fn walk_bid(ground: Ground, walk: Walk, shared: Overlap, rest: Bid) -> Bid {
+  needs = if ground.are_together(walk.start, walk.at) {
+    walk.needs | rest.needs
+  } else {
+    walk.needs
+  }
+
+  Bid { cost: walk.cost(shared, rest.cost), needs: contested(ground, walk.start, needs) }
+}
+
+fn cheapest(offers: [Offer], holds: Pitches) -> Size? {
+  var best: Size? = none
+  for index, offer in offers {
+    if (offer.bid.needs & holds) != 0 { continue }
+    if best is some(it) and offers[it].bid.cost.is_at_most(offer.bid.cost) { continue }
+    best = index
+  }
+
+  best
+}
+
+fn offer(bid: Bid, walk: Walk, shared: Overlap, moves: [Move], next: Size, edit found: Openings) {
+  for opening in 0..walk.opening + 1 {
+    if is_beaten(bid, found[opening]) { continue }
+    part = Part.statement(Statement { form: walk.form, moves: moves.list(), shared })
+    keep(edit found[opening], Offer { bid, part, next })
+  }
+}
+
+// Offers the walk as a statement, before each way to go on from its end.
+fn end(
+  ground: Ground,
+  table: [Offers],
+  walk: Walk,
+  shared: Overlap,
+  moves: [Move],
+  edit found: Openings,
+) {
+  if not walk.can_end(shared) { return }
+  later = table[walk.at][ending(walk.form, shared)]
+  if ground.are_together(walk.start, walk.at) {
+    for next, rest in later {
+      if (walk.holds & rest.bid.needs) != 0 { continue }
+      offer(walk_bid(ground, walk, shared, rest.bid), walk, shared, moves, next, edit found)
+    }
+  } else if cheapest(later, walk.holds) is some(next) {
+    offer(walk_bid(ground, walk, shared, later[next].bid), walk, shared, moves, next, edit found)
+  }
+}
+
+// Offers each statement that begins with this walk, whose moves so far are `moves`.
+fn explore(
+  ground: Ground,
+  table: [Offers],
+  walk: Walk,
+  edit moves: List<Move>,
+  edit found: Openings,
+) {
+  end(ground, table, walk, 0, moves, edit found)
+  if 8 <= walk.step < 12 { end(ground, table, walk, 12 - walk.step, moves, edit found) }
+  for role in Role.all {
+    next = walk.after(role, ground) else continue
+    moves.push(Move { role, at: walk.at, step: walk.step })
+    explore(ground, table, next, edit moves, edit found)
+    _ = moves.pop()
+  }
+}
+
+const forms = all_forms()
+
+// `table` has the offers for each later place.
+fn offers_at(ground: Ground, table: [Offers], at: Size) -> Offers {
+  var offers: Offers = List.filled(48 * 4 + 1, []), moves = List<Move>()
+  for form in forms {
+    var found: Openings = [[], [], [], [], []]
+    for first in 0..9 {
+      explore(ground, table, Walk(form, at, first), edit moves, edit found)
+    }
+
+    for it in found[0] { keep(edit offers[0], it) }
+    for shared in 1..5 {
+      if found[shared].is_empty() { continue }
+      for earlier in forms {
+        if not ground.can_share(earlier, form, at, shared) { continue }
+        for it in found[shared] { keep(edit offers[ending(earlier, shared)], it) }
+      }
+    }
+  }
+
+  for next, rest in table[at + 1][0] {
+    keep(edit offers[0], Offer { bid: stray_bid(ground, at, rest.bid), part: :stray(at), next })
+  }
+
+  offers
+}
+
+fn tabulate(ground: Ground) -> List<Offers> {
+  // Nothing is left to trace at the end, so that offer's part is never read.
+  free = Bid { cost: Cost { faults: 0, statements: 0, slips: 0 }, needs: 0 }
+  var table: List<Offers> = List.filled(ground.size() + 1, [])
+  table[ground.size()] = List.filled(48 * 4 + 1, [])
+  table[ground.size()][0].push(Offer { bid: free, part: :stray(ground.size()), next: 0 })
+  for at in reverse 0..ground.size() { table[at] = offers_at(ground, table, at) }
+  table
+}
+
+// The parts of the first offer, and of those that it leads to.
+fn parts_of(table: [Offers]) -> List<Part> {
+  var parts = List<Part>(), at = 0, list = 0, index = 0
+  while at < table.size - 1 {
+    best = table[at][list][index]
+    parts.push(best.part)
+    at = best.part.end()
+    list = if best.part is :statement(it) { ending(it.form, it.shared) } else { 0 }
+    index = best.next
+  }
+
+  parts
+}
+
+// Puts each pitch that's claimed in its place, and the rest of its chord in the gaps.
+fn arranged(ground: Ground, passage: [Note], parts: [Part]) -> List<Note> {
+  var claims = List.filled(passage.size, Pitches(0)), left = passage.list()
+  for part in parts {
+    :statement(statement) = part else continue
+    for move in statement.moves {
+      claims[move.at] |= ground.claim_of(statement.form, move.role, move.step)
+    }
+  }
+
+  var notes = passage.list()
+  for is_gap in [false, true] {
+    for at, claimed in claims {
+      if (claimed == 0) != is_gap { continue }
+      index = left.find_where(
+        it => it.chord == passage[at].chord and (is_gap or only(it.pitch) == claimed)
+      )
+      notes[at] = left.remove(index else panic("a pitch was claimed twice"))
+    }
+  }
+
+  notes
+}
+
+// The search only proposes a trace, which is checked against the rules and the best that's offered.
+pub fn best_trace(row: Row, passage: [Note]) -> Trace {
+  ground = Ground(row, passage)
+  table = tabulate(ground)
+  parts = parts_of(table)
+  found = Trace { notes: arranged(ground, passage, parts), parts }
+  cost = cost_of(found.parts)
+  if not (found.is_true(row, passage) and table[0][0].all(it => cost.is_at_most(it.bid.cost))) {
+    panic("the search gave a false trace")
+  }
+
+  found
+}
