@@ -2,6 +2,7 @@ import ./helpers {
   in_chords, opus_28, opus_33a, overlapping, row_of, with_extra, with_slips, with_strays,
 }
 import ./passage
+import ./trace_model { best_score, drawn_passage, drawn_row }
 
 // Each part, with a statement's notes counted from 1 and its slips named.
 fn outline(row: Row, text: Str) -> Text {
@@ -59,4 +60,12 @@ test "240 notes are traced, even in the chords that the most forms fit" {
 
   expect cost_of(best_trace(row, passage.read(text.repeat(20)).notes).parts)
     == Cost { faults: 0, statements: 20, slips: 0 }
+}
+
+test "a drawn passage's trace costs just what a plain search finds" (seed: u32) {
+  set_time_limit(120s)
+  row = drawn_row(seed)
+  notes = passage.read(drawn_passage(row, seed)).notes
+  cost = cost_of(best_trace(row, notes).parts)
+  expect best_score(row, notes) == (cost.faults, cost.statements, cost.slips)
 }
