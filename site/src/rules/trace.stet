@@ -30,6 +30,8 @@ pub data Trace { notes: List<Note>, parts: List<Part> }
 
 pub data Cost { faults: Int, statements: Int, slips: Int }
 
+pub const no_cost = Cost { faults: 0, statements: 0, slips: 0 }
+
 pub fn Cost.is_at_most(self, other: Cost) -> Bool {
   if @faults != other.faults { return @faults < other.faults }
   if @statements != other.statements { return @statements < other.statements }
@@ -47,6 +49,11 @@ pub fn Statement.covered(self) -> Int { @last_move().next_step() + @shared - @mo
 
 pub fn Statement.span(self) -> Span {
   Span { form: @form, first: @moves[0].step, last: @moves[0].step + @covered() - 1 }
+}
+
+// Its notes among those of its trace, including any that it shares.
+pub fn Statement.notes_in(self, notes: [Note]) -> List<Note> {
+  notes[@moves[0].at..@last_move().next_at() + @shared].list()
 }
 
 pub fn Part.start(self) -> Int {

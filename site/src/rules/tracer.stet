@@ -2,7 +2,7 @@
 import ./form { Form, all_forms }
 import ./passage { Note }
 import ./row { Row }
-import ./trace { Cost, Move, Overlap, Part, Role, Statement, Trace, cost_of }
+import ./trace { Cost, Move, Overlap, Part, Role, Statement, Trace, cost_of, no_cost }
 import ./walk { Ground, Pitches, Walk, only }
 
 // All that an earlier part needs to know about a way to trace the rest of the passage: its cost,
@@ -143,7 +143,7 @@ fn offers_at(ground: Ground, table: [Offers], at: Size) -> Offers {
 
 fn tabulate(ground: Ground) -> List<Offers> {
   // Nothing is left to trace at the end, so that offer's part is never read.
-  free = Bid { cost: Cost { faults: 0, statements: 0, slips: 0 }, needs: 0 }
+  free = Bid { cost: no_cost, needs: 0 }
   var table: List<Offers> = List.filled(ground.size() + 1, [])
   table[ground.size()] = List.filled(48 * 4 + 1, [])
   table[ground.size()][0].push(Offer { bid: free, part: :stray(ground.size()), next: 0 })
