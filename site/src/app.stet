@@ -12,6 +12,7 @@ import ./views/help { Help }
 import ./views/inspector { Inspector }
 import ./views/matrix_view { Matrix }
 import ./views/partners_card { PartnersCard }
+import ./views/passage_card { PassageCard }
 import ./views/piano { Piano }
 import ./views/progress { Progress }
 import ./views/toolbar { Toolbar }
@@ -24,7 +25,7 @@ view Page() {
   <div
     class="workbench"
     on.keydown={commands.press(event)}
-    on.paste={sharing.paste(event.text)}
+    on.paste={if not event.in_text_field { sharing.paste(event.text) }}
     on.pointerdown={editor.end_run()}
   >
     <Toolbar/>
@@ -34,6 +35,7 @@ view Page() {
         if editor.selection is none { <Inspector/> } else { <FragmentCard/> }
         <ClashNotice/>
         if notebook.finished_row is some(row) { <PartnersCard row={row}/> } else { <Progress/> }
+        <PassageCard/>
       </div>
     </main>
     if commands.shows_help { <Help/> }

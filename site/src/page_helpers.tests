@@ -1,5 +1,5 @@
 import json
-import test_tabs { BrowserTab, css, open_tab }
+import test_tabs { BrowserTab, css, open_tab, wait }
 import ./rules/row { Cell, Entry }
 import ./rules/sheet { Sheet }
 import ./state/speaker { Speaker, Tone }
@@ -16,6 +16,23 @@ pub fn open_in_numbers() -> BrowserTab {
   tab = open_blank()
   tab.click("Numbers")
   tab
+}
+
+// Opens the page on Op. 33a, and waits for this passage's trace.
+pub fn open_passage(text: Str) -> BrowserTab {
+  tab = open_tab("/")
+  enter_passage(tab, text)
+  tab
+}
+
+pub fn enter_passage(tab: BrowserTab, text: Str) {
+  tab.type("Passage", text)
+  wait(50ms)
+}
+
+pub fn open_example(tab: BrowserTab, title: Str) {
+  tab.click("Examples")
+  tab.click(title)
 }
 
 // Opens the page on a sheet that was saved earlier.

@@ -53,8 +53,10 @@ pub fn drawn_sheet(seed: u32) -> Sheet {
 
 // The passages of the ticket's first five cases. The last is in Webern's row.
 pub const in_chords = "(B C F Bb) (A C# D# F#) (Ab D E G) | (F F# A B♮) (C E G Bb) (C# D D# G#)"
+
 pub const with_slips =
   "Bb F C B A F# C# D G Ab D E | Eb Ab Db D G C Bb Gb F B A | E D Ab G Db Eb Gb A B C F Bb"
+
 pub const with_extra = "Bb F F C B A G# F# C# D# G Ab D E"
 pub const with_strays = "C B A F# C# | C E Eb Ab Db D E G"
 pub const overlapping = "Bb A C B Eb E Db D Gb F Ab G B C A Bb D Db E Eb"

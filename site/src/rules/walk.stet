@@ -40,9 +40,7 @@ pub fn Ground.are_together(self, a: Int, b: Int) -> Bool {
   0 <= a < @chords.size and 0 <= b < @chords.size and @chords[a] == @chords[b]
 }
 
-fn Ground.tone(self, form: Form, step: Position) -> Pitch {
-  @lines[form.index()][step]
-}
+fn Ground.tone(self, form: Form, step: Position) -> Pitch { @lines[form.index()][step] }
 
 // The pitch that a move has to find in its chord, if it matters which.
 pub fn Ground.claim_of(self, form: Form, role: Role, step: Position) -> Pitches {

@@ -6,6 +6,7 @@ import ../rules/notation
 import ../rules/pitch { Pitch }
 import ../rules/row { Cell, Entry }
 import ../rules/sheet { Sheet }
+import ../rules/work { Work }
 import ./notebook
 import ./pairing
 
@@ -81,8 +82,8 @@ pub fn resume_at(cell: Cell) {
 }
 
 // Starts afresh from another sheet. Undo or the shelf brings back the old one.
-pub fn open(sheet: Sheet) {
-  notebook.open(sheet)
+pub fn open(work: Work) {
+  notebook.open(work)
   pairing.choose(form.top_row)
   resume_at(Cell { row: 0, column: 0 })
 }

@@ -9,18 +9,25 @@ import ../rules/sheet { Sheet }
 import ../rules/shelf { Shelf, is_worth_keeping }
 import ../rules/solution { solve }
 import ../rules/wording
+import ../rules/work { Work }
 
-var history = undo.History<Sheet>.new()
+// This goes up as each sheet is opened. Two versions with the same number are of the same sheet, so
+// a step between them leaves the passage alone.
+var sheet_number = 0
+
+data Version { work: Work, sheet_number: Int }
+
+var history = undo.History<Version>.new()
 
 // The sheet from before the latest change. That step stays out of the history until the next one,
 // since recording it would lose the steps for Redo, and it may yet be taken back.
-var unrecorded: Sheet? = none
+var unrecorded: Version? = none
 
 // How many times the sheet has changed, here or in another tab. Undo counts too.
 pub var revision = 0
 
 // Earlier versions of the page saved the sheet here. It stands in until the first edit.
-live local_sheet = storage.slot("sheet", Example.piano_piece.sheet())
+live local_sheet = storage.slot("sheet", Work(Example.piano_piece.sheet()))
 
 // Only `:unsent` outlasts a browser that's killed. Undo would erase another tab's work, so a change
 // from there ends the history.
@@ -30,7 +37,9 @@ live saved_sheet =
 live saved_shelf = storage.slot("shelf", Shelf(), area: :unsent)
 live saved_numbering = storage.slot("numbering", Numbering.from_c)
 
-pub live sheet = @saved_sheet.value
+pub live work = @saved_sheet.value
+pub live sheet = @work.sheet()
+pub live passage = @work.passage
 pub live earlier_sheets = @saved_shelf.value.sheets
 pub live solution = solve(@sheet.entries)
 pub live finished_row = @solution.finished_row()
@@ -50,28 +59,57 @@ pub fn in_name_order(forms: [Form]) -> List<Form> { @numbering.in_name_order(for
 pub fn set_numbering(numbering: Numbering) { @saved_numbering.set(numbering) }
 
 // Starts on another sheet, and puts this one on the shelf.
-pub fn open(next: Sheet) {
-  present = copy @sheet
-  if next != present and is_worth_keeping(present) { @saved_shelf.change(it => it.add(present)) }
-  change(next)
+pub fn open(next: Work) {
+  if next == @work { return }
+  if is_worth_keeping(@work) { shelve() }
+  begin_step()
+  switch_to(Version { work: next, sheet_number: @sheet_number + 1 })
+}
+
+fn shelve() {
+  present = copy @work
+  @saved_shelf.change(it => it.add(present))
 }
 
 // Edits the sheet, as one step for Undo.
 pub fn change(next: Sheet) {
   if next == @sheet { return }
-  record()
-  @unrecorded = @sheet
+  begin_step()
   save(next)
 }
 
+// This is no step for Undo, since the passage's box has its own.
+pub fn set_passage(text: Text) { @saved_sheet.change(it => it.set_passage(text)) }
+
 // Takes back the change that was just made. Unlike Undo, it leaves no trace in the history.
 pub fn take_back() {
-  if @unrecorded.take() is some(before) { save(before) }
+  if @unrecorded.take() is some(before) { restore(before) }
 }
 
 fn save(next: Sheet) {
-  @saved_sheet.set(next)
+  @saved_sheet.change(it => it.set_sheet(next))
   @revision += 1
+}
+
+fn switch_to(version: Version) {
+  @saved_sheet.set(version.work)
+  @sheet_number = version.sheet_number
+  @revision += 1
+}
+
+// A passage that goes with its sheet is shelved, since the next edit would put it out of Redo's
+// reach.
+fn restore(version: Version) {
+  if version.sheet_number == @sheet_number { return save(version.work.sheet()) }
+  if not @passage.is_blank() { shelve() }
+  switch_to(version)
+}
+
+fn this_version() -> Version { Version { work: @work, sheet_number: @sheet_number } }
+
+fn begin_step() {
+  record()
+  @unrecorded = this_version()
 }
 
 fn record() {
@@ -86,12 +124,12 @@ fn start_over() {
 
 pub fn step_back() {
   record()
-  var version = copy @sheet
-  if @history.undo(edit version) { save(version) }
+  var version = this_version()
+  if @history.undo(edit version) { restore(version) }
 }
 
 pub fn step_forward() {
   if not @can_redo { return }
-  var version = copy @sheet
-  if @history.redo(edit version) { save(version) }
+  var version = this_version()
+  if @history.redo(edit version) { restore(version) }
 }

@@ -1,6 +1,8 @@
 import test_tabs { BrowserTab, css, open_tab }
-import ../page_helpers { line, open_blank, open_sheet, type_keys }
-import ../rules/helpers { drawn_sheet }
+import ../page_helpers {
+  line, open_blank, open_example, open_passage, open_sheet, type_at, type_keys,
+}
+import ../rules/helpers { drawn_sheet, in_chords }
 import ../rules/link
 
 with test_tabs
@@ -87,4 +89,81 @@ test "a sheet that an earlier version saved is opened, and doesn't come back ove
   tab.click("New matrix")
   tab.reload()
   expect line(tab, 1) == ". . . . . . . . . . . ."
+}
+
+const first_row = "B♭ F C B A G♭ D♭ E♭ G A♭ D E"
+
+test "a passage is saved, and is shelved with its sheet, even if that's an example" {
+  tab = open_passage(in_chords)
+  tab.reload()
+  expect tab.value("Passage") == in_chords
+  match each(0..3) {
+    0 => open_example(tab, "Schoenberg, Suite Op. 25")
+    1 => open_example(tab, "Schoenberg, Piano Piece Op. 33a")
+    else => tab.click("New matrix")
+  }
+
+  expect tab.value("Passage") == ""
+  list_earlier(tab)
+  tab.click("12 notes and a passage: {first_row}")
+  expect tab.value("Passage") == in_chords and line(tab, 1) == first_row
+}
+
+test "undoing or redoing a note leaves the passage alone, and so does a note's second key" {
+  tab = open_blank()
+  type_at(tab, 1, 1, "C E")
+  tab.type("Passage", "F G")
+  tab.press_in("Matrix", "b")
+  expect line(tab, 1).starts_with("C E♭ .") and tab.value("Passage") == "F G"
+  tab.click("Undo")
+  expect line(tab, 1).starts_with("C . .") and tab.value("Passage") == "F G"
+  tab.type("Passage", "F G A")
+  tab.click("Redo")
+  expect line(tab, 1).starts_with("C E♭ .") and tab.value("Passage") == "F G A"
+}
+
+test "undoing a new matrix brings back the old passage, and loses neither" {
+  tab = open_passage("C D")
+  tab.click("New matrix")
+  tab.type("Passage", "F G")
+  tab.click("Undo")
+  expect line(tab, 1) == first_row and tab.value("Passage") == "C D"
+  tab.click("Redo")
+  expect line(tab, 1).starts_with(". .") and tab.value("Passage") == "F G"
+  tab.click("Undo")
+  tab.press_in("Matrix", "delete")
+  list_earlier(tab)
+  tab.click("0 notes and a passage")
+  expect tab.value("Passage") == "F G"
+}
+
+test "a passage and a note from two tabs both stay, though neither tab has heard of the other" {
+  tab = open_blank()
+  noted = `{"entries":[{"cell":{"row":0,"column":1},"pitch":2}]`
+  tab.store(:unsent, "sheet", noted + "}", is_heard: false)
+  tab.type("Passage", "F G")
+  expect line(tab, 1).starts_with(". D .")
+  tab.store(:unsent, "sheet", noted + `,"passage":"F G A"}`, is_heard: false)
+  type_at(tab, 1, 1, "C")
+  expect line(tab, 1).starts_with("C D .") and tab.value("Passage") == "F G A"
+}
+
+test "work goes on when the storage is full" {
+  tab = open_blank()
+  tab.set_storage_full(true)
+  type_keys(tab, "C D")
+  tab.type("Passage", "F G")
+  type_at(tab, 1, 3, "E")
+  expect line(tab, 1).starts_with("C D E .") and tab.value("Passage") == "F G"
+}
+
+test "a sheet and a shelf from before there were passages still open" {
+  tab = open_tab("/")
+  tab.store(:unsent, "sheet", `{"entries":[{"cell":{"row":0,"column":1},"pitch":2}]}`)
+  tab.store(:unsent, "shelf", `{"sheets":[{"entries":[{"cell":{"row":0,"column":0},"pitch":5}]}]}`)
+  tab.reload()
+  expect line(tab, 1).starts_with(". D .") and tab.value("Passage") == ""
+  list_earlier(tab)
+  tab.click("1 note: F")
+  expect line(tab, 1).starts_with("F . .")
 }

@@ -6,6 +6,7 @@ import ../rules/link
 import ../rules/notation
 import ../rules/row { Cell }
 import ../rules/wording
+import ../rules/work { Work }
 import ../spelled
 import ./editor
 import ./notebook
@@ -36,7 +37,10 @@ pub action copy_link() {
   queue if running
 
   page_address = window.location.origin + window.location.pathname
-  address = "{page_address}?notes={link.encode(notebook.sheet)}"
+  var address = "{page_address}?notes={link.encode(notebook.sheet)}"
+
+  // What follows # isn't sent to the server, which might refuse a long passage.
+  if not notebook.passage.is_empty() { address += "#passage={notebook.passage.percent_encode()}" }
   report(await Clipboard.write(address), "The link is copied.")
 }
 
@@ -51,10 +55,12 @@ fn report(is_copied: Bool, success: Text) {
 // The code is taken out of the address, or else a reload would bring it back over later work.
 task open_link {
   code = router.query("notes") else return
+  passage = Text(router.fragment().strip_prefix("passage=") else "")
   router.replace("?")
   if link.decode(code) is some(sheet) {
-    if sheet == notebook.sheet { return }
-    editor.open(sheet)
+    work = Work(sheet, passage: passage)
+    if work == notebook.work { return }
+    editor.open(work)
     toasts.show("This is the matrix from the link. Any that you made is kept under Examples.")
   } else {
     toasts.show("That link is damaged, so your own matrix is shown.", kind: :error)

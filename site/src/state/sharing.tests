@@ -1,5 +1,8 @@
 import test_tabs { css, open_tab }
-import ../page_helpers { labels, line, open_blank, open_in_numbers, opus_33a, square, type_at }
+import ../page_helpers {
+  labels, line, open_blank, open_in_numbers, open_passage, opus_33a, square, type_at,
+}
+import ../rules/helpers { in_chords }
 
 with test_tabs
 
@@ -75,4 +78,27 @@ test "a pasted note may have a natural sign, which makes it a name even among nu
   tab = open_blank()
   tab.paste("Matrix", "0 B♮ a♮ E♮")
   expect line(tab, 1) == "C B A E . . . . . . . ."
+}
+
+test "a link carries the passage as it was typed, even to someone who has the same matrix" {
+  text = each(in_chords, "H & 100% + #passage=?%41\n\t(")
+  tab = open_passage(text)
+  tab.click("Share")
+  tab.click("Copy a link")
+  friend = open_tab("/?" + ((tab.copied() else "").cut('?').1 else ""), browser: "friend")
+  expect friend.value("Passage") == text and line(friend, 1) == line(tab, 1)
+  expect not friend.address().contains("passage")
+
+  // A link from before there were passages has none.
+  friend.visit("/?notes=1ab")
+  expect friend.value("Passage") == "" and line(friend, 2) == ". . . . . . . . . . B ."
+}
+
+test "keys and pastes in the passage's box change no note, and run no command" {
+  tab = open_tab("/")
+  tab.paste("Passage", "C D")
+  for key in ["space", "e", "p", "?", "backspace", "backspace"] { tab.press_in("Passage", key) }
+  expect tab.value("Passage") == "C D e" and tab.is_focused("Passage")
+  expect line(tab, 1) == "B♭ F C B A G♭ D♭ E♭ G A♭ D E" and tab.is_disabled("Undo")
+  expect tab.count(css("dialog, .sounding, .toast")) == 0
 }

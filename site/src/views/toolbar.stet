@@ -3,6 +3,7 @@ import icons { Icon }
 import widgets/menus
 import ../rules/examples { Example }
 import ../rules/sheet { Sheet }
+import ../rules/work { Work }
 import ../spelled
 import ../state/commands
 import ../state/editor
@@ -13,12 +14,14 @@ pub view Toolbar() {
   <header>
     <h1>"Twelve Tone Matrix " <span>"Workbench"</span></h1>
     <div class="tools">
-      <button class="primary" on.click={editor.open(Sheet())}>"New matrix"</button>
+      <button class="primary" on.click={editor.open(Work(Sheet()))}>"New matrix"</button>
       <menus.Menu class="ghost">
         view label() { "Examples" <Icon name={icons.chevron_down}/> }
         if not notebook.earlier_sheets.is_empty() { <Earlier/> }
         for example in Example.all {
-          <menus.MenuItem on.click={editor.open(example.sheet())}>{example.title}</menus.MenuItem>
+          <menus.MenuItem on.click={editor.open(Work(example.sheet()))}>
+            {example.title}
+          </menus.MenuItem>
         }
       </menus.Menu>
       <menus.Menu class="ghost">
@@ -50,11 +53,12 @@ pub view Toolbar() {
 view Earlier() {
   <menus.Submenu>
     view label() { "Your earlier matrices" }
-    for index, sheet in notebook.earlier_sheets key index {
-      size = sheet.entries.size
-      notes = sheet.entries.sorted_by(it => it.cell.index()).map(it => it.pitch)
-      <menus.MenuItem class="earlier" on.click={editor.open(sheet)}>
-        "{size.with_noun("note", "notes")}: " <spelled.Names pitches={copy notes[..min(size, 12)]}/>
+    for index, work in notebook.earlier_sheets key index {
+      notes = work.sheet().entries.sorted_by(it => it.cell.index()).map(it => it.pitch)
+      <menus.MenuItem class="earlier" on.click={editor.open(work)}>
+        {notes.size.with_noun("note", "notes")}
+        if not work.passage.is_blank() { " and a passage" }
+        if not notes.is_empty() { ": " <spelled.Names pitches={copy notes.first_items(12)}/> }
       </menus.MenuItem>
     }
   </menus.Submenu>
