@@ -5,6 +5,7 @@
 import storage
 import extra/data_table/clipboard_text
 import ./rules/engraving { Head }
+import ./rules/layout
 import ./rules/pitch { Pitch, Spelling }
 import ./rules/reason
 import ./rules/row { Cell, Entry }
@@ -37,6 +38,8 @@ pub view Because(why: reason.NoteReason) { {wording.deduction(why, @spelling)} }
 pub view Objection(clash: Entry, why: reason.ClashReason) {
   {wording.objection(clash, why, @spelling)}
 }
+
+pub view Slip(slip: layout.Slip) { {wording.slip(slip, @spelling)} }
 
 // A cell of the grid and a key of the piano have the note's name in their labels.
 pub view GridCell(cell: Cell, mark: Mark, children: view(), ...div) {

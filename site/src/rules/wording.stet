@@ -1,6 +1,9 @@
 // The page's sentences about cells and notes. People count rows and columns from 1.
 import ./form { Form, Kind }
+import ./fragment { Span }
+import ./layout { Layout, Slip }
 import ./notation { Unreadable }
+import ./passage { Refusal, max_chord_size, max_notes }
 import ./pitch { Pitch, Spelling }
 import ./reason { Because, ClashReason, NoteReason, Objection, Step }
 import ./row { Cell, Entry }
@@ -124,5 +127,53 @@ pub fn unreadable(problem: Unreadable) -> Text {
   match problem {
     :not_a_note(word) => "“{word}” isn't a note."
     :does_not_fit => "It would run off the grid from this cell."
+  }
+}
+
+pub fn refusal(problem: Refusal) -> Text {
+  match problem {
+    :not_a_note(word) => unreadable(:not_a_note(word))
+    :unclosed_bracket => "A bracket is opened and never closed."
+    :unopened_bracket => "A bracket is closed that was never opened."
+    :nested_bracket => "A bracket is opened inside another."
+    :empty_bracket => "A pair of brackets has no notes in it."
+    :large_chord(size) => "A chord has {size} pitches, and may have only {max_chord_size}."
+    :too_long => "The passage has more than {max_notes} notes."
+  }
+}
+
+pub fn totals(traced: Layout) -> Text {
+  cost = traced.cost
+  statements = cost.statements.with_noun("statement", "statements")
+  if cost.faults == 0 { return "{statements}, no fault." }
+
+  incomplete = cost.faults - cost.slips - traced.strays
+  counts = [(cost.slips, "slip"), (traced.strays, "stray"), (incomplete, "incomplete statement")]
+  kinds = counts.filter(it => it.0 > 0).map(((count, noun)) => count.with_noun(noun, "{noun}s"))
+  "{statements}, {cost.faults.with_noun("fault", "faults")}: {listed(kinds, "and")}."
+}
+
+pub fn extent(span: Span) -> Text {
+  if span.size() == 12 { "whole" } else { "notes {span.first + 1}–{span.last + 1}, incomplete" }
+}
+
+pub fn as_good(names: [Text]) -> Text {
+  "{listed(names, "and")} {if names.size == 1 { "fits" } else { "fit" }} just as well."
+}
+
+pub fn borrowing(count: Size) -> Text {
+  if count == 1 { return "Its note 1 is also note 12 of the form before." }
+  "Its notes 1–{count} are also notes {13 - count}–12 of the form before."
+}
+
+pub fn slip(fault: Slip, spelling: Spelling) -> Text {
+  match fault {
+    :wrong(at, found, wanted) =>
+      "Note {at + 1} is {spelling.write(found)}, and should be {spelling.write(wanted)}."
+    :swapped(at, first, second) =>
+      "Notes {at + 1} and {at + 2} are swapped, and should be {spelling.write(first)} and then "
+        + "{spelling.write(second)}."
+    :missing(at, wanted) => "Note {at + 1}, {spelling.write(wanted)}, is missing."
+    :extra(before, found) => "There's an extra {spelling.write(found)} after note {before}."
   }
 }

@@ -1,8 +1,11 @@
 // The card where a passage is typed, and traced through the row's forms.
+import ../rules/wording
 import ../state/notebook
+import ../state/tracing
+import ./stretch_view { StretchView }
 
 pub view PassageCard() {
-  <section class="panel passage" aria-label="Tracing">
+  <section class="panel passage" class.blank={notebook.passage.is_blank()} aria-label="Tracing">
     <header><h2><label for="passage">"Passage"</label></h2></header>
     <textarea
       id="passage"
@@ -11,8 +14,24 @@ pub view PassageCard() {
       autocomplete="off"
       autocapitalize="off"
       autocorrect="off"
+      aria-describedby="passage-status"
+      aria-invalid={tracing.reading is :refused(_)}
       value={notebook.passage}
       on.input={notebook.set_passage(value)}
     ></textarea>
+    <div id="passage-status" role="status">
+      if tracing.reading is :refused(refusal) {
+        <p class="refusal">"Nothing is traced. {wording.refusal(refusal)}"</p>
+      }
+      if notebook.finished_row is none {
+        <p class="muted">"Tracing a passage needs a finished row."</p>
+      }
+      if tracing.shown is some(layout) { <p class="totals">{wording.totals(layout)}</p> }
+    </div>
+    if tracing.shown is some(layout) {
+      <ol aria-label="Trace" aria-busy={tracing.is_behind}>
+        for index, stretch in layout.stretches key index { <StretchView stretch={stretch}/> }
+      </ol>
+    }
   </section>
 }
