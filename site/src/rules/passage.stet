@@ -21,6 +21,15 @@ pub type Passage { pub readonly written: List<List<Note>>, pub readonly notes: L
 
 pub fn Passage.new() -> Passage { Passage { written: [], notes: [] } }
 
+// What's heard: each chord that's written, with each of its pitches once.
+pub fn Passage.chords(self) -> List<List<Pitch>> {
+  @written.map(notes => from_c_up(notes.map(note => note.pitch)))
+}
+
+fn from_c_up(pitches: [Pitch]) -> List<Pitch> {
+  Row.chromatic().notes.filter(pitch => pitches.has(pitch))
+}
+
 pub type Refusal =
   | not_a_note(word: Text)
   | unclosed_bracket
@@ -31,7 +40,7 @@ pub type Refusal =
   | too_long
 
 fn Passage.add(edit self, pitches: [Pitch]) {
-  counted = Row.chromatic().notes.filter(pitch => pitches.has(pitch))
+  counted = from_c_up(pitches)
   if counted.is_empty() { fail Refusal.empty_bracket }
   if counted.size > max_chord_size { fail Refusal.large_chord(counted.size) }
 

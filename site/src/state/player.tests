@@ -1,11 +1,13 @@
 import test_tabs { css, open_tab, wait }
 import ../page_helpers {
-  Listener, heard, labels, line, open_blank, open_sheet, square, square_at, type_at,
+  Listener, enter_passage, heard, labels, line, open_blank, open_passage, open_sheet, square,
+  square_at, type_at,
 }
-import ../rules/helpers { cell, drawn_sheet }
+import ../rules/helpers { cell, drawn_sheet, in_chords }
 import ../rules/pitch { Spelling }
 import ../rules/row { Entry, Row }
 import ../rules/solution { solve }
+import ./speaker { Speaker }
 
 with test_tabs, Speaker = Listener {}
 
@@ -54,6 +56,52 @@ test "a fragment is played the way that it was selected" {
   expect tab.texts(css(".notes .sounding")) == ["A"]
   wait(5s)
   expect heard() == [440, 494, 262] and tab.is_visible("Play the fragment")
+}
+
+test "a passage is played with each chord's notes together, and each lights as it sounds" {
+  tab = open_passage(in_chords)
+  tab.click("Play the passage")
+  expect heard() == [262, 349, 466, 494] and tab.texts(css(".sounding b")) == ["B", "C", "F", "B♭"]
+
+  // It's checked in the middle of each beat.
+  wait(30s / 170)
+  for chords in 2..=6 {
+    wait(1m / 170)
+    expect heard().size == chords * 4
+  }
+
+  expect heard()[20..] == [277, 294, 311, 415] and tab.is_visible("Stop the passage")
+  wait(5s)
+  expect heard().size == 24 and tab.count(css(".sounding")) == 0
+}
+
+test "a repeat is heard again, a doubling isn't, and no finished row is needed" {
+  tab = open_blank()
+  expect tab.is_disabled("Play the passage")
+  enter_passage(tab, "A A (C E C)")
+  tab.click("Play the passage")
+  wait(5s)
+  expect heard() == [440, 440, 262, 330]
+  enter_passage(tab, "A H")
+  expect tab.is_disabled("Play the passage")
+}
+
+test "a chord of six isn't too loud" {
+  tab = open_passage("(C D E F G A)")
+  tab.click("Play the passage")
+  expect heard().size == 6 and Speaker.sound.calls.sum(call => call.args.tone.volume) < 1.0
+}
+
+test "a change to the passage's notes ends it, and doesn't end a form" {
+  tab = open_passage("A B C")
+  tab.click("Play the passage")
+  enter_passage(tab, "A B D")
+  wait(5s)
+  expect heard() == [440]
+  tab.click("Hear P10")
+  enter_passage(tab, "A")
+  wait(5s)
+  expect heard().size == 13
 }
 
 test "the piano sounds a note, enters it, and lights the keys that fit next" {

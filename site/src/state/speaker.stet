@@ -9,11 +9,13 @@ pub table Voice | lowest_key: Int | pan: F64 {
   lower         | 48              | -0.4
 }
 
-pub data Tone { hertz: F64, pan: F64, seconds: F64 }
+pub data Tone { hertz: F64, pan: F64, seconds: F64, volume: F64 }
 
-// Keys are numbered as in MIDI, where 69 is the A that's tuned to 440 Hz.
-pub fn Voice.tone(self, pitch: Pitch, seconds: F64) -> Tone {
-  Tone { hertz: 440.0 * F64(2).pow(F64(@lowest_key + pitch - 69) / 12.0), pan: @pan, seconds }
+// Keys are numbered as in MIDI, where 69 is the A that's tuned to 440 Hz. The notes of a large
+// chord are softer, or their sum would be more than a loudspeaker can give.
+pub fn Voice.tone(self, pitch: Pitch, seconds: F64, together: Size = 1) -> Tone {
+  hertz = 440.0 * F64(2).pow(F64(@lowest_key + pitch - 69) / 12.0)
+  Tone { hertz, pan: @pan, seconds, volume: min(0.28, 0.84 / F64(together)) }
 }
 
 pub port Speaker {
@@ -38,7 +40,7 @@ fn synthesize(tone: Tone) {
   now = context.current_time
   volume = GainNode(context, gain: 0.0)
   volume.gain.set_value_at_time(0.0, now)
-  volume.gain.linear_ramp_to_value_at_time(0.28, now + 0.012)
+  volume.gain.linear_ramp_to_value_at_time(tone.volume, now + 0.012)
   volume.gain.exponential_ramp_to_value_at_time(0.001, now + tone.seconds)
 
   wave = OscillatorNode(context, frequency: tone.hertz, type: :triangle)

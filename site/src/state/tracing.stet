@@ -2,6 +2,7 @@
 import worker
 import ../rules/layout { Layout, lay_out }
 import ../rules/passage { Passage, Refusal }
+import ../rules/pitch { Pitch }
 import ../rules/row { Row }
 import ./notebook
 
@@ -13,6 +14,8 @@ fn reading_of(text: Str) -> Reading {
 }
 
 pub live reading = reading_of(notebook.passage)
+
+pub live chords: List<List<Pitch>> = if @reading is :read(read) { read.chords() } else { [] }
 
 data Question { row: Row, passage: Passage }
 

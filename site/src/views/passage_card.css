@@ -13,6 +13,6 @@ ol[aria-busy=true] { opacity: 0.5; transition: opacity 0.2s 0.25s }
 
 @media print {
   .panel.passage, ol { display: block; break-inside: auto }
-  .panel.blank { display: none }
+  .panel.blank, header :global(button) { display: none }
   textarea { margin-block: 0.5rem; resize: none }
 }

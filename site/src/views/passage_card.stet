@@ -2,11 +2,22 @@
 import ../rules/wording
 import ../state/notebook
 import ../state/tracing
+import ./play_button { PlayButton }
 import ./stretch_view { StretchView }
 
 pub view PassageCard() {
   <section class="panel passage" class.blank={notebook.passage.is_blank()} aria-label="Tracing">
-    <header><h2><label for="passage">"Passage"</label></h2></header>
+    <header>
+      <h2><label for="passage">"Passage"</label></h2>
+      <PlayButton
+        class="small"
+        piece={:passage}
+        name="the passage"
+        disabled={tracing.chords.is_empty()}
+      >
+        "Play"
+      </PlayButton>
+    </header>
     <textarea
       id="passage"
       placeholder="Type or paste notes, with chords in brackets: (B C F Bb) A F# | C# D#"

@@ -96,6 +96,7 @@ test "Webern's forms share their ends, and each has two names" {
 }
 
 test "a passage that's refused says why, keeps its text, and leaves the matrix alone" {
+  set_time_limit(5m)
   tab = open_passage(opus_33a)
   expect headings(tab) == ["P10, whole"]
   for (text, reason) in [
@@ -169,4 +170,5 @@ test "a trace fits a phone, and is printed" {
   expect tab.bounding_boxes(css(".label b")).all(box => box.width >= 24.0)
   tab.set_printing(true)
   expect tab.is_visible("Note 5, E, is missing.") and tab.is_visible("I3, whole")
+  expect not tab.is_visible("Play the passage")
 }

@@ -36,3 +36,5 @@ button::after { content: ""; position: absolute; inset: 0 }
 [data-remark=missing] b { border-style: dashed }
 [data-remark=stray] b { border-radius: 50% }
 [data-remark=shared] small { font-weight: 400; color: var(--muted-foreground) }
+
+.sounding .label b { background: var(--pitch-solid); color: var(--on-solid) }

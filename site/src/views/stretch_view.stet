@@ -6,6 +6,7 @@ import ../spelled
 import ../state/editor
 import ../state/notebook
 import ../state/pairing
+import ../state/player
 
 pub view StretchView(stretch: Stretch) {
   <li
@@ -49,6 +50,7 @@ view GroupView(group: Group) {
     class.chord={group.is_chord}
     class.begins={group.begins}
     class.ends={group.ends}
+    class.sounding={group.beat is not none and group.beat == player.passage_beat}
   >
     for index, label in group.labels key index { <LabelView label={label}/> }
   </div>
