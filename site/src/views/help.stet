@@ -32,6 +32,35 @@ pub view Help() {
         "to select that."
       </li>
     </ul>
+    <h3>"Tracing a passage"</h3>
+    <ul>
+      <li>
+        "Type or paste up to 240 notes under Passage. Bar lines only separate them. Round brackets, "
+        "as in "
+        <kbd>"(B C F Bb)"</kbd>
+        ", hold a chord of up to six pitches, which may be taken in any order and may span two "
+        "forms. A note or chord that's repeated at once counts once, as does a doubling."
+      </li>
+      <li>
+        "Once the row is finished, the passage is divided into statements and strays. A statement "
+        "covers four or more successive notes of a form, and is incomplete unless it covers all "
+        "twelve. A stray is a note in no statement."
+      </li>
+      <li>
+        "A statement may have one slip for every full six notes that it covers: a wrong note, two "
+        "neighbors swapped, or a missing or extra note between its ends. A form's last notes, up to "
+        "four, may also be the next form's first, if they're right in both."
+      </li>
+      <li>
+        "Each slip, stray and incomplete statement is a fault. You see the trace with the fewest "
+        "faults, then the fewest statements, then the fewest slips, and any other forms that fit "
+        "just as well. Click a statement to select its cells and list its partners."
+      </li>
+      <li>
+        "A passage is saved, linked and printed with its sheet. A new matrix or an example starts "
+        "with none, and undoing a note in the grid leaves it alone."
+      </li>
+    </ul>
     <h3>"Other keys"</h3>
     <shortcuts.Sheet commands={commands.commands}/>
     <footer><button on.click={commands.set_help(false)}>"Close"</button></footer>
