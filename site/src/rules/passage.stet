@@ -9,12 +9,6 @@ pub const max_chord_size = 6
 // Chords are numbered from 0, and a note by itself is a chord of one.
 pub data Note { chord: Size, pitch: Pitch }
 
-pub spec fn is_in_order(notes: [Note]) -> Bool {
-  every later in 0..notes.size {
-    every earlier in 0..later { notes[earlier].chord <= notes[later].chord }
-  }
-}
-
 // `written` has each chord as it was written. `notes` has those that count, without the repeats and
 // doublings, and with each chord's pitches from C up.
 pub type Passage { pub readonly written: List<List<Note>>, pub readonly notes: List<Note> }

@@ -42,7 +42,7 @@ pub fn Move.next_at(self) -> Int { @at + @role.notes }
 
 pub fn Move.next_step(self) -> Int { @step + @role.steps }
 
-fn Statement.last_move(self) -> Move { @moves[@moves.size - 1] }
+pub fn Statement.last_move(self) -> Move { @moves[@moves.size - 1] }
 
 // How many of the form's notes it covers, including any that are missing or shared.
 pub fn Statement.covered(self) -> Int { @last_move().next_step() + @shared - @moves[0].step }
@@ -79,7 +79,18 @@ pub fn Part.cost(self) -> Cost {
   Cost { faults: statement.slips() + incomplete, statements: 1, slips: statement.slips() }
 }
 
+// Lower is better: the fewest faults, then the fewest statements, then the fewest slips.
+pub spec fn score(parts: [Part]) -> (Int, Int, Int) {
+  (
+    parts.sum(part => part.cost().faults),
+    parts.sum(part => part.cost().statements),
+    parts.sum(part => part.cost().slips),
+  )
+}
+
 pub fn cost_of(parts: [Part]) -> Cost {
+  claim (result.faults, result.statements, result.slips) == score(parts)
+
   Cost {
     faults: parts.sum(part => part.cost().faults),
     statements: parts.sum(part => part.cost().statements),
@@ -99,7 +110,7 @@ pub fn Trace.is_true(self, row: Row, passage: [Note]) -> Bool {
 }
 
 // A part ends where the next begins, and the last one where the passage ends.
-fn Trace.is_sound(self, row: Row, index: Size) -> Bool {
+pub fn Trace.is_sound(self, row: Row, index: Size) -> Bool {
   part = @parts[index]
   next: read Part? = @parts.get(index + 1)
   if part.end() != (next?.start() else @notes.size) { return false }
@@ -108,7 +119,7 @@ fn Trace.is_sound(self, row: Row, index: Size) -> Bool {
     and (statement.shared == 0 or next is some(:statement(it)) and statement.meets(it, row, @notes))
 }
 
-fn Statement.is_true(self, row: Row, notes: [Note]) -> Bool {
+pub fn Statement.is_true(self, row: Row, notes: [Note]) -> Bool {
   (first, last) = (@moves[0], @last_move())
   @covered() >= 4
     and @slips() <= @covered() / 6
@@ -118,11 +129,11 @@ fn Statement.is_true(self, row: Row, notes: [Note]) -> Bool {
     and indexes(@moves.size - 1).all(index => @moves[index].leads_to(@moves[index + 1]))
 }
 
-fn Move.leads_to(self, next: Move) -> Bool {
+pub fn Move.leads_to(self, next: Move) -> Bool {
   next.at == @next_at() and next.step == @next_step() and (next.role == :late) == (@role == :early)
 }
 
-fn Move.is_true(self, row: Row, form: Form, notes: [Note]) -> Bool {
+pub fn Move.is_true(self, row: Row, form: Form, notes: [Note]) -> Bool {
   note = notes.get(@at) else return false
   step = form.step_of(row, note.pitch)
   match @role {
@@ -136,7 +147,7 @@ fn Move.is_true(self, row: Row, form: Form, notes: [Note]) -> Bool {
 
 // Whether this form's last notes are the next one's first, and are right in both. Where they're in
 // chords, each form may take them in its own order.
-fn Statement.meets(self, next: Statement, row: Row, notes: [Note]) -> Bool {
+pub fn Statement.meets(self, next: Statement, row: Row, notes: [Note]) -> Bool {
   (at, step) = (next.moves[0].at, @last_move().next_step())
   step + @shared == 12
     and next.moves[0].step == 0
@@ -149,4 +160,9 @@ fn Statement.meets(self, next: Statement, row: Row, notes: [Note]) -> Bool {
     })
 }
 
-fn indexes(count: Size) -> List<Size> { List.filled_by(count, index => index) }
+fn indexes(count: Size) -> List<Size> {
+  claim result.size == count
+    and every index in 0..count { result[index] == index and result.has(index) }
+
+  List.filled_by(count, index => index)
+}

@@ -1,9 +1,13 @@
-// Finds the best trace of a passage, by working back from its end.
+// Finds the best trace of a passage, by working back from its end. The claims say that it passes
+// over no better one, in terms that proofs/tracer.stet defines.
 import ./form { Form, all_forms }
 import ./passage { Note }
+import ./proofs/rival { Rival }
 import ./row { Row }
-import ./trace { Cost, Move, Overlap, Part, Role, Statement, Trace, cost_of, no_cost }
+import ./trace { Cost, Move, Overlap, Part, Role, Statement, Trace, cost_of, no_cost, score }
 import ./walk { Ground, Pitches, Walk, only }
+
+part proofs/tracer
 
 // All that an earlier part needs to know about a way to trace the rest of the passage: its cost,
 // and what it claims of the chord where it starts.
@@ -12,8 +16,10 @@ data Bid { cost: Cost, needs: Pitches }
 // Such a way begins with `part`, and goes on as offer number `next` does, where that part ends.
 data Offer { bid: Bid, part: Part, next: Size }
 
+const endings = 48 * 4 + 1
+
 // The offers that start at one place, in a list for each way that the part before may end.
-type Offers = List<List<Offer>>
+type Offers = [List<Offer>; endings]
 
 // A part that shares nothing can be followed by anything, whatever its form.
 fn ending(form: Form, shared: Overlap) -> Size {
@@ -30,6 +36,10 @@ fn Bid.is_as_good_as(self, other: Bid) -> Bool {
 fn is_beaten(bid: Bid, offers: [Offer]) -> Bool { offers.any(it => it.bid.is_as_good_as(bid)) }
 
 fn keep(edit offers: List<Offer>, offer: Offer) {
+  claim every rival: Rival {
+    if rivals(offer.bid, rival) or is_matched(old offers, rival) { is_matched(offers, rival) }
+  }
+
   if is_beaten(offer.bid, offers) { return }
   offers.retain(it => not offer.bid.is_as_good_as(it.bid))
   offers.push(offer)
@@ -56,6 +66,13 @@ fn walk_bid(ground: Ground, walk: Walk, shared: Overlap, rest: Bid) -> Bid {
 }
 
 fn cheapest(offers: [Offer], holds: Pitches) -> Size? {
+  claim if result is some(it) { it < offers.size }
+  claim every offer in offers {
+    if (offer.bid.needs & holds) == 0 {
+      result is some(it) and offers[it].bid.cost.is_at_most(offer.bid.cost)
+    }
+  }
+
   var best: Size? = none
   for index, offer in offers {
     if (offer.bid.needs & holds) != 0 { continue }
@@ -67,6 +84,8 @@ fn cheapest(offers: [Offer], holds: Pitches) -> Size? {
 }
 
 fn offer(bid: Bid, walk: Walk, shared: Overlap, moves: [Move], next: Size, edit found: Openings) {
+  claim finds(old found, found, rival => rivals(bid, rival) and rival.overlap() <= walk.opening)
+
   for opening in 0..walk.opening + 1 {
     if is_beaten(bid, found[opening]) { continue }
     part = Part.statement(Statement { form: walk.form, moves: moves.list(), shared })
@@ -83,10 +102,24 @@ fn end(
   moves: [Move],
   edit found: Openings,
 ) {
+  claim finds(
+    old found,
+    found,
+    rival => is_due(ground, table, rival) and completes(walk, shared, rival),
+  )
+
   if not walk.can_end(shared) { return }
   later = table[walk.at][ending(walk.form, shared)]
   if ground.are_together(walk.start, walk.at) {
     for next, rest in later {
+      invariant finds(
+        old found,
+        found,
+        rival => rival.is_true(ground)
+          and completes(walk, shared, rival)
+          and is_matched(later[..next], rival.rest()),
+      )
+
       if (walk.holds & rest.bid.needs) != 0 { continue }
       offer(walk_bid(ground, walk, shared, rest.bid), walk, shared, moves, next, edit found)
     }
@@ -103,9 +136,19 @@ fn explore(
   edit moves: List<Move>,
   edit found: Openings,
 ) {
+  claim finds(old found, found, rival => is_due(ground, table, rival) and begins(walk, rival))
+
   end(ground, table, walk, 0, moves, edit found)
   if 8 <= walk.step < 12 { end(ground, table, walk, 12 - walk.step, moves, edit found) }
-  for role in Role.all {
+  spec ended = found
+  for tried, role in Role.all {
+    invariant finds(
+      ended,
+      found,
+      rival => is_due(ground, table, rival)
+        and any it in Role.all[..tried] { leads_on(ground, walk, it, rival) },
+    )
+
     next = walk.after(role, ground) else continue
     moves.push(Move { role, at: walk.at, step: walk.step })
     explore(ground, table, next, edit moves, edit found)
@@ -115,26 +158,93 @@ fn explore(
 
 const forms = all_forms()
 
-// `table` has the offers for each later place.
-fn offers_at(ground: Ground, table: [Offers], at: Size) -> Offers {
-  var offers: Offers = List.filled(48 * 4 + 1, []), moves = List<Move>()
-  for form in forms {
-    var found: Openings = [[], [], [], [], []]
-    for first in 0..9 {
-      explore(ground, table, Walk(form, at, first), edit moves, edit found)
+fn openings(ground: Ground, table: [Offers], form: Form, at: Size) -> Openings {
+  claim every rival: Rival {
+    if is_due(ground, table, rival) and states(rival, form, at) { is_found(result, rival) }
+  }
+
+  var found: Openings = [[], [], [], [], []], moves = List<Move>()
+  for first in 0..9 {
+    invariant every rival: Rival {
+      if is_due(ground, table, rival) and states(rival, form, at) and first_step(rival) < first {
+        is_found(found, rival)
+      }
     }
 
-    for it in found[0] { keep(edit offers[0], it) }
-    for shared in 1..5 {
-      if found[shared].is_empty() { continue }
-      for earlier in forms {
-        if not ground.can_share(earlier, form, at, shared) { continue }
-        for it in found[shared] { keep(edit offers[ending(earlier, shared)], it) }
+    explore(ground, table, Walk(form, at, first), edit moves, edit found)
+  }
+
+  found
+}
+
+fn keep_all(edit offers: Offers, list: Size, more: [Offer]) {
+  claim lists(old offers, offers, rival => list_of(rival) == list and is_matched(more, rival))
+
+  for it in more { keep(edit offers[list], it) }
+}
+
+// Lists a form's offers under each ending that they could follow.
+fn file(ground: Ground, form: Form, at: Size, found: Openings, edit offers: Offers) {
+  claim lists(
+    old offers,
+    offers,
+    rival => rival.is_true(ground) and states(rival, form, at) and is_found(found, rival),
+  )
+
+  keep_all(edit offers, 0, found[0])
+  for shared in 1..5 {
+    invariant lists(
+      old offers,
+      offers,
+      rival => rival.is_true(ground)
+        and states(rival, form, at)
+        and is_found(found, rival)
+        and rival.overlap() < shared,
+    )
+
+    if found[shared].is_empty() { continue }
+    spec before = offers
+    for tried, earlier in forms {
+      invariant lists(
+        before,
+        offers,
+        rival => rival.overlap() == shared and is_found(found, rival) and any it in forms[..tried] {
+          comes_after(rival, it) and ground.can_share(it, form, at, shared)
+        },
+      )
+
+      if ground.can_share(earlier, form, at, shared) {
+        keep_all(edit offers, ending(earlier, shared), found[shared])
       }
     }
   }
+}
 
+// `table` has the offers for each later place.
+fn offers_at(ground: Ground, table: [Offers], at: Size) -> Offers {
+  claim every rival: Rival {
+    if is_due(ground, table, rival) and rival.start() == at { is_offered(result, rival) }
+  }
+
+  var offers: Offers = [[]; endings]
+  for tried, form in forms {
+    invariant every rival: Rival {
+      if is_due(ground, table, rival) and any it in forms[..tried] { states(rival, it, at) } {
+        is_offered(offers, rival)
+      }
+    }
+
+    file(ground, form, at, openings(ground, table, form, at), edit offers)
+  }
+
+  spec stated = offers
   for next, rest in table[at + 1][0] {
+    invariant lists(
+      stated,
+      offers,
+      rival => strays(ground, rival, at) and is_matched(table[at + 1][0][..next], rival.rest()),
+    )
+
     keep(edit offers[0], Offer { bid: stray_bid(ground, at, rest.bid), part: :stray(at), next })
   }
 
@@ -142,12 +252,24 @@ fn offers_at(ground: Ground, table: [Offers], at: Size) -> Offers {
 }
 
 fn tabulate(ground: Ground) -> List<Offers> {
+  claim every rival: Rival {
+    if rival.is_true(ground) { is_tabled(result, rival) }
+  }
+
   // Nothing is left to trace at the end, so that offer's part is never read.
   free = Bid { cost: no_cost, needs: 0 }
-  var table: List<Offers> = List.filled(ground.size() + 1, [])
-  table[ground.size()] = List.filled(48 * 4 + 1, [])
+  var table: List<Offers> = List.filled(ground.size() + 1, [[]; endings])
   table[ground.size()][0].push(Offer { bid: free, part: :stray(ground.size()), next: 0 })
-  for at in reverse 0..ground.size() { table[at] = offers_at(ground, table, at) }
+
+  proof the_end_is_free(ground, table)
+  for at in reverse 0..ground.size() {
+    invariant every rival: Rival {
+      if rival.is_true(ground) and rival.start() >= at { is_tabled(table, rival) }
+    }
+
+    table[at] = offers_at(ground, table, at)
+  }
+
   table
 }
 
@@ -191,6 +313,11 @@ fn arranged(ground: Ground, passage: [Note], parts: [Part]) -> List<Note> {
 
 // The search only proposes a trace, which is checked against the rules and the best that's offered.
 pub fn best_trace(row: Row, passage: [Note]) -> Trace {
+  claim result.is_true(row, passage)
+  claim every other: Trace {
+    if other.is_true(row, passage) { score(result.parts) <= score(other.parts) }
+  }
+
   ground = Ground(row, passage)
   table = tabulate(ground)
   parts = parts_of(table)
@@ -198,6 +325,12 @@ pub fn best_trace(row: Row, passage: [Note]) -> Trace {
   cost = cost_of(found.parts)
   if not (found.is_true(row, passage) and table[0][0].all(it => cost.is_at_most(it.bid.cost))) {
     panic("the search gave a false trace")
+  }
+
+  prove every other: Trace {
+    if other.is_true(row, passage) { score(found.parts) <= score(other.parts) }
+  } by {
+    the_first_offers_beat(ground, table, cost, other)
   }
 
   found

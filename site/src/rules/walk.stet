@@ -15,17 +15,34 @@ pub fn only(pitch: Pitch) -> Pitches { u16(1) << pitch }
 
 // A passage and a row, laid out to be looked up quickly. `pitches` has those of each note's chord,
 // and `lines` has the notes of each form.
-pub type Ground { chords: List<Size>, pitches: List<Pitches>, lines: List<List<Pitch>> }
+pub type Ground {
+  pub readonly row: Row,
+  pub readonly notes: List<Note>,
+  pitches: List<Pitches>,
+  lines: List<List<Pitch>>,
+}
+  claim @pitches.size == @notes.size and @lines.size == 48
+  claim every at, note in @notes {
+    every other in @notes {
+      other.chord != note.chord or (@pitches[at] & only(other.pitch)) != 0
+    }
+  }
+  claim every form: Form { @lines[form.index()] == form.notes(@row) }
 
 pub fn Ground.new(row: Row, notes: [Note]) -> Ground {
+  claim result.row == row and result.notes == notes
+
   Ground {
-    chords: notes.map(note => note.chord),
+    row,
+    notes,
     pitches: notes.map(note => pitches_of(notes, note.chord)),
     lines: all_forms().map(form => form.notes(row)),
   }
 }
 
 fn pitches_of(notes: [Note], chord: Size) -> Pitches {
+  claim every note in notes { note.chord != chord or (result & only(note.pitch)) != 0 }
+
   var pitches: Pitches = 0
   for note in notes {
     if note.chord == chord { pitches |= only(note.pitch) }
@@ -34,13 +51,19 @@ fn pitches_of(notes: [Note], chord: Size) -> Pitches {
   pitches
 }
 
-pub fn Ground.size(self) -> Size { @chords.size }
+pub fn Ground.size(self) -> Size { @notes.size }
+
+pub fn Ground.pitches_at(self, at: Size) -> Pitches { @pitches[at] }
 
 pub fn Ground.are_together(self, a: Int, b: Int) -> Bool {
-  0 <= a < @chords.size and 0 <= b < @chords.size and @chords[a] == @chords[b]
+  0 <= a < @notes.size and 0 <= b < @notes.size and @notes[a].chord == @notes[b].chord
 }
 
-fn Ground.tone(self, form: Form, step: Position) -> Pitch { @lines[form.index()][step] }
+fn Ground.tone(self, form: Form, step: Position) -> Pitch {
+  claim result == @row.at(form.cell(step))
+
+  @lines[form.index()][step]
+}
 
 // The pitch that a move has to find in its chord, if it matters which.
 pub fn Ground.claim_of(self, form: Form, role: Role, step: Position) -> Pitches {
@@ -54,6 +77,10 @@ pub fn Ground.claim_of(self, form: Form, role: Role, step: Position) -> Pitches 
 
 // Whether one form's last notes can be those that the next begins with at this place.
 pub fn Ground.can_share(self, form: Form, next: Form, at: Size, shared: Overlap) -> Bool {
+  claim result == every own in 0..shared {
+    @opens_with(next, at, shared, @tone(form, 12 - shared + own), at + own)
+  }
+
   for own in 0..shared {
     pitch = @tone(form, 12 - shared + own)
     if not @opens_with(next, at, shared, pitch, at + own) { return false }
@@ -70,6 +97,10 @@ fn Ground.opens_with(
   pitch: Pitch,
   beside: Int,
 ) -> Bool {
+  claim result == any step in 0..count {
+    @tone(form, step) == pitch and @are_together(at + step, beside)
+  }
+
   for step in 0..count {
     if @tone(form, step) == pitch and @are_together(at + step, beside) { return true }
   }
@@ -101,7 +132,7 @@ pub fn Walk.after(self, role: Role, ground: Ground) -> Walk? {
   if (role == :late) != (@role == :early) or (role == :early and @step == 11) { return none }
   if @at == @start and role is :missing | :extra { return none }
   claimed = ground.claim_of(@form, role, @step)
-  if (claimed & ground.pitches[@at]) != claimed { return none }
+  if (claimed & ground.pitches_at(@at)) != claimed { return none }
 
   at = @at + role.notes
   Walk {
