@@ -262,9 +262,7 @@ proof fn the_first_offers_beat(ground: Ground, table: [Offers], cost: Cost, othe
 
   claim (cost.faults, cost.statements, cost.slips) <= score(other.parts)
 
-  prove rival.is_true(ground)
   prove is_matched(table[0][0], rival)
-  prove rival.costs_at_least(cost)
 }
 
 proof fn the_end_is_free(ground: Ground, table: [Offers]) {
@@ -274,6 +272,5 @@ proof fn the_end_is_free(ground: Ground, table: [Offers]) {
     if rival.is_true(ground) and rival.start() >= ground.size() { is_tabled(table, rival) }
   } by {
     the_rest_is_later(ground, table, rival)
-    prove rivals(table[ground.size()][0][0].bid, rival)
   }
 }

@@ -69,9 +69,6 @@ proof fn the_rest_is_accounted_for(ground: Ground, rival: Rival) {
       moves_are_true(ground, rival, statement)
       moves_take_the_notes_in_turn(statement.moves)
     }
-
-    prove places_in(part) == range_list(rival.start(), rival.rest().start())
-    prove parts[rival.index..] == [part] + parts[rival.index + 1..]
   }
 }
 
@@ -82,11 +79,7 @@ proof fn moves_take_the_notes_in_turn(moves: [Move]) {
   claim moves.filter(move => move.role != :missing).map(move => Int(move.at))
     == range_list(moves[0].at, moves[moves.size - 1].next_at())
 
-  if moves.size > 1 {
-    moves_take_the_notes_in_turn(moves[..moves.size - 1])
-    prove moves[moves.size - 2].leads_to(moves[moves.size - 1])
-    prove moves == moves[..moves.size - 1] + [moves[moves.size - 1]]
-  }
+  if moves.size > 1 { moves_take_the_notes_in_turn(moves[..moves.size - 1]) }
 }
 
 spec fn whole(form: Form, at: Int) -> Part {
