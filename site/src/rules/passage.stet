@@ -12,6 +12,8 @@ pub data Note { chord: Size, pitch: Pitch }
 // `written` has each chord as it was written. `notes` has those that count, without the repeats and
 // doublings, and with each chord's pitches from C up.
 pub type Passage { pub readonly written: List<List<Note>>, pub readonly notes: List<Note> }
+  claim @notes.size <= max_notes and @notes.all_distinct(note => note)
+  claim every note in @notes { note.chord <= @notes[@notes.size - 1].chord }
 
 pub fn Passage.new() -> Passage { Passage { written: [], notes: [] } }
 
@@ -21,6 +23,9 @@ pub fn Passage.chords(self) -> List<List<Pitch>> {
 }
 
 fn from_c_up(pitches: [Pitch]) -> List<Pitch> {
+  claim result.all_distinct(pitch => pitch)
+  claim every pitch: Pitch { result.has(pitch) == pitches.has(pitch) }
+
   Row.chromatic().notes.filter(pitch => pitches.has(pitch))
 }
 

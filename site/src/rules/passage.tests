@@ -1,5 +1,6 @@
 import ./helpers { cell, shuffled_row }
 import ./pitch { Spelling }
+import ./trace_model { drawn_passage, drawn_row }
 
 // The chords that count, as in "0 4 7, 2".
 fn counted(text: Str) -> Text {
@@ -53,4 +54,10 @@ test "a row is read as in a paste, in any spelling and layout" (seed: u32, spell
   written = text.replace("10", each("10", "t", "A")).replace("11", each("11", "e", "B"))
   expect read(written).notes.map(it => it.pitch)
     == notation.read(written, cell(0, 0)).map(it => it.pitch)
+}
+
+test "a drawn passage has the same notes in any spelling" (seed: u32, spelling: Spelling) {
+  passage = read(drawn_passage(drawn_row(seed), seed))
+  chords = passage.written.map(notes => notes.map(note => spelling.write(note.pitch)).join(" "))
+  expect read(chords.map(chord => "({chord})").join("")) == passage
 }
