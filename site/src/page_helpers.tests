@@ -2,6 +2,7 @@ import json
 import test_tabs { BrowserTab, css, open_tab, wait }
 import ./rules/row { Cell, Entry }
 import ./rules/sheet { Sheet }
+import ./rules/work { Work }
 import ./state/speaker { Speaker, Tone }
 
 pub const opus_33a = "Bb F C B A F# C# D# G Ab D E"
@@ -38,7 +39,7 @@ pub fn open_example(tab: BrowserTab, title: Str) {
 // Opens the page on a sheet that was saved earlier.
 pub fn open_sheet(entries: [Entry], browser: Str = "tab") -> BrowserTab {
   tab = open_tab("/", browser: browser)
-  tab.store(:unsent, "sheet", json.encode(Sheet().with_entries(entries)))
+  tab.store(:unsent, "sheet", json.encode(Work(Sheet().with_entries(entries))))
   tab
 }
 
