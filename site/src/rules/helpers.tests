@@ -61,4 +61,8 @@ pub const with_extra = "Bb F F C B A G# F# C# D# G Ab D E"
 pub const with_strays = "C B A F# C# | C E Eb Ab Db D E G"
 pub const overlapping = "Bb A C B Eb E Db D Gb F Ab G B C A Bb D Db E Eb"
 
+// P10 and then I3, and P10 and then R10, which meet on a whole chord.
+pub const sharing_six = "Bb F C B A F# (C# D# G Ab D E) | (Eb Ab Db D E G) C Bb Gb F B A"
+pub const sharing_five = "Bb F C B A F# C# (D# G Ab D E) C# F# A B C F Bb"
+
 pub fn opus_28() -> Row { row_of([10, 9, 0, 11, 3, 4, 1, 2, 6, 5, 8, 7]) }

@@ -1,6 +1,6 @@
 import ./helpers { in_chords, opus_28, opus_33a, overlapping, with_extra, with_slips, with_strays }
 import ./passage
-import ./trace_model { drawn_passage, drawn_row }
+import ./trace_model { drawn_meeting, drawn_passage, drawn_row }
 
 // Each stretch's order numbers, with brackets round its chords.
 fn numbers(row: Row, text: Str) -> List<Text> {
@@ -40,7 +40,7 @@ test "slips, strays and shared notes are remarked on" {
 
 test "a drawn passage is laid out whole, and each number is its note's in the form" (seed: u32) {
   row = drawn_row(seed)
-  read = passage.read(drawn_passage(row, seed))
+  read = passage.read(each(drawn_passage(row, seed), drawn_meeting(row, seed)))
   layout = lay_out(row, read)
   var shown = read.written.map(_ => List<Pitch>()), beats = List<Size>()
   for stretch in layout.stretches {
@@ -52,7 +52,7 @@ test "a drawn passage is laid out whole, and each number is its note's in the fo
         }
 
         // A shared note is shown in both of its statements.
-        if label.remark == Remark.shared and label.step is some(8..=11) { continue }
+        if label.remark == Remark.shared and label.step is some(6..=11) { continue }
         beat = group.beat else continue
         shown[beat].push(label.pitch)
         beats.push(read.written[beat][0].chord)

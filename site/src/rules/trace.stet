@@ -18,7 +18,10 @@ pub table Role | notes: u8 | steps: u8 | slips: u8 {
 // `at` counts the trace's notes before this move, and `step` the form's.
 pub data Move { role: Role, at: Size, step: Position }
 
-pub type Overlap = Int where 0 <= it <= 4
+// Two forms may share any notes up to this many, and more only if they're one whole chord.
+pub const max_loose_overlap = 4
+
+pub type Overlap = Int where 0 <= it <= 6
 
 // After its moves, a form's last `shared` notes are the next statement's first.
 pub data Statement { form: Form, moves: List<Move>, shared: Overlap } where moves.size > 0
@@ -153,11 +156,17 @@ pub fn Statement.meets(self, next: Statement, row: Row, notes: [Note]) -> Bool {
     and next.moves[0].step == 0
     and next.moves.size >= @shared
     and notes.size - at >= @shared
+    and (@shared <= max_loose_overlap or is_whole_chord(notes, at, @shared))
     and indexes(@shared).all(index => {
       pitch = row.at(@form.cell(step + index))
       next.moves[index].role == :right
         and notes[at..at + @shared].has(Note { chord: notes[at + index].chord, pitch })
     })
+}
+
+// Whether the `size` notes from `start` on are all of one chord's.
+fn is_whole_chord(notes: [Note], start: Size, size: Overlap) -> Bool {
+  indexes(notes.size).all(at => (notes[at].chord == notes[start].chord) == (0 <= at - start < size))
 }
 
 fn indexes(count: Size) -> List<Size> {

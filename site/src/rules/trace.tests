@@ -20,9 +20,9 @@ fn stating(form: Form, at: Size, from: Int, letters: Str, shared: Overlap = 0) -
 }
 
 // Each chord is taken as it's written.
-fn holds(text: Str, parts: [Part]) -> Bool {
+fn holds(text: Str, parts: [Part], row: Row = opus_33a()) -> Bool {
   read = passage.read(text)
-  Trace { notes: read.written.flatten(), parts }.is_true(opus_33a(), read.notes)
+  Trace { notes: read.written.flatten(), parts }.is_true(row, read.notes)
 }
 
 test "a trace has to account for each note once, in order" {
@@ -80,6 +80,26 @@ test "shared notes end one form and begin the next, and are right in both" {
     stating(p10, 0, 8, "rrr", shared: 1),
     stating(r10, 3, 2, "rrrr"),
   ])
+}
+
+test "five or six notes are shared only if they're one whole chord" {
+  five = [stating(p10, 0, 7, "r", shared: 5), stating(r10, 1, 1, "rrrrrr")]
+  expect holds("C# (E D Ab G D#) C#", five)
+  expect not holds("C# (E D Ab G D# C#)", five)
+
+  six = [stating(p10, 0, 6, "r", shared: 6), stating(r10, 1, 1, "rrrrrr")]
+  expect holds("F# (E D Ab G D# C#)", six)
+  expect not holds("F# (E D Ab G D#) C#", six)
+
+  // In a chromatic row, the next form has the five notes in the same order.
+  parts = [
+    stating(p10, 0, 7, "r", shared: 5),
+    stating(Form { kind: :prime, line: 5 }, 1, 1, "rrrrr"),
+  ]
+  expect holds("6 (7 8 9 10 11)", parts, row: Row.chromatic())
+  for text in ["6 7 8 9 10 11", "6 (7 8 9 10) 11", "6 (7 8) (9 10 11)", "(6 7 8 9 10 11)"] {
+    expect not holds(text, parts, row: Row.chromatic())
+  }
 }
 
 test "each slip, stray and incomplete statement is a fault" {

@@ -113,7 +113,19 @@ pub fn lines_of(row: Row) -> List<List<Pitch>> {
 
 fn plus(a: Score, b: Score) -> Score { (a.0 + b.0, a.1 + b.1, a.2 + b.2) }
 
-fn best(lines: [List<Pitch>], lent: [Note], left: [Note], edit known: Map<Text, Score?>) -> Score? {
+// Up to four notes may be shared, or a whole chord of five or six.
+fn may_share(notes: [Note], passage: [Note]) -> Bool {
+  chord = passage.filter(it => it.chord == notes[0].chord)
+  notes.size <= 4 or chord.size == notes.size and chord.all(it => notes.has(it))
+}
+
+fn best(
+  lines: [List<Pitch>],
+  passage: [Note],
+  lent: [Note],
+  left: [Note],
+  edit known: Map<Text, Score?>,
+) -> Score? {
   if lent.is_empty() and left.is_empty() { return (0, 0, 0) }
   key = [lent, left].map(notes => notes.map(it => "{it.chord}:{it.pitch}").join(" ")).join("|")
   if known.get(key) is some(score) { return score }
@@ -127,14 +139,17 @@ fn best(lines: [List<Pitch>], lent: [Note], left: [Note], edit known: Map<Text, 
     for fit in statements(line, lent, left) {
       options.push((fit.score, [], fit.left))
       if fit.last < 12 { continue }
-      for count in 1..=min(4, fit.right_end.size) {
-        options.push((fit.score, fit.right_end.last_items(count).list(), fit.left))
+      for count in 1..=fit.right_end.size {
+        end = fit.right_end.last_items(count).list()
+        if may_share(end, passage) { options.push((fit.score, end, fit.left)) }
       }
     }
   }
 
   for (score, shared, rest) in options {
-    if best(lines, shared, rest, edit known) is some(after) { scores.push(plus(score, after)) }
+    if best(lines, passage, shared, rest, edit known) is some(after) {
+      scores.push(plus(score, after))
+    }
   }
 
   known[key] = scores.min()
@@ -143,7 +158,7 @@ fn best(lines: [List<Pitch>], lent: [Note], left: [Note], edit known: Map<Text, 
 
 pub fn best_score(row: Row, notes: [Note]) -> Score? {
   var known = Map<Text, Score?>()
-  best(lines_of(row), [], notes, edit known)
+  best(lines_of(row), notes, [], notes, edit known)
 }
 
 // Half of the rows are symmetrical ones, which many forms fit.
@@ -177,12 +192,38 @@ pub fn drawn_passage(row: Row, seed: u32) -> Text {
     }
   }
 
-  var text = ""
-  while not notes.is_empty() {
-    size = min(if generator.below(3) == 0 { 2 + generator.below(5) } else { 1 }, notes.size)
-    text += "({notes[..size].map(note => "{note}").join(" ")}) "
-    notes.remove_range(0, size)
+  in_drawn_chords(notes, edit generator)
+}
+
+// Two forms that meet on five or six pitches, or nearly. Those are one chord half of the time, and
+// otherwise the chord is a note too long or too short, or begins a note early.
+pub fn drawn_meeting(row: Row, seed: u32) -> Text {
+  var generator = random.new(seed), lines = lines_of(row)
+  generator.shuffle(edit lines)
+  shared = 5 + generator.below(2)
+  end = lines[0].last_items(shared).sorted()
+  next = lines.first_where(line => line[..shared].sorted() == end) else panic("no retrograde")
+  var notes = lines[0] + next[shared..].list()
+  if generator.below(3) == 0 { notes[generator.below(notes.size)] = generator.below(12) }
+
+  (early, longer) =
+    [(0, 0), (0, 0), (0, 0), (1, 0), (0, -1), (generator.below(2), 1)][generator.below(6)]
+  from = 12 - shared - early
+  to = from + min(shared + longer, 6)
+  in_drawn_chords(notes[max(generator.below(10) - 5, 0)..from], edit generator)
+    + as_chord(notes[from..to])
+    + in_drawn_chords(notes[to..], edit generator)
+}
+
+fn in_drawn_chords(notes: [Pitch], edit generator: random.Rng) -> Text {
+  var text = "", at = 0
+  while at < notes.size {
+    size = min(if generator.below(3) == 0 { 2 + generator.below(5) } else { 1 }, notes.size - at)
+    text += as_chord(notes[at..at + size])
+    at += size
   }
 
   text
 }
+
+fn as_chord(notes: [Pitch]) -> Text { "({notes.map(note => "{note}").join(" ")}) " }

@@ -16,18 +16,18 @@ data Bid { cost: Cost, needs: Pitches }
 // Such a way begins with `part`, and goes on as offer number `next` does, where that part ends.
 data Offer { bid: Bid, part: Part, next: Size }
 
-const endings = 48 * 4 + 1
+const endings = 48 * 6 + 1
 
 // The offers that start at one place, in a list for each way that the part before may end.
 type Offers = [List<Offer>; endings]
 
 // A part that shares nothing can be followed by anything, whatever its form.
 fn ending(form: Form, shared: Overlap) -> Size {
-  if shared == 0 { 0 } else { form.index() * 4 + shared }
+  if shared == 0 { 0 } else { form.index() * 6 + shared }
 }
 
 // The offers that begin with one form, by how many of its notes they could share.
-type Openings = [List<Offer>; 5]
+type Openings = [List<Offer>; 7]
 
 fn Bid.is_as_good_as(self, other: Bid) -> Bool {
   (@needs & other.needs) == @needs and @cost.is_at_most(other.cost)
@@ -139,7 +139,7 @@ fn explore(
   claim finds(old found, found, rival => is_due(ground, table, rival) and begins(walk, rival))
 
   end(ground, table, walk, 0, moves, edit found)
-  if 8 <= walk.step < 12 { end(ground, table, walk, 12 - walk.step, moves, edit found) }
+  if 6 <= walk.step < 12 { end(ground, table, walk, 12 - walk.step, moves, edit found) }
   spec ended = found
   for tried, role in Role.all {
     invariant finds(
@@ -163,7 +163,7 @@ fn openings(ground: Ground, table: [Offers], form: Form, at: Size) -> Openings {
     if is_due(ground, table, rival) and states(rival, form, at) { is_found(result, rival) }
   }
 
-  var found: Openings = [[], [], [], [], []], moves = List<Move>()
+  var found: Openings = [[]; 7], moves = List<Move>()
   for first in 0..9 {
     invariant every rival: Rival {
       if is_due(ground, table, rival) and states(rival, form, at) and first_step(rival) < first {
@@ -192,7 +192,7 @@ fn file(ground: Ground, form: Form, at: Size, found: Openings, edit offers: Offe
   )
 
   keep_all(edit offers, 0, found[0])
-  for shared in 1..5 {
+  for shared in 1..7 {
     invariant lists(
       old offers,
       offers,
@@ -202,7 +202,7 @@ fn file(ground: Ground, form: Form, at: Size, found: Openings, edit offers: Offe
         and rival.overlap() < shared,
     )
 
-    if found[shared].is_empty() { continue }
+    if found[shared].is_empty() or not ground.allows_overlap(at, shared) { continue }
     spec before = offers
     for tried, earlier in forms {
       invariant lists(

@@ -1,8 +1,9 @@
 import ./helpers {
-  in_chords, opus_28, opus_33a, overlapping, row_of, with_extra, with_slips, with_strays,
+  in_chords, opus_28, opus_33a, overlapping, row_of, sharing_five, sharing_six, with_extra,
+  with_slips, with_strays,
 }
 import ./passage
-import ./trace_model { best_score, drawn_passage, drawn_row }
+import ./trace_model { best_score, drawn_meeting, drawn_passage, drawn_row }
 
 // Each part, with a statement's notes counted from 1 and its slips named.
 fn outline(row: Row, text: Str) -> Text {
@@ -42,9 +43,32 @@ test "whole forms have no fault where a repeat joins them" {
     == "P10 shares 4, R10"
 }
 
-test "forms can't share a chord of six" {
+fn faults_and_statements(row: Row, text: Str) -> (Int, Int) {
+  cost = cost_of(best_trace(row, passage.read(text).notes).parts)
+  (cost.faults, cost.statements)
+}
+
+test "forms may share a whole chord of five or six" {
+  expect in_33a(sharing_six) == "P10 shares 6, I3" and in_33a(sharing_five) == "P10 shares 5, R10"
   text = "(Bb F C B A F#) (C# D# G Ab D E) (C# D# G Ab D E) (Bb F C B A F#)"
-  expect cost_of(best_trace(opus_33a(), passage.read(text).notes).parts).faults == 1
+  expect faults_and_statements(opus_33a(), text) == (0, 2)
+
+  // The form in the middle has just one note to itself.
+  chain = "Bb F C B A F# (C# D# G Ab D E) F# (A B C F Bb) F# C# D# G Ab D E"
+  expect faults_and_statements(opus_33a(), chain) == (0, 3)
+}
+
+fn in_chromatic(text: Str) -> (Int, Int) { faults_and_statements(Row.chromatic(), text) }
+
+// Five notes that aren't just one chord can't be shared.
+test in_chromatic {
+  "0 1 2 3 4 5 6 (7 8 9 10 11) 0 1 2 3 4 5 6"   => (0, 2)
+  "0 1 2 3 4 5 6 7 8 9 10 11 0 1 2 3 4 5 6"     => (1, 2)
+  "0 1 2 3 4 5 6 (7 8 9 10) 11 0 1 2 3 4 5 6"   => (1, 2)
+  "0 1 2 3 4 5 6 (7 8) (9 10 11) 0 1 2 3 4 5 6" => (1, 2)
+  "0 1 2 3 4 5 (6 7 8 9 10 11) 0 1 2 3 4 5 6"   => (1, 2)
+  "0 1 2 3 4 5 6 (7 8 9 10 11 0) 1 2 3 4 5 6"   => (1, 2)
+  "0 1 2 3 4 5 6 (7 8 9 10 11) 0 1 2 3 4 5"     => (1, 2)
 }
 
 test "the order in which a chord is written never breaks a tie" {
@@ -66,6 +90,14 @@ test "a drawn passage's trace costs just what a plain search finds" (seed: u32) 
   set_time_limit(120s)
   row = drawn_row(seed)
   notes = passage.read(drawn_passage(row, seed)).notes
+  cost = cost_of(best_trace(row, notes).parts)
+  expect best_score(row, notes) == (cost.faults, cost.statements, cost.slips)
+}
+
+test "so does the trace of two forms that meet on a large chord, or nearly" (seed: u32) {
+  set_time_limit(5m)
+  row = drawn_row(seed)
+  notes = passage.read(drawn_meeting(row, seed)).notes
   cost = cost_of(best_trace(row, notes).parts)
   expect best_score(row, notes) == (cost.faults, cost.statements, cost.slips)
 }

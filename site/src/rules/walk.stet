@@ -6,7 +6,7 @@ import ./form { Form, all_forms }
 import ./passage { Note }
 import ./pitch { Pitch }
 import ./row { Position, Row }
-import ./trace { Cost, Overlap, Role }
+import ./trace { Cost, Overlap, Role, max_loose_overlap }
 
 // A set of pitches, with one bit for each.
 pub type Pitches = u16
@@ -57,6 +57,14 @@ pub fn Ground.pitches_at(self, at: Size) -> Pitches { @pitches[at] }
 
 pub fn Ground.are_together(self, a: Int, b: Int) -> Bool {
   0 <= a < @notes.size and 0 <= b < @notes.size and @notes[a].chord == @notes[b].chord
+}
+
+// Whether this many notes from this place on are few enough to share, or else are a whole chord.
+pub fn Ground.allows_overlap(self, at: Size, shared: Overlap) -> Bool {
+  shared <= max_loose_overlap
+    or @are_together(at, at + shared - 1)
+      and not @are_together(at, at - 1)
+      and not @are_together(at, at + shared)
 }
 
 fn Ground.tone(self, form: Form, step: Position) -> Pitch {
@@ -141,7 +149,7 @@ pub fn Walk.after(self, role: Role, ground: Ground) -> Walk? {
     step: @step + role.steps,
     role,
     slips,
-    opening: if slips == 0 and @first == 0 and @opening < 4 { @opening + 1 } else { @opening },
+    opening: if slips == 0 and @first == 0 and @opening < 6 { @opening + 1 } else { @opening },
     needs: if ground.are_together(@start, @at) { @needs | claimed } else { @needs },
     holds: if ground.are_together(@at, at) { @holds | claimed } else { 0 },
   }

@@ -49,7 +49,8 @@ pub view Help() {
       <li>
         "A statement may have one slip for every full six notes that it covers: a wrong note, two "
         "neighbors swapped, or a missing or extra note between its ends. A form's last notes, up to "
-        "four, may also be the next form's first, if they're right in both."
+        "four, may also be the next form's first, if they're right in both. So may five or six, if "
+        "they're one whole chord."
       </li>
       <li>
         "Each slip, stray and incomplete statement is a fault. You see the trace with the fewest "

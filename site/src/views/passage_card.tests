@@ -2,7 +2,9 @@ import test_tabs { BrowserTab, css, open_blank_tab, open_tab, wait }
 import ../page_helpers {
   are_just, enter_passage, line, open_example, open_passage, opus_33a, square,
 }
-import ../rules/helpers { cell, in_chords, overlapping, with_extra, with_slips, with_strays }
+import ../rules/helpers {
+  cell, in_chords, overlapping, sharing_five, sharing_six, with_extra, with_slips, with_strays,
+}
 
 with test_tabs
 
@@ -93,6 +95,18 @@ test "Webern's forms share their ends, and each has two names" {
   expect tab.texts(css("[data-remark=shared] b")).join(" ") == "G♭ F A♭ G G♭ F A♭ G"
   expect tab.texts(css("[data-remark=shared] span")).join(" ") == "9 10 11 12 1 2 3 4"
   expect tab.is_visible("Its notes 1–4 are also notes 9–12 of the form before.")
+}
+
+test "two forms share a whole chord of five or six, which is numbered in both" {
+  tab = open_passage(sharing_six)
+  expect status(tab) == "2 statements, no fault." and headings(tab) == ["P10, whole", "I3, whole"]
+  expect in_stretch(tab, 1, "span") == "1 2 3 4 5 6 7 8 9 10 11 12 8 10 7 11 12 9"
+  expect in_stretch(tab, 2, "span") == "3 1 6 2 4 5 1 2 3 4 5 6 7 8 9 10 11 12"
+  expect tab.is_visible("Its notes 1–6 are also notes 7–12 of the form before.")
+  enter_passage(tab, sharing_five)
+  expect status(tab) == "2 statements, no fault." and headings(tab) == ["P10, whole", "R10, whole"]
+  expect tab.texts(css("[data-remark=shared] span")).join(" ") == "8 9 10 11 12 5 4 3 2 1"
+  expect tab.is_visible("Its notes 1–5 are also notes 8–12 of the form before.")
 }
 
 test "a passage that's refused says why, keeps its text, and leaves the matrix alone" {
