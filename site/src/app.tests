@@ -1,13 +1,16 @@
 // Tests of the page as a whole.
+import json
 import random
 import test_tabs { BrowserTab, css, open_blank_tab, open_tab, wait }
 import ./page_helpers {
-  explanation, labels, line, open_blank, open_sheet, square, square_at, type_at, type_keys,
+  explanation, labels, line, open_blank, open_sheet, saved_sheet, square, square_at, type_at,
+  type_keys,
 }
 import ./rules/helpers { cell, drawn_sheet, shuffled_row, top_row_entries }
 import ./rules/pitch { Pitch }
 import ./rules/row { Cell }
 import ./rules/sheet { Sheet }
+import ./rules/signs { all_flat, black_keys }
 
 with test_tabs
 
@@ -94,11 +97,11 @@ fn make(tab: BrowserTab, move: Move, keys: [Str]) {
   }
 }
 
-// All that's saved and shown, and what the marks, the keys and the buttons say.
+// All that's saved and shown, but for the names, and what the marks, the keys and the buttons say.
 fn everything(tab: BrowserTab) -> List<Text> {
   marks = [".typed", ".deduced", ".clashing", ".cause", ".matched", ".cursor", ".would-clash"]
   [
-    tab.stored(:unsent, "sheet") else "",
+    json.encode(saved_sheet(tab).entries),
     results(tab),
     "undo {not tab.is_disabled("Undo")}, redo {not tab.is_disabled("Redo")}",
   ] + marks.map(mark => "{mark} {in_sharps(tab.texts(css(mark)))}")
@@ -113,7 +116,11 @@ test "a drawn session goes the same way in flats as in sharps and numbers" {
     Sheet().with_entries(top_row_entries(shuffled_row(seed)))
   }
 
-  (flats, sharps) = (open_sheet(sheet.entries), open_sheet(sheet.entries, browser: "other"))
+  // Each sheet starts with the names that are typed into it, since renaming is a step for Undo.
+  var signs = all_flat
+  for key in black_keys { signs = signs.with_sign(key, :sharp) }
+  flats = open_sheet(sheet.entries)
+  sharps = open_sheet(sheet.entries, browser: "other", signs: signs)
   for turn, move in drawn_moves(seed, sheet) {
     if turn % 3 == 2 { sharps.click("Numbers") }
     make(flats, move, flat_keys)

@@ -2,6 +2,7 @@ import json
 import test_tabs { BrowserTab, css, open_tab, wait }
 import ./rules/row { Cell, Entry }
 import ./rules/sheet { Sheet }
+import ./rules/signs { Signs, all_flat }
 import ./rules/work { Work }
 import ./state/speaker { Speaker, Tone }
 
@@ -37,10 +38,14 @@ pub fn open_example(tab: BrowserTab, title: Str) {
 }
 
 // Opens the page on a sheet that was saved earlier.
-pub fn open_sheet(entries: [Entry], browser: Str = "tab") -> BrowserTab {
+pub fn open_sheet(entries: [Entry], browser: Str = "tab", signs: Signs = all_flat) -> BrowserTab {
   tab = open_tab("/", browser: browser)
-  tab.store(:unsent, "sheet", json.encode(Work(Sheet().with_entries(entries))))
+  tab.store(:unsent, "sheet", json.encode(Work(Sheet(signs: signs).with_entries(entries))))
   tab
+}
+
+pub fn saved_sheet(tab: BrowserTab) -> Sheet {
+  json.try_decode<Sheet>(tab.stored(:unsent, "sheet") else "") else panic("no sheet is saved")
 }
 
 pub fn square_at(cell: Cell) -> Text { square(cell.row + 1, cell.column + 1) }

@@ -31,11 +31,11 @@ const scattered_notes: Str = """
   """
 
 pub fn Example.sheet(self) -> Sheet {
-  entries = notation.read(@notes, Cell { row: 0, column: 0 }) catch _ {
+  written = notation.read(@notes, Cell { row: 0, column: 0 }) catch _ {
     panic("an example can't be read")
   }
 
-  Sheet().with_entries(entries)
+  Sheet().with_written(written)
 }
 
 // The piece that this row comes from, if it's one of the examples.

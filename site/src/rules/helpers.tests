@@ -2,6 +2,7 @@ import random
 import ./pitch { Pitch }
 import ./row { Cell, Entry, Row }
 import ./sheet { Sheet }
+import ./signs { Sign, black_keys }
 
 // Schoenberg's row for the piano piece Op. 33a.
 pub fn opus_33a() -> Row { row_of([10, 5, 0, 11, 9, 6, 1, 3, 7, 8, 2, 4]) }
@@ -22,6 +23,11 @@ pub fn cell(row: Int, column: Int) -> Cell { Cell { row, column } }
 
 pub fn entry(row: Int, column: Int, pitch: Pitch) -> Entry {
   Entry { cell: cell(row, column), pitch }
+}
+
+// The black keys that a sheet names as sharps.
+pub fn sharps_of(sheet: Sheet) -> List<Pitch> {
+  black_keys.filter(key => sheet.signs.of(key) == Sign.sharp)
 }
 
 pub fn top_row_entries(row: Row) -> List<Entry> {

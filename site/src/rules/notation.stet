@@ -1,13 +1,15 @@
 // Notes as text, for typing, for pasting and for the examples.
 import ./pitch { Pitch }
 import ./row { Cell, Entry }
+import ./sheet { Written }
+import ./signs { Sign }
 
 pub type Unreadable = not_a_note(word: Text) | does_not_fit
 
 // Lays lines of notes over the grid, from a corner. A dot leaves its cell alone, and so does an
 // empty cell of a spreadsheet.
-pub fn read(text: Str, corner: Cell) -> List<Entry> {
-  var entries = List<Entry>()
+pub fn read(text: Str, corner: Cell) -> List<Written> {
+  var notes = List<Written>()
   is_all_numeric = is_in_numbers(text.lines().flat_map(line => words_of(line)))
   for down, line in text.lines() {
     words = words_of(line)
@@ -16,11 +18,11 @@ pub fn read(text: Str, corner: Cell) -> List<Entry> {
       if word is "" | "." { continue }
       note = read_word(word, is_numeric) else fail Unreadable.not_a_note(word.first_bytes(20))
       cell = Cell.of(corner.row + down, corner.column + across) else fail Unreadable.does_not_fit
-      entries.push(Entry { cell, pitch: note.pitch })
+      notes.push(note.at(cell))
     }
   }
 
-  entries
+  notes
 }
 
 fn words_of(line: Str) -> List<Text> {
@@ -44,7 +46,11 @@ table letter_number(word: Str) -> Pitch? {
   else                     => none
 }
 
-pub data Reading { pitch: Pitch, is_number: Bool }
+pub data Reading { pitch: Pitch, is_number: Bool, sign: Sign? = none }
+
+pub fn Reading.at(self, cell: Cell) -> Written {
+  Written { entry: Entry { cell, pitch: @pitch }, sign: @sign }
+}
 
 // Reads one note, whether it's typed or pasted. No note is named t, so that's a number anywhere.
 pub fn read_word(word: Str, is_among_numbers: Bool) -> Reading? {
@@ -54,15 +60,22 @@ pub fn read_word(word: Str, is_among_numbers: Bool) -> Reading? {
     return Reading { pitch: number, is_number: true }
   }
 
-  Reading { pitch: try pitch.read(word), is_number: word is "t" | "T" or word.to_int() is not none }
+  note = try pitch.read(word)
+  if word is "t" | "T" or word.to_int() is not none {
+    return Reading { pitch: note, is_number: true }
+  }
+
+  Reading { pitch: note, is_number: false, sign: pitch.sign_in(word) }
 }
 
-// A letter with a sharp, a flat or a natural is a note's name, even among numbers.
+// A letter with a sharp, a flat or a natural is a note's name, even among numbers, and is read
+// with the sharp or the flat that it has.
 const signs_make_names: Bool = "ABCDEFGabcdefg".chars.list().all(letter => {
-  ["#", "♯", "b", "♭", "♮"].all(sign => {
-    name = "{letter}{sign}"
+  marks: [(Str, Sign?); 5] = [("#", :sharp), ("♯", :sharp), ("b", :flat), ("♭", :flat), ("♮", none)]
+  marks.all(((mark, sign)) => {
+    name = "{letter}{mark}"
     note = pitch.read(name) else return false
-    [true, false].all(it => read_word(name, it) == Reading { pitch: note, is_number: false })
+    [true, false].all(it => read_word(name, it) == Reading { pitch: note, is_number: false, sign })
   })
 })
 

@@ -3,19 +3,22 @@ import ./pitch { Spelling }
 import ./row { all_cells }
 import ./sheet { Sheet }
 
+fn entries_in(text: Str, corner: Cell) -> List<Entry> { read(text, corner).map(it => it.entry) }
+
 test "notes are laid out from the corner, and a dot skips a cell" {
-  expect read("C, eb . F♯\n\n10", cell(2, 3))
+  expect entries_in("C, eb . F♯\n\n10", cell(2, 3))
     == [entry(2, 3, 0), entry(2, 4, 3), entry(2, 6, 6), entry(4, 3, 10)]
 }
 
 test "a spreadsheet's empty cells keep their places" {
-  expect read("\tC\t\tD\r\nE\r\n", cell(0, 0)) == [entry(0, 1, 0), entry(0, 3, 2), entry(1, 0, 4)]
+  expect entries_in("\tC\t\tD\r\nE\r\n", cell(0, 0))
+    == [entry(0, 1, 0), entry(0, 3, 2), entry(1, 0, 4)]
 }
 
 test "e is eleven among numbers, and the note E otherwise" {
-  expect read("0 t e", cell(0, 0)).map(it => it.pitch) == [0, 10, 11]
-  expect read("c d e", cell(0, 0)).map(it => it.pitch) == [0, 2, 4]
-  expect read("C 2 E", cell(0, 0)).map(it => it.pitch) == [0, 2, 4]
+  expect entries_in("0 t e", cell(0, 0)).map(it => it.pitch) == [0, 10, 11]
+  expect entries_in("c d e", cell(0, 0)).map(it => it.pitch) == [0, 2, 4]
+  expect entries_in("C 2 E", cell(0, 0)).map(it => it.pitch) == [0, 2, 4]
 }
 
 test "nothing is read from text that's wrong or too long" {
@@ -24,8 +27,8 @@ test "nothing is read from text that's wrong or too long" {
 }
 
 test "e is eleven in a column of numbers too" {
-  expect read("0\nt\ne", cell(0, 0)).map(it => it.pitch) == [0, 10, 11]
-  expect read("c\n2\ne", cell(0, 0)).map(it => it.pitch) == [0, 2, 4]
+  expect entries_in("0\nt\ne", cell(0, 0)).map(it => it.pitch) == [0, 10, 11]
+  expect entries_in("c\n2\ne", cell(0, 0)).map(it => it.pitch) == [0, 2, 4]
 }
 
 test "a table reads back the same in each spelling" (entries: List<Entry>, spelling: Spelling) {
@@ -35,13 +38,13 @@ test "a table reads back the same in each spelling" (entries: List<Entry>, spell
   })
 
   table = List.filled_by(12, line => cells[line * 12..line * 12 + 12].join("\t")).join("\n")
-  expect read(table, cell(0, 0)) == sheet.entries.sorted_by(it => it.cell.index())
+  expect entries_in(table, cell(0, 0)) == sheet.entries.sorted_by(it => it.cell.index())
 }
 
 test "A and B are ten and eleven among numbers, and notes otherwise" {
-  expect read("e 0 A", cell(0, 0)).map(it => it.pitch) == [11, 0, 10]
-  expect read("A B E", cell(0, 0)).map(it => it.pitch) == [9, 11, 4]
-  expect read("C 2 A", cell(0, 0)).map(it => it.pitch) == [0, 2, 9]
+  expect entries_in("e 0 A", cell(0, 0)).map(it => it.pitch) == [11, 0, 10]
+  expect entries_in("A B E", cell(0, 0)).map(it => it.pitch) == [9, 11, 4]
+  expect entries_in("C 2 A", cell(0, 0)).map(it => it.pitch) == [0, 2, 9]
 }
 
 test "any row in numbers reads back, however it's laid out and writes 10 and 11" (seed: u32) {
@@ -50,7 +53,7 @@ test "any row in numbers reads back, however it's laid out and writes 10 and 11"
     for eleven in ["11", "e", "E", "b", "B"] {
       words = List.filled_by(10, digit => "{digit}") + [Text(ten), Text(eleven)]
       text = notes.map(note => words[note]).join(gap)
-      expect read(text, cell(0, 0)).map(it => it.pitch) == notes[..]
+      expect entries_in(text, cell(0, 0)).map(it => it.pitch) == notes[..]
     }
   }
 }
@@ -58,5 +61,11 @@ test "any row in numbers reads back, however it's laid out and writes 10 and 11"
 test "any row in names reads back, even with a number in it" (seed: u32, spelling: Spelling) {
   (notes, gap) = (shuffled_row(seed).notes, each(" ", ", ", "\t", "\n"))
   text = notes.map(note => if note == 2 { "2" } else { spelling.write(note) }).join(gap)
-  expect read(text, cell(0, 0)).map(it => it.pitch) == notes[..]
+  expect entries_in(text, cell(0, 0)).map(it => it.pitch) == notes[..]
+}
+
+test "a note is read with its sharp or flat, and a number with none" {
+  expect read("F# g♭ bb C♯ b B♮ 6 t", cell(0, 0)).map(it => it.sign?.name else "none").join(" ")
+    == "sharp flat flat sharp none none none none"
+  expect read("0 A b 10", cell(0, 0)).all(it => it.sign is none)
 }

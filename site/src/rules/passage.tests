@@ -53,7 +53,7 @@ test "a row is read as in a paste, in any spelling and layout" (seed: u32, spell
   text = shuffled_row(seed).notes.map(note => spelling.write(note)).join(each(" ", ",", "\t", "\n"))
   written = text.replace("10", each("10", "t", "A")).replace("11", each("11", "e", "B"))
   expect read(written).notes.map(it => it.pitch)
-    == notation.read(written, cell(0, 0)).map(it => it.pitch)
+    == notation.read(written, cell(0, 0)).map(it => it.entry.pitch)
 }
 
 test "a drawn passage has the same notes in any spelling" (seed: u32, spelling: Spelling) {

@@ -1,6 +1,7 @@
 // The twelve pitches, and how they're written. Every rule but the wording and the engraving works
 // on numbers alone, and only spelled.stet knows which spelling is chosen.
 import json { Json }
+import ./signs { Sign }
 
 // The number of semitones above C, in any octave.
 pub type Pitch = Int where 0 <= it < 12
@@ -58,6 +59,15 @@ pub fn read(word: Str) -> Pitch? {
 
   natural = try letter_pitch(try word.bytes.first())
   wrap(natural + try accidental_shift(word[1..]))
+}
+
+// The sharp or the flat after a note's letter, if it has one.
+pub fn sign_in(word: Str) -> Sign? {
+  match accidental_shift(word[1..]) {
+    some(1) => Sign.sharp
+    some(-1) => Sign.flat
+    else => none
+  }
 }
 
 const reads_back: Bool = Spelling.all.all(spelling => {

@@ -1,9 +1,14 @@
 // What someone has typed. Deduced notes are never stored, so none can outlive its cause.
 import json { Json }
 import ./row { Cell, Entry, all_cells }
+import ./signs { Sign, Signs, all_flat }
 
-// The entries are oldest first, which decides who gives way in a clash.
-pub type Sheet { pub readonly entries: List<Entry> }
+// A note as it was typed or pasted. A number, a plain letter or a key of the piano has no sign.
+pub data Written { entry: Entry, sign: Sign? = none }
+
+// The entries are oldest first, which decides who gives way in a clash. `signs` has the one that
+// each black key was last written with.
+pub type Sheet { pub readonly entries: List<Entry>, pub readonly signs: Signs = all_flat }
   // allow(slow-guard): There are only 144 cells, so a repeat comes within 145 entries.
   claim every later in 0..@entries.size {
     every earlier in 0..later { @entries[earlier].cell != @entries[later].cell }
@@ -11,16 +16,17 @@ pub type Sheet { pub readonly entries: List<Entry> }
 
 pub Sheet is Json
 
-pub fn Sheet.new() -> Sheet {
-  claim result.entries.is_empty()
+pub fn Sheet.new(signs: Signs = all_flat) -> Sheet {
+  claim result.entries.is_empty() and result.signs == signs
 
-  Sheet { entries: [] }
+  Sheet { entries: [], signs }
 }
 
 pub fn Sheet.without(self, cells: [Cell]) -> Sheet {
   claim result.entries == @entries.filter(entry => not cells.has(entry.cell))
+  claim result.signs == @signs
 
-  Sheet { entries: @entries.filter(entry => not cells.has(entry.cell)) }
+  Sheet { ..self, entries: @entries.filter(entry => not cells.has(entry.cell)) }
 }
 
 // Replaces whatever was in the entry's cell. A note that's typed again keeps its age.
@@ -36,14 +42,28 @@ pub fn Sheet.with_entry(self, entry: Entry) -> Sheet {
     result.entries == @entries.filter(other => other.cell != entry.cell) + [entry]
   }
 
+  claim result.signs == @signs
+
   if @entries.has(entry) { return self }
-  Sheet { entries: @without([entry.cell]).entries + [entry] }
+  Sheet { ..self, entries: @without([entry.cell]).entries + [entry] }
 }
 
 pub fn Sheet.with_entries(self, entries: [Entry]) -> Sheet {
+  claim result.signs == @signs
+
   var sheet = self
   for entry in entries { sheet = sheet.with_entry(entry) }
   sheet
+}
+
+// Enters the notes, and names each black key by the last of them that gives it a sign.
+pub fn Sheet.with_written(self, notes: [Written]) -> Sheet {
+  var signs = @signs
+  for note in notes {
+    if note.sign is some(sign) { signs = signs.with_sign(note.entry.pitch, sign) }
+  }
+
+  Sheet { ..@with_entries(notes.map(note => note.entry)), signs }
 }
 
 // The cells whose entries aren't the same in both sheets.
@@ -55,8 +75,9 @@ pub fn Sheet.differences(self, other: Sheet) -> List<Cell> {
 // Puts an entry ahead of all the others, so that it can't lose a clash.
 pub fn Sheet.with_oldest(self, entry: Entry) -> Sheet {
   claim result.entries == [entry] + @entries.filter(other => other.cell != entry.cell)
+  claim result.signs == @signs
 
-  Sheet { entries: [entry] + @without([entry.cell]).entries }
+  Sheet { ..self, entries: [entry] + @without([entry.cell]).entries }
 }
 
 // Puts some of the entries ahead of the rest. Each group keeps its own order.
@@ -64,8 +85,10 @@ pub fn Sheet.favoring(self, favored: [Entry]) -> Sheet {
   claim result.entries
     == @entries.filter(it => favored.has(it)) + @entries.filter(it => not favored.has(it))
   claim every entry: Entry { result.entries.has(entry) == @entries.has(entry) }
+  claim result.signs == @signs
 
   Sheet {
+    ..self,
     entries: @entries.filter(it => favored.has(it)) + @entries.filter(it => not favored.has(it)),
   }
 }

@@ -5,7 +5,7 @@ import ../rules/fragment { Span }
 import ../rules/notation
 import ../rules/pitch { Pitch }
 import ../rules/row { Cell, Entry }
-import ../rules/sheet { Sheet }
+import ../rules/sheet { Sheet, Written }
 import ../rules/work { Work }
 import ./notebook
 import ./pairing
@@ -95,15 +95,17 @@ pub fn undo() {
   if before.differences(notebook.sheet) is [cell] { go_to(cell) }
 }
 
-// A note that was there already only moves the cursor, however many keys it took to spell.
-fn put(entry: Entry, before: Sheet) {
-  notebook.change(before.with_entry(entry))
-  if before.entries.has(entry) { ask() }
+// A note that was there already counts as a move of the cursor, even if it's renamed, and however
+// many keys it took to spell.
+fn put(note: Written, before: Sheet) {
+  notebook.change(before.with_written([note]))
+  if before.entries.has(note.entry) { ask() }
 }
 
-// Puts a note at the cursor, and moves on in reading order.
+// Puts a note at the cursor, and moves on in reading order. Its sign comes with a later key, if at
+// all.
 pub fn enter(pitch: Pitch) {
-  put(Entry { cell: @cursor, pitch }, notebook.sheet)
+  put(Written { entry: Entry { cell: @cursor, pitch } }, notebook.sheet)
   @word = none
   @reach = none
   end_run()
@@ -131,7 +133,7 @@ fn extend_word(key: Str) -> Bool {
 
   // The first key's step is taken back, so that the whole note is one step.
   if last.before != last.after { notebook.take_back() }
-  put(Entry { cell: last.cell, pitch: note.pitch }, last.before)
+  put(note.at(last.cell), last.before)
   @is_among_numbers = note.is_number
   @word = Word { ..last, text: last.text + key, after: notebook.sheet }
   true

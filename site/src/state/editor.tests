@@ -1,7 +1,7 @@
 import test_tabs { BrowserTab, css, open_tab }
 import ../page_helpers {
-  are_just, cursor, line, open_blank, open_in_numbers, open_sheet, opus_33a, square, square_at,
-  type_at, type_keys,
+  are_just, cursor, labels, line, open_blank, open_in_numbers, open_sheet, opus_33a, square,
+  square_at, type_at, type_keys,
 }
 import ../rules/helpers { cell }
 import ../rules/pitch { Spelling }
@@ -81,15 +81,26 @@ test "a note and its accidental are one step for Undo" {
   expect line(tab, 1) == ". C E♭ . . . . . . . . ." and tab.is_disabled("Redo")
 }
 
-test "a note that's typed again, in either spelling, leaves Undo and Redo as they were" {
+test "a note that's typed again, by its name or its number, leaves Undo and Redo as they were" {
   tab = open_blank()
   type_at(tab, 1, 2, "Eb G")
   tab.click("Undo")
-  type_at(tab, 1, 2, each("Eb", "D#"))
+  type_at(tab, 1, 2, each("Eb", "3"))
   tab.click("Redo")
   expect line(tab, 1) == ". E♭ G . . . . . . . . ." and tab.is_disabled("Redo")
   for _ in 0..2 { tab.click("Undo") }
   expect line(tab, 1) == ". . . . . . . . . . . ."
+}
+
+test "a note that's typed again with the other sign is one step, and keeps its age" {
+  tab = open_blank()
+  type_at(tab, 1, 2, "Eb Eb")
+  type_at(tab, 1, 2, "D#")
+  expect labels(tab, ".clashing") == ["row 1, column 3: E♭, clashes"]
+  tab.click("Undo")
+  expect line(tab, 1) == ". E♭ E♭ . . . . . . . . ."
+  tab.click("Undo")
+  expect line(tab, 1) == ". E♭ . . . . . . . . . ."
 }
 
 test "Redo's key, with nothing to redo, doesn't split a note from its sign" {
@@ -105,7 +116,7 @@ test "a key that edits nothing leaves no trace in the history, even in the middl
   set_time_limit(120s)
   (note, key) = (each("Bb", "A#", "10"), each("ctrl+shift+z", "x", "ctrl+c", "p"))
   tab = open_blank()
-  type_at(tab, 1, 2, "Bb G")
+  type_at(tab, 1, 2, "{note} G")
   tab.click("Undo")
   type_at(tab, 1, 2, note[..1])
   tab.press(key)

@@ -2,13 +2,12 @@ import json
 import random
 import test_tabs { BrowserTab, css }
 import ../page_helpers {
-  are_just, cursor, explanation, labels, open_blank, open_sheet, square, square_at, type_at,
-  type_keys,
+  are_just, cursor, explanation, labels, open_blank, open_sheet, saved_sheet, square, square_at,
+  type_at, type_keys,
 }
 import ../rules/helpers { cell, drawn_sheet, entry }
 import ../rules/pitch { Pitch }
 import ../rules/row { all_cells }
-import ../rules/sheet { Sheet }
 import ../rules/solution { solve }
 import ../rules/wording { place }
 
@@ -48,10 +47,6 @@ test "the notice's button and a new note each bring the clash back, and clearing
   expect explanation(tab)[0] == "C clashes in row 1, column 4"
   tab.click("Clear this C")
   expect tab.count(css(".clashing")) == 0 and notice(tab).is_empty()
-}
-
-fn saved_sheet(tab: BrowserTab) -> Sheet {
-  json.try_decode<Sheet>(tab.stored(:unsent, "sheet") else "") else panic("no sheet is saved")
 }
 
 // Holds the card, the rings and the notice against the sheet that's saved.
@@ -170,4 +165,11 @@ test "the notice counts the clashes, and its button goes to the latest" {
   expect notice(tab) == ["2 clashes stand. The latest is in row 1, column 3."]
   tab.click("Go to the clash")
   expect cursor(tab) == "row 1, column 3: C, clashes" and tab.is_focused("Matrix")
+}
+
+test "a note that's only renamed explains the next cell, as one that's typed again does" {
+  tab = open_blank()
+  type_keys(tab, "Db D E Db")
+  type_at(tab, 1, 1, "C#")
+  expect explanation(tab)[0] == "D is typed in row 1, column 2"
 }

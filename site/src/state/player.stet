@@ -70,9 +70,14 @@ pub fn strike(pitch: Pitch) { Speaker.sound(Voice.solo.tone(pitch, 0.9)) }
 action perform(piece: Piece) {
   restart if running
 
-  (sheet, chords) = (copy notebook.sheet, copy tracing.chords)
+  (entries, chords) = (copy notebook.sheet.entries, copy tracing.chords)
   for beat, parts in piece.beats() {
-    has_changed = if piece is :passage { tracing.chords != chords } else { notebook.sheet != sheet }
+    has_changed = if piece is :passage {
+      tracing.chords != chords
+    } else {
+      notebook.sheet.entries != entries
+    }
+
     if has_changed { return }
     @position = (piece, beat)
 

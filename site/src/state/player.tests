@@ -37,6 +37,14 @@ test "an edit ends what's playing" {
   expect heard() == [466] and tab.count(css(".sounding")) == 0
 }
 
+test "renaming a note doesn't end what's playing" {
+  tab = open_tab("/")
+  tab.click("Hear P10")
+  tab.paste("Matrix", "A#")
+  wait(5s)
+  expect heard().size == 12 and not tab.is_disabled("Undo")
+}
+
 test "blank cells are rests, and an empty line can't be played" {
   tab = open_blank()
   type_at(tab, 2, 4, "A  C")

@@ -13,12 +13,12 @@ import ./notebook
 
 pub fn paste(text: Str) {
   editor.end_run()
-  entries = notation.read(text, editor.cursor) catch problem {
+  written = notation.read(text, editor.cursor) catch problem {
     toasts.show("Nothing was pasted. {wording.unreadable(problem)}", kind: :error)
     return
   }
 
-  notebook.change(notebook.sheet.with_entries(entries))
+  notebook.change(notebook.sheet.with_written(written))
   editor.resume_at(editor.cursor)
 }
 
