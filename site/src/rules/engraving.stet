@@ -43,7 +43,7 @@ pub fn heads(notes: [Pitch], spelling: Spelling) -> List<Head> {
       if white_keys.has(pitch) {
         is_altered = engraved.any(head => head.degree == below)
         Head { degree: below, accidental: if is_altered { Accidental.natural } else { none } }
-      } else if spelling == :flats {
+      } else if spelling.uses_flat(pitch) {
         Head { degree: below + 1, accidental: Accidental.flat }
       } else {
         Head { degree: below, accidental: Accidental.sharp }

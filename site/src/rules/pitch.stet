@@ -1,18 +1,32 @@
 // The twelve pitches, and how they're written. Every rule but the wording and the engraving works
 // on numbers alone, and only spelled.stet knows which spelling is chosen.
 import json { Json }
-import ./signs { Sign }
+import ./signs { Sign, Signs }
 
 // The number of semitones above C, in any octave.
 pub type Pitch = Int where 0 <= it < 12
 
-pub table Spelling | label: Str {
-  sharps           | "Sharps"
-  flats            | "Flats"
-  numbers          | "Numbers"
+pub type Spelling = sharps | flats | numbers | as_typed(Signs)
+
+// The spellings that can be picked. The choice stays as sheets come and go, each with its own
+// signs.
+pub table Choice | label: Str {
+  sharps         | "Sharps"
+  flats          | "Flats"
+  numbers        | "Numbers"
+  as_typed       | "As typed"
 }
 
-pub Spelling is Json
+pub Choice is Json
+
+pub fn Choice.spelling(self, signs: Signs) -> Spelling {
+  match self {
+    :sharps => :sharps
+    :flats => :flats
+    :numbers => :numbers
+    :as_typed => :as_typed(signs)
+  }
+}
 
 // Brings any number of semitones into one octave.
 pub fn wrap(semitones: Int) -> Pitch {
@@ -24,12 +38,18 @@ pub fn wrap(semitones: Int) -> Pitch {
 const sharp_names: [Str; 12] = ["C", "C♯", "D", "D♯", "E", "F", "F♯", "G", "G♯", "A", "A♯", "B"]
 const flat_names: [Str; 12] = ["C", "D♭", "D", "E♭", "E", "F", "G♭", "G", "A♭", "A", "B♭", "B"]
 
-pub fn Spelling.write(self, pitch: Pitch) -> Text {
+// Whether this pitch, if it's a black key, is written as the flat of the letter above it.
+pub fn Spelling.uses_flat(self, pitch: Pitch) -> Bool {
   match self {
-    :sharps => sharp_names[pitch]
-    :flats => flat_names[pitch]
-    :numbers => "{pitch}"
+    :sharps | :numbers => false
+    :flats => true
+    :as_typed(signs) => signs.of(pitch) == Sign.flat
   }
+}
+
+pub fn Spelling.write(self, pitch: Pitch) -> Text {
+  if self is :numbers { return "{pitch}" }
+  if @uses_flat(pitch) { flat_names[pitch] } else { sharp_names[pitch] }
 }
 
 table letter_pitch(letter: u8) -> Pitch? {
@@ -70,12 +90,22 @@ pub fn sign_in(word: Str) -> Sign? {
   }
 }
 
-const reads_back: Bool = Spelling.all.all(spelling => {
+const reads_back: Bool = [Spelling.sharps, :flats, :numbers].all(spelling => {
   List.filled_by(12, n => wrap(n)).all(pitch => read(spelling.write(pitch)) == pitch)
 })
 
 // However a pitch is spelled, it's read back as the same pitch.
 claim reads_back
+
+// That goes for any sheet's own names too, since each is one of those.
+pub proof fn a_name_as_typed_is_the_sharp_or_the_flat(signs: Signs, pitch: Pitch) {
+  claim Spelling.as_typed(signs).write(pitch)
+    == if signs.of(pitch) == Sign.sharp {
+      Spelling.sharps.write(pitch)
+    } else {
+      Spelling.flats.write(pitch)
+    }
+}
 
 // A sharp is a semitone above its letter and a flat is one below, however they're typed. A natural
 // is the letter itself.

@@ -1,10 +1,10 @@
 import test_tabs { BrowserTab, css, open_tab }
 import ../page_helpers {
-  are_just, cursor, labels, line, open_blank, open_in_numbers, open_sheet, opus_33a, square,
-  square_at, type_at, type_keys,
+  are_just, cursor, labels, line, open_blank, open_in_numbers, open_sheet, opus_33a, saved_sheet,
+  square, square_at, type_at, type_keys,
 }
 import ../rules/helpers { cell }
-import ../rules/pitch { Spelling }
+import ../rules/pitch { Choice }
 import ../rules/row { Row, all_cells }
 
 with test_tabs
@@ -305,8 +305,8 @@ test "a typed letter is read by the note before it and what came between, in any
   letters = [("e", 11, 4), ("A", 10, 9), ("E", 11, 4), ("a", 10, 9)]
   tab = open_blank()
   for round, (opening, is_number) in openings {
-    spelling = Spelling.all[(turn + round) % 3]
-    tab.click(spelling.label)
+    choice = Choice.all[(turn / 4 + round) % 4]
+    tab.click(choice.label)
     type_at(tab, 1, 2, opening)
     match interlude {
       :keys(keys) => for key in keys.words() { tab.press(key) }
@@ -319,6 +319,6 @@ test "a typed letter is read by the note before it and what came between, in any
     (letter, as_number, as_name) = letters[(turn + round) % 4]
     tab.press(letter)
     meant = if is_number and keeps_run { as_number } else { as_name }
-    expect tab.texts(target) == [spelling.write(meant)]
+    expect tab.texts(target) == [choice.spelling(saved_sheet(tab).signs).write(meant)]
   }
 }

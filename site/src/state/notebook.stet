@@ -39,6 +39,7 @@ live saved_numbering = storage.slot("numbering", Numbering.from_c)
 
 pub live work = @saved_sheet.value
 pub live sheet = @work.sheet()
+pub live signs = @sheet.signs
 pub live passage = @work.passage
 pub live earlier_sheets = @saved_shelf.value.sheets
 pub live solution = solve(@sheet.entries)

@@ -30,7 +30,10 @@ pub action copy_matrix() {
     column,
   })))
 
-  report(await spelled.copy_table(lines), "The matrix is copied, ready for a spreadsheet.")
+  report(
+    await spelled.copy_table(lines, notebook.signs),
+    "The matrix is copied, ready for a spreadsheet.",
+  )
 }
 
 pub action copy_link() {

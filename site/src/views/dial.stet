@@ -4,6 +4,7 @@ import ../rules/form { Form }
 import ../rules/pitch { Pitch }
 import ../rules/row { Row }
 import ../spelled
+import ../state/notebook
 import ../state/player
 
 const radius = 50.0
@@ -38,7 +39,7 @@ view Half(tone: Literal, row: Row, form: Form) {
       (x, y) = point(pitch)
       <g class.sounding={player.step_in(form) == form.step_of(row, pitch)}>
         <circle cx={x} cy={y} r="10.5"/>
-        <text x={x} y={y}><spelled.Name pitch={pitch}/></text>
+        <text x={x} y={y}><spelled.Name pitch={pitch} signs={notebook.signs}/></text>
       </g>
     }
   </g>

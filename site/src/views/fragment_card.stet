@@ -11,7 +11,7 @@ pub view FragmentCard() {
     if search.notes is some(notes) {
       <header>
         <h2>
-          <spelled.Names pitches={notes}/>" "
+          <spelled.Names pitches={notes} signs={notebook.signs}/>" "
           <small>"occurs in {search.matches.size.with_noun("place", "places")}"</small>
         </h2>
         <label>

@@ -32,6 +32,22 @@ pub view Help() {
         "to select that."
       </li>
     </ul>
+    <h3>"Spelling as typed"</h3>
+    <ul>
+      <li>
+        "With “As typed” chosen, each black key has the name by which it was last typed or pasted "
+        "into the grid, whichever choice was showing, or else its flat. To rename a note, type it "
+        "again with the other sign. Undo takes the name back."
+      </li>
+      <li>
+        "Numbers, the piano, finishing a row at random, clearing a note and writing a passage rename "
+        "nothing. White keys keep their plain names, even if typed as C♭."
+      </li>
+      <li>
+        "The names are saved, linked and kept with their sheet. An example has the names that it "
+        "was written down with, and a new matrix starts with flats."
+      </li>
+    </ul>
     <h3>"Tracing a passage"</h3>
     <ul>
       <li>

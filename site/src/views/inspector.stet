@@ -29,11 +29,21 @@ view CellStory() {
 
   match notebook.solution.mark(editor.cursor) {
     :deduced(pitch) => {
-      <h2><spelled.Name pitch={pitch}/>" is deduced " <small>"in {@place}"</small></h2>
-      if inquiry.deduction is some(why) { <p><spelled.Because why={why}/></p> }
+      <h2>
+        <spelled.Name pitch={pitch} signs={notebook.signs}/>
+        " is deduced "
+        <small>"in {@place}"</small>
+      </h2>
+      if inquiry.deduction is some(why) {
+        <p><spelled.Because why={why} signs={notebook.signs}/></p>
+      }
     }
     :typed(pitch) | :clashing(pitch) => {
-      <h2><spelled.Name pitch={pitch}/>" is typed " <small>"in {@place}"</small></h2>
+      <h2>
+        <spelled.Name pitch={pitch} signs={notebook.signs}/>
+        " is typed "
+        <small>"in {@place}"</small>
+      </h2>
       <p>
         "Type into any cell, and the page fills in what your notes force. Click a filled-in note to "
         "see why, drag along a few to find them elsewhere, or click a name at the edge to hear it."
@@ -44,7 +54,9 @@ view CellStory() {
       if inquiry.choices.size == 12 {
         <p>"Any note fits here. Type a letter, then # or b if it needs one."</p>
       } else {
-        <p>"It could be " <spelled.Choices pitches={inquiry.choices}/> "."</p>
+        <p>
+          "It could be " <spelled.Choices pitches={inquiry.choices} signs={notebook.signs}/> "."
+        </p>
       }
     }
   }
@@ -56,14 +68,14 @@ view Clash(clash: Entry, why: ClashReason) {
   <div role="alert">
     <h2>
       <Icon name={icons.triangle_alert}/>
-      <spelled.Name pitch={clash.pitch}/>" clashes "
+      <spelled.Name pitch={clash.pitch} signs={notebook.signs}/>" clashes "
       <small>"in {wording.place(clash.cell)}"</small>
     </h2>
-    <p><spelled.Objection clash={clash} why={why}/></p>
+    <p><spelled.Objection clash={clash} why={why} signs={notebook.signs}/></p>
   </div>
   <div class="row">
     <button class="small" on.click={settle(notebook.sheet.without([clash.cell]), clash)}>
-      "Clear this " <spelled.Name pitch={clash.pitch}/>
+      "Clear this " <spelled.Name pitch={clash.pitch} signs={notebook.signs}/>
     </button>
     <button class="small" on.click={settle(dispute.insist(notebook.sheet, clash), clash)}>
       "Keep it, and clear {@opponents.with_noun("other note", "other notes")}"

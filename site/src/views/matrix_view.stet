@@ -64,6 +64,7 @@ view Square(cell: Cell) {
   <spelled.GridCell
     cell={cell}
     mark={@mark}
+    signs={notebook.signs}
     id={editor.element_id(cell)}
     class="cell"
     aria-selected={editor.selection?.cells().has(cell) else @is_cursor}
@@ -86,7 +87,7 @@ view Square(cell: Cell) {
     on.pointercancel={@is_held = false}
   >
     <span>
-      if @mark.written() is some(pitch) { <spelled.Name pitch={pitch}/> }
+      if @mark.written() is some(pitch) { <spelled.Name pitch={pitch} signs={notebook.signs}/> }
     </span>
   </spelled.GridCell>
 }

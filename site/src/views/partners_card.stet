@@ -100,7 +100,7 @@ view Notes(row: Row, form: Form) {
   <div class="notes">
     for step, pitch in form.notes(row) key step {
       <span style.--pitch={pitch} class.sounding={player.step_in(form) == step}>
-        <spelled.Name pitch={pitch}/>
+        <spelled.Name pitch={pitch} signs={notebook.signs}/>
       </span>
     }
   </div>

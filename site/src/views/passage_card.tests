@@ -179,7 +179,7 @@ test "a trace fits a phone, and is printed" {
   tab = open_blank_tab()
   tab.resize(320, 740)
   tab.visit("/")
-  enter_passage(tab, "{with_slips} (C D E F G A C D E F G A) {in_chords}")
+  enter_passage(tab, "{with_slips} (C D E F G A C D E F G A) {in_chords} {sharing_six}")
   expect not tab.overflows_horizontally(css("html")) and headings(tab).size > 5
   expect tab.bounding_boxes(css(".label b")).all(box => box.width >= 24.0)
   tab.set_printing(true)

@@ -5,6 +5,7 @@ import ../rules/row { Row }
 import ../spelled
 import ../state/editor
 import ../state/inquiry
+import ../state/notebook
 import ../state/player
 
 // Where each key begins, in quarters of a white key.
@@ -33,6 +34,7 @@ view Key(pitch: Pitch) {
 
   <spelled.PianoKey
     pitch={pitch}
+    signs={notebook.signs}
     class="plain key"
     class.black={left_edges[pitch] % 4 != 0}
     class.would-clash={@would_clash}
@@ -45,6 +47,6 @@ view Key(pitch: Pitch) {
       editor.return_focus(event)
     }
   >
-    <span><spelled.Name pitch={pitch}/></span>
+    <span><spelled.Name pitch={pitch} signs={notebook.signs}/></span>
   </spelled.PianoKey>
 }

@@ -34,6 +34,7 @@ view Staff(clef: Clef, row: Row, form: Form) {
     <ClefSign clef={clef}/>
     <spelled.StaffNotes
       notes={form.notes(row)}
+      signs={notebook.signs}
       c_height={clef.c_height}
       sounding={player.step_in(form)}
     />

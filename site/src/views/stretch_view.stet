@@ -22,7 +22,9 @@ pub view StretchView(stretch: Stretch) {
       for index, group in stretch.groups key index { <GroupView group={group}/> }
     </div>
     if stretch.borrowed > 0 { <p class="muted">{wording.borrowing(stretch.borrowed)}</p> }
-    for index, slip in stretch.slips key index { <p class="slip"><spelled.Slip slip={slip}/></p> }
+    for index, slip in stretch.slips key index {
+      <p class="slip"><spelled.Slip slip={slip} signs={notebook.signs}/></p>
+    }
   </li>
 }
 
@@ -58,7 +60,7 @@ view GroupView(group: Group) {
 
 view LabelView(label: Label) {
   <div class="label" data-remark={label.remark?.name} style.--pitch={label.pitch}>
-    <b><spelled.Name pitch={label.pitch}/></b>
+    <b><spelled.Name pitch={label.pitch} signs={notebook.signs}/></b>
     if label.step is some(step) { <span>"{step + 1}"</span> }
     if label.remark is some(remark) { <small>{remark.name}</small> }
   </div>

@@ -58,7 +58,9 @@ view Earlier() {
       <menus.MenuItem class="earlier" on.click={editor.open(work)}>
         {notes.size.with_noun("note", "notes")}
         if not work.passage.is_blank() { " and a passage" }
-        if not notes.is_empty() { ": " <spelled.Names pitches={copy notes.first_items(12)}/> }
+        if not notes.is_empty() {
+          ": " <spelled.Names pitches={copy notes.first_items(12)} signs={work.sheet().signs}/>
+        }
       </menus.MenuItem>
     }
   </menus.Submenu>
