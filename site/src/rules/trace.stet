@@ -166,6 +166,10 @@ pub fn Statement.meets(self, next: Statement, row: Row, notes: [Note]) -> Bool {
 
 // Whether the `size` notes from `start` on are all of one chord's.
 fn is_whole_chord(notes: [Note], start: Size, size: Overlap) -> Bool {
+  claim result == every at, note in notes {
+    (note.chord == notes[start].chord) == (start <= at < start + size)
+  }
+
   indexes(notes.size).all(at => (notes[at].chord == notes[start].chord) == (0 <= at - start < size))
 }
 

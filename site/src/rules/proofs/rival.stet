@@ -259,3 +259,11 @@ pub proof fn can_share(ground: Ground, rival: Rival, before: Statement, statemen
     })
   }
 }
+
+pub proof fn its_overlap_is_allowed(ground: Ground, rival: Rival) {
+  require rival.is_true(ground) and rival.overlap() > 0
+  claim ground.allows_overlap(rival.start(), rival.overlap())
+
+  has_the_notes(ground, rival)
+  shares_its_opening(ground, rival)
+}

@@ -3,7 +3,7 @@ part of tracer
 
 import ./rival {
   adds_its_part, are_left, both_are_left, can_end, can_follow, can_share, follows, goes_forward,
-  has_the_notes, is_sound, moves_are_true, shares_its_opening,
+  has_the_notes, is_sound, its_overlap_is_allowed, moves_are_true, shares_its_opening,
 }
 
 // The bid costs no more than the rival, and needs no pitch that the rival's earlier parts took.
@@ -151,7 +151,7 @@ proof fn a_walk_ends_or_goes_on(ground: Ground, table: [Offers], walk: Walk, riv
   require is_due(ground, table, rival) and begins(walk, rival)
 
   claim completes(walk, 0, rival)
-    or 8 <= walk.step < 12 and completes(walk, 12 - walk.step, rival)
+    or 6 <= walk.step < 12 and completes(walk, 12 - walk.step, rival)
     or any role in Role.all { leads_on(ground, walk, role, rival) }
 
   if rival.part() is some(:statement(statement)) {
@@ -183,6 +183,7 @@ proof fn a_rival_can_share(ground: Ground, rival: Rival, form: Form, at: Size) {
 
   require rival.is_true(ground) and states(rival, form, at)
 
+  claim ground.allows_overlap(at, rival.overlap())
   claim if rival.overlap() == 0 {
     list_of(rival) == 0
   } else {
@@ -195,6 +196,7 @@ proof fn a_rival_can_share(ground: Ground, rival: Rival, form: Form, at: Size) {
       and rival.trace.parts.get(rival.index - 1) is some(:statement(before))
       and before.shared > 0 {
     can_share(ground, rival, before, statement)
+    its_overlap_is_allowed(ground, rival)
   }
 }
 

@@ -6,7 +6,7 @@ import ../row { Row }
 import ../trace { Move, Part, Statement, Trace, score }
 import ../tracer { best_trace }
 import ../walk { Ground }
-import ./rival { Rival, goes_forward, is_sound, moves_are_true }
+import ./rival { Rival, goes_forward, has_the_notes, is_sound, moves_are_true }
 
 // The pitch that a move leaves once its slip is put right. An extra note goes, swapped ones change
 // places, and the form's own note is put in for one that's wrong or missing.
@@ -111,4 +111,25 @@ pub proof fn whole_forms_have_no_fault(row: Row, passage: [Note], taken: [Note],
   prove trace.is_true(row, passage)
   prove every part in trace.parts { part.cost().faults == 0 }
   prove score(trace.parts).0 == 0
+}
+
+pub proof fn more_than_four_shared_notes_are_a_whole_chord(
+  row: Row,
+  passage: [Note],
+  trace: Trace,
+  index: Size,
+  statement: Statement,
+) {
+  require trace.is_true(row, passage) and trace.parts.get(index) == some(:statement(statement))
+  require statement.shared > 4
+
+  spec start = statement.last_move().next_at()
+  claim start + statement.shared <= passage.size
+  claim every at, note in passage {
+    (note.chord == passage[start].chord) == (start <= at < start + statement.shared)
+  }
+
+  spec (ground, rival) = (Ground(row, passage), Rival { trace, index })
+  has_the_notes(ground, rival)
+  is_sound(ground, rival)
 }
