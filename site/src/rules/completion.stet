@@ -6,6 +6,8 @@ import ./solution { judge }
 // Types a note into each cell of the top row that's still open. `choose` picks a number below the
 // one that it's given.
 pub fn complete(sheet: Sheet, choose: fn(Size) -> Int) -> Sheet {
+  claim result.signs == sheet.signs
+
   var verdict = judge(sheet.entries), added = List<Entry>()
   for column in 0..12 {
     cell = Cell { row: 0, column }

@@ -25,6 +25,8 @@ pub fn opponents(sheet: Sheet, clash: Entry) -> List<Entry> { retrial(sheet, cla
 
 // Other clashes go last, so that one which counts again can't unseat a note that was spared.
 pub fn insist(sheet: Sheet, clash: Entry) -> Sheet {
+  claim result.signs == sheet.signs
+
   verdict = retrial(sheet, clash)
   cleared = sheet.without(verdict.clashes.map(entry => entry.cell))
   cleared.with_oldest(clash).favoring(verdict.accepted)

@@ -25,10 +25,26 @@ spec fn sounds(head: Head, pitch: Pitch) -> Bool {
   0 <= head.degree < 7 and [0, 2, 4, 5, 7, 9, 11][head.degree] + shift == pitch
 }
 
+// What a reader would call the note, leaving out a natural sign.
+spec fn name_of(head: Head) -> Text {
+  letter = ["C", "D", "E", "F", "G", "A", "B"][head.degree]
+  if head.accidental == Accidental.sharp {
+    "{letter}♯"
+  } else if head.accidental == Accidental.flat {
+    "{letter}♭"
+  } else {
+    letter
+  }
+}
+
 // A white key gets a natural sign if its letter has already been altered. A staff can't show
 // numbers, so that spelling is engraved with sharps.
 pub fn heads(notes: [Pitch], spelling: Spelling) -> List<Head> {
   claim result.size == notes.size and every at, pitch in notes { sounds(result[at], pitch) }
+
+  // The staff and the text never call a pitch by different names.
+  claim spelling == :numbers
+    or every at, pitch in notes { name_of(result[at]) == spelling.write(pitch) }
 
   // A sign lasts, so a head that has none never follows one that's altered on the same line or
   // space.

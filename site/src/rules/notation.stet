@@ -55,6 +55,7 @@ pub fn Reading.at(self, cell: Cell) -> Written {
 // Reads one note, whether it's typed or pasted. No note is named t, so that's a number anywhere.
 pub fn read_word(word: Str, is_among_numbers: Bool) -> Reading? {
   claim is_among_numbers or result?.pitch == pitch.read(word)
+  claim if result is some(note) and note.is_number { note.sign is none }
 
   if is_among_numbers and letter_number(word) is some(number) {
     return Reading { pitch: number, is_number: true }

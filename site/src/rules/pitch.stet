@@ -1,7 +1,7 @@
 // The twelve pitches, and how they're written. Every rule but the wording and the engraving works
 // on numbers alone, and only spelled.stet knows which spelling is chosen.
 import json { Json }
-import ./signs { Sign, Signs }
+import ./signs { Sign, Signs, black_keys }
 
 // The number of semitones above C, in any octave.
 pub type Pitch = Int where 0 <= it < 12
@@ -106,6 +106,19 @@ pub proof fn a_name_as_typed_is_the_sharp_or_the_flat(signs: Signs, pitch: Pitch
       Spelling.flats.write(pitch)
     }
 }
+
+// The two names of a black key are a letter with a sharp and a letter with a flat, and a white
+// key's one name is a letter alone.
+const names_have_their_signs: Bool = List.filled_by(12, n => wrap(n)).all(pitch => {
+  (sharp, flat) = (Spelling.sharps.write(pitch), Spelling.flats.write(pitch))
+  if black_keys.has(pitch) {
+    sharp[1..] == "♯" and flat[1..] == "♭"
+  } else {
+    sharp == flat and sharp.size == 1
+  }
+})
+
+claim names_have_their_signs
 
 // A sharp is a semitone above its letter and a flat is one below, however they're typed. A natural
 // is the letter itself.

@@ -1,7 +1,8 @@
 // What someone has typed. Deduced notes are never stored, so none can outlive its cause.
 import json { Json }
+import ./pitch { Pitch }
 import ./row { Cell, Entry, all_cells }
-import ./signs { Sign, Signs, all_flat }
+import ./signs { Sign, Signs, all_flat, black_keys }
 
 // A note as it was typed or pasted. A number, a plain letter or a key of the piano has no sign.
 pub data Written { entry: Entry, sign: Sign? = none }
@@ -56,10 +57,23 @@ pub fn Sheet.with_entries(self, entries: [Entry]) -> Sheet {
   sheet
 }
 
+spec fn signs_given(notes: [Written], key: Pitch) -> [Sign?] {
+  notes.filter(note => note.entry.pitch == key and note.sign is not none).map(note => note.sign)
+}
+
 // Enters the notes, and names each black key by the last of them that gives it a sign.
 pub fn Sheet.with_written(self, notes: [Written]) -> Sheet {
+  claim result.entries == @with_entries(notes.map(note => note.entry)).entries
+  claim every key in black_keys {
+    result.signs.of(key) == (signs_given(notes, key).last() else @signs.of(key))
+  }
+
   var signs = @signs
-  for note in notes {
+  for at, note in notes {
+    invariant every key in black_keys {
+      signs.of(key) == (signs_given(notes[..at], key).last() else @signs.of(key))
+    }
+
     if note.sign is some(sign) { signs = signs.with_sign(note.entry.pitch, sign) }
   }
 
