@@ -130,6 +130,33 @@ test "a drawn session goes the same way in flats as in sharps and numbers" {
   }
 }
 
+fn piano_names(tab: BrowserTab) -> List<Text> { tab.texts(css(".key")) }
+
+test "a drawn session in mixed signs goes the same way as typed, where just its notes rename" {
+  set_time_limit(120s)
+  seed = u32(each(6..9))
+  sheet = drawn_sheet(seed)
+  (flats, typed) = (open_sheet(sheet.entries), open_sheet(sheet.entries, browser: "other"))
+  typed.click("As typed")
+  for turn, move in drawn_moves(seed, sheet) {
+    keys = if turn % 3 == 2 { flat_keys } else { sharp_keys }
+    written: List<Pitch> = match move {
+      :write(_, pitch) => [pitch]
+      :paste(_, pitch) => [pitch, (pitch + 1) % 12]
+      else => []
+    }
+
+    var names = piano_names(typed)
+    for pitch in written.filter(it => black_keys.has(it)) {
+      names[pitch] = keys[pitch].replace("#", "♯").replace("b", "♭")
+    }
+
+    for tab in [flats, typed] { make(tab, move, keys) }
+    expect everything(flats) == everything(typed) and saved_sheet(flats) == saved_sheet(typed)
+    expect move is :press("ctrl+z" | "ctrl+shift+z") or piano_names(typed) == names
+  }
+}
+
 test "changing the spelling changes nothing that's saved, selected or found" {
   tab = open_tab("/")
   type_at(tab, 3, 3, "Bb")
@@ -137,7 +164,7 @@ test "changing the spelling changes nothing that's saved, selected or found" {
   (saved, found) = (tab.stored(:unsent, "sheet"), results(tab))
   tab.click("Numbers")
   expect line(tab, 1) == "10 5 0 11 9 6 1 3 7 8 2 4"
-  tab.click("Sharps")
+  tab.click(each("Sharps", "As typed"))
   expect saved is not none and tab.stored(:unsent, "sheet") == saved and results(tab) == found
 }
 
