@@ -1,4 +1,4 @@
-import test_tabs { BrowserTab, css, open_tab }
+import test_tabs { BrowserTab, css, open_tab, wait }
 import ../page_helpers {
   are_just, cursor, labels, line, open_blank, open_in_numbers, open_sheet, opus_33a, saved_sheet,
   square, square_at, type_at, type_keys,
@@ -321,4 +321,25 @@ test "a typed letter is read by the note before it and what came between, in any
     meant = if is_number and keeps_run { as_number } else { as_name }
     expect tab.texts(target) == [choice.spelling(saved_sheet(tab).signs).write(meant)]
   }
+}
+
+test "a key after a click starts a note of its own" {
+  (keys, name, later, start) = each(
+    ("5 1", "P5", "0", "F D♭ C ."),
+    ("5 1", "P5", " 0", "F D♭ C ."),
+    ("C E", "P0", "b", "C E B ."),
+  )
+  tab = open_blank()
+  type_keys(tab, keys)
+  tab.click("Hear {name}")
+  type_keys(tab, later)
+  expect line(tab, 1).starts_with(start)
+}
+
+test "a pause doesn't end a note" {
+  tab = open_blank()
+  type_keys(tab, "5 1")
+  wait(5s)
+  type_keys(tab, "0")
+  expect line(tab, 1).starts_with("F B♭ .")
 }
