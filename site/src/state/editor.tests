@@ -3,8 +3,8 @@ import ../page_helpers {
   are_just, cursor, labels, line, open_blank, open_in_numbers, open_sheet, opus_33a, saved_sheet,
   square, square_at, type_at, type_keys,
 }
-import ../rules/helpers { cell }
-import ../rules/pitch { Choice }
+import ../rules/helpers { cell, entry }
+import ../rules/pitch { Choice, Pitch }
 import ../rules/row { Row, all_cells }
 
 with test_tabs
@@ -342,4 +342,57 @@ test "a pause doesn't end a note" {
   wait(5s)
   type_keys(tab, "0")
   expect line(tab, 1).starts_with("F B♭ .")
+}
+
+type Detour = click(Text) | press(Text) | focus(Text) | margin
+
+// Ways to turn from a note that move no cursor and change no sheet.
+fn detours() -> List<Detour> {
+  [
+    :click("Hear P0"),
+    :click("Sharps"),
+    :click("Help"),
+    :click("Examples"),
+    :click("Passage"),
+    :click(css("h1")),
+    :click(css(".progress h2")),
+    :press("Numbers"),
+    :focus("Passage"),
+    :margin,
+  ]
+}
+
+test "after any click, or a visit to the passage's box, a key changes only the cursor's cell" {
+  set_time_limit(120s)
+  detour = detours()[each(0..10)]
+
+  // Each has a note, the keys that follow the detour, and the pitch that those put in.
+  turns: List<(Text, Text, Pitch?)> = [
+    ("1", "0", 0), ("E", "b", 11), ("F", "#", none), ("G", " D", 2), ("A ", " ", none),
+  ]
+  tab = open_sheet([entry(11, 0, 0)])
+  tab.resize(1600, 1000)
+  for row, (note, keys, pitch) in turns {
+    type_at(tab, row + 1, row + 2, note)
+    before = saved_sheet(tab)
+    match detour {
+      :click(target) => tab.click(target)
+      :press(target) => tab.press_in(target, "enter")
+      :focus(target) => tab.focus(target)
+      :margin => {
+        tab.point_at(css("html"), 5.0, 300.0)
+        tab.pointer_down()
+        tab.pointer_up()
+      }
+    }
+
+    if detour is :click("Help" | "Examples") { tab.press("escape") }
+    tab.focus("Matrix")
+    type_keys(tab, keys)
+    expect saved_sheet(tab)
+      == (pitch.map(it => before.with_entry(entry(row, row + 2, it))) else before)
+  }
+
+  // A space skips a cell only once the note has had its own.
+  expect cursor(tab).starts_with("row 5, column 8:")
 }
