@@ -21,12 +21,21 @@ const config = site.Config { base: "./" }
 
 with Speaker = WebAudio {}
 
+// The page's own handlers don't hear a press in its margins. Every press is outside this selector.
+task hear_presses {
+  loop {
+    await Window.wait_for_press_outside(":not(*)")
+    editor.close_word()
+    editor.end_run()
+  }
+}
+
 view Page() {
   <div
     class="workbench"
     on.keydown={commands.press(event)}
     on.paste={if not event.in_text_field { sharing.paste(event.text) }}
-    on.pointerdown={editor.end_run()}
+    on.click={editor.close_word()}
   >
     <Toolbar/>
     <main>

@@ -11,10 +11,18 @@ import ./notebook
 import ./pairing
 
 // A note goes in at its first key. This lets the next key turn that E into E♭, or that 1 into 11.
-data Word { text: Text, cell: Cell, before: Sheet, after: Sheet }
+// A word that's closed takes no more keys, and stays only so that a space won't skip a cell.
+data Word { text: Text, cell: Cell, before: Sheet, after: Sheet, is_closed: Bool = false }
 
 pub var cursor = Cell { row: 0, column: 0 }
 var word: Word? = none
+
+// The note that's still being typed. After an Undo, or a change in another tab, it's no longer
+// there.
+live open_word: Word? = match @word {
+  some(last) if not last.is_closed and last.after == notebook.sheet => last
+  else => none
+}
 
 // Whether the last note was typed as a number, which makes a number of the next e, A or B. A click,
 // an arrow or a paste ends the run.
@@ -66,6 +74,10 @@ pub fn return_focus(event: PointerEvent) {
 }
 
 pub fn end_run() { @is_among_numbers = false }
+
+pub fn close_word() {
+  if edit @word is some(last) { last.is_closed = true }
+}
 
 pub fn element_id(cell: Cell) -> HtmlName { "cell-{cell.row}-{cell.column}" }
 
@@ -125,11 +137,8 @@ pub fn write(key: Str) -> Bool {
 }
 
 fn extend_word(key: Str) -> Bool {
-  last = @word else return false
+  last = @open_word else return false
   note = notation.read_word(last.text + key, @is_among_numbers) else return false
-
-  // After an Undo, or a change in another tab, the note is no longer there to extend.
-  if last.after != notebook.sheet { return false }
 
   // The first key's step is taken back, so that the whole note is one step.
   if last.before != last.after { notebook.take_back() }
@@ -153,12 +162,6 @@ pub fn backspace() {
 // A space ends the note that's being typed, or else skips a cell.
 fn space() {
   if @word is none { visit(@cursor.next()) } else { @word = none }
-}
-
-// A comma can't be extended into a note, and leaves the word open so that a space won't skip a
-// cell.
-fn comma() {
-  if edit @word is some(last) { last.text.add(",") }
 }
 
 fn moved(from: Cell, move: cells.Move) -> Cell {
@@ -187,7 +190,7 @@ pub fn press(event: KeyEvent) -> Bool {
     // Enter goes below the note that was just typed, so that a column is as easy to type as a row.
     "Enter" => visit(moved(@trail.last() else @cursor, :down))
     " " => space()
-    "," => comma()
+    "," => close_word()
     "Backspace" => backspace()
     "Delete" => clear()
     else => return is_plain(event) and write(event.key)

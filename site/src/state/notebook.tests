@@ -111,9 +111,9 @@ test "a passage is saved, and is shelved with its sheet, even if that's an examp
 
 test "undoing or redoing a note leaves the passage alone, and so does a note's second key" {
   tab = open_blank()
-  type_at(tab, 1, 1, "C E")
+  type_at(tab, 1, 1, "C")
   tab.type("Passage", "F G")
-  tab.press_in("Matrix", "b")
+  type_at(tab, 1, 2, "Eb")
   expect line(tab, 1).starts_with("C E♭ .") and tab.value("Passage") == "F G"
   tab.click("Undo")
   expect line(tab, 1).starts_with("C . .") and tab.value("Passage") == "F G"

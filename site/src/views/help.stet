@@ -24,7 +24,8 @@ pub view Help() {
         "numbers and no other letters. With ♯, ♭ or ♮, a letter is always a note's name."
       </li>
       <li>
-        "A small b flattens the letter before it. For the note B, type a space first, or a capital."
+        "A small b flattens the letter before it. For the note B, type a space first, or a capital. "
+        "After a click, or a visit to the passage's box, no key adds to the note before."
       </li>
       <li>"The arrows move, Enter goes down a column, and Delete clears."</li>
       <li>

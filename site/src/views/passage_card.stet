@@ -1,5 +1,6 @@
 // The card where a passage is typed, and traced through the row's forms.
 import ../rules/wording
+import ../state/editor
 import ../state/notebook
 import ../state/tracing
 import ./play_button { PlayButton }
@@ -28,6 +29,7 @@ pub view PassageCard() {
       aria-describedby="passage-status"
       aria-invalid={tracing.reading is :refused(_)}
       value={notebook.passage}
+      on.focus={editor.close_word()}
       on.input={notebook.set_passage(value)}
     ></textarea>
     <div id="passage-status" role="status">
