@@ -167,3 +167,35 @@ test "a sheet and a shelf from before there were passages still open" {
   tab.click("1 note: F")
   expect line(tab, 1).starts_with("F . .")
 }
+
+test "Undo in the passage's box doesn't bring in another sheet's passage" {
+  tab = open_passage("Bb F C B A F#")
+  open_example(tab, "Schoenberg, Suite Op. 25")
+  tab.type("Passage", "E F G Db")
+  for key in ["ctrl+a", "backspace"] { tab.press(key) }
+  list_earlier(tab)
+  tab.click("12 notes and a passage: {first_row}")
+  tab.click("Passage")
+  tab.press("ctrl+z")
+  expect tab.value("Passage") == "Bb F C B A F#"
+
+  // Fresh typing can still be undone and redone.
+  for redo in ["ctrl+shift+z", "ctrl+y"] {
+    for key in ["end", "x", "ctrl+z"] { tab.press(key) }
+    expect tab.value("Passage") == "Bb F C B A F#"
+    tab.press(redo)
+    expect tab.value("Passage") == "Bb F C B A F#x"
+    tab.press("ctrl+z")
+  }
+
+  tab.reload()
+  expect tab.value("Passage") == "Bb F C B A F#"
+}
+
+test "Ctrl+Y in the grid is the page's Redo, and not the box's" {
+  tab = open_passage("C D E F")
+  tab.press("ctrl+z")
+  tab.click("New matrix")
+  for key in ["G", "ctrl+z", "ctrl+y"] { tab.press(key) }
+  expect line(tab, 1).starts_with("G .") and tab.value("Passage") == ""
+}
