@@ -199,3 +199,54 @@ test "Ctrl+Y in the grid is the page's Redo, and not the box's" {
   for key in ["G", "ctrl+z", "ctrl+y"] { tab.press(key) }
   expect line(tab, 1).starts_with("G .") and tab.value("Passage") == ""
 }
+
+type Arrival = new_matrix | example | earlier | undo | redo | other_tab
+
+test "however a sheet arrives, no Undo or Redo in the box reaches the typing from before it" {
+  set_time_limit(120s)
+  arrival = Arrival.all[each(0..6)]
+  tab = open_passage("A")
+  tab.click("New matrix")
+  if arrival == :redo { tab.click("Undo") }
+
+  // This leaves the box empty, with a step to undo or one to redo.
+  tab.click("Passage")
+  for key in each("C ctrl+a backspace", "C ctrl+z").words() { tab.press(key) }
+  expect tab.value("Passage") == ""
+  match arrival {
+    :new_matrix => tab.click("New matrix")
+    :example => open_example(tab, "Berg, Lyric Suite")
+    :earlier => {
+      list_earlier(tab)
+      tab.click(css(".earlier"))
+    }
+    :undo => tab.click("Undo")
+    :redo => tab.click("Redo")
+    :other_tab => open_tab("/?notes=1ab").close()
+  }
+
+  own = if arrival is :earlier | :undo { "A" } else { "" }
+  for key in ["ctrl+y", "ctrl+z", "ctrl+z", "ctrl+z", "ctrl+shift+z", "ctrl+y"] {
+    tab.press_in("Passage", key)
+    expect tab.value("Passage") == own
+  }
+}
+
+test "the box's Undo outlasts an edit in the grid, and its Undo and Redo" {
+  tab = open_passage("C")
+  for key in ["G", "ctrl+z", "ctrl+y"] { tab.press_in("Matrix", key) }
+  tab.press_in("Passage", "ctrl+z")
+  expect line(tab, 1).starts_with("G F") and tab.value("Passage") == ""
+}
+
+test "typing goes on at the end of the box after another tab has changed the sheet" {
+  tab = open_passage("C D")
+  tab.store(:unsent, "sheet", `{"entries":[],"passage":"F G"}`)
+  type_keys(tab, " A")
+  expect tab.value("Passage") == "F G A" and line(tab, 1).starts_with(". .")
+
+  // This tab hears of this one only as it saves the first key.
+  tab.store(:unsent, "sheet", `{"entries":[],"passage":"F G A "}`, is_heard: false)
+  type_keys(tab, " B")
+  expect tab.value("Passage") == "F G A B" and line(tab, 1).starts_with(". .")
+}
