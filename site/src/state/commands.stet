@@ -13,6 +13,7 @@ pub const commands: List<Command<Action>> = [
   Command { id: :stop, label: "Stop playing, and drop the selection", keys: "escape" },
   Command { id: :undo, label: "Undo", keys: "mod+z" },
   Command { id: :redo, label: "Redo", keys: "mod+shift+z" },
+  Command { id: :redo, label: "Redo", keys: "mod+y" },
   Command { id: :help, label: "Show this help", keys: "?" },
 ]
 

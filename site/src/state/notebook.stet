@@ -26,6 +26,10 @@ var unrecorded: Version? = none
 // How many times the sheet has changed, here or in another tab. Undo counts too.
 pub var revision = 0
 
+// How many times another sheet may have arrived. That can't be told from the notes, since a new
+// matrix may look like the last, and another tab's change may be an edit or another sheet.
+pub var arrivals = 0
+
 // Earlier versions of the page saved the sheet here. It stands in until the first edit.
 live local_sheet = storage.slot("sheet", Work(Example.piano_piece.sheet()))
 
@@ -61,7 +65,11 @@ pub fn set_numbering(numbering: Numbering) { @saved_numbering.set(numbering) }
 
 // Starts on another sheet, and puts this one on the shelf.
 pub fn open(next: Work) {
-  if next == @work { return }
+  if next == @work {
+    @arrivals += 1
+    return
+  }
+
   if is_worth_keeping(@work) { shelve() }
   begin_step()
   switch_to(Version { work: next, sheet_number: @sheet_number + 1 })
@@ -95,6 +103,7 @@ fn save(next: Sheet) {
 fn switch_to(version: Version) {
   @saved_sheet.set(version.work)
   @sheet_number = version.sheet_number
+  @arrivals += 1
   @revision += 1
 }
 
@@ -118,6 +127,7 @@ fn record() {
 }
 
 fn start_over() {
+  @arrivals += 1
   @revision += 1
   @unrecorded = none
   @history.clear()

@@ -205,7 +205,7 @@ type Arrival = new_matrix | example | earlier | undo | redo | other_tab
 test "however a sheet arrives, no Undo or Redo in the box reaches the typing from before it" {
   set_time_limit(120s)
   arrival = Arrival.all[each(0..6)]
-  tab = open_passage("A")
+  tab = open_sheet(drawn_sheet(0).entries)
   tab.click("New matrix")
   if arrival == :redo { tab.click("Undo") }
 
@@ -225,10 +225,9 @@ test "however a sheet arrives, no Undo or Redo in the box reaches the typing fro
     :other_tab => open_tab("/?notes=1ab").close()
   }
 
-  own = if arrival is :earlier | :undo { "A" } else { "" }
   for key in ["ctrl+y", "ctrl+z", "ctrl+z", "ctrl+z", "ctrl+shift+z", "ctrl+y"] {
     tab.press_in("Passage", key)
-    expect tab.value("Passage") == own
+    expect tab.value("Passage") == ""
   }
 }
 

@@ -76,7 +76,8 @@ pub view Help() {
       </li>
       <li>
         "A passage is saved, linked and printed with its sheet. A new matrix or an example starts "
-        "with none, and undoing a note in the grid leaves it alone."
+        "with none, and undoing a note in the grid leaves it alone. Undo and Redo in its box reach "
+        "only this sheet's typing."
       </li>
     </ul>
     <h3>"Other keys"</h3>
