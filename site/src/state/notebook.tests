@@ -1,4 +1,4 @@
-import test_tabs { BrowserTab, css, open_tab }
+import test_tabs { BrowserTab, TabStorageArea, css, open_tab }
 import ../page_helpers {
   line, open_blank, open_example, open_passage, open_sheet, type_at, type_keys,
 }
@@ -248,4 +248,30 @@ test "typing goes on at the end of the box after another tab has changed the she
   tab.store(:unsent, "sheet", `{"entries":[],"passage":"F G A "}`, is_heard: false)
   type_keys(tab, " B")
   expect tab.value("Passage") == "F G A B" and line(tab, 1).starts_with(". .")
+}
+
+// Chromium holds 5 MB for a site. This leaves some for the keys, and for Stet's own notes, which a
+// test can't see. What's over is too little for a sheet of six notes.
+const storage_size = 5 * 1024 * 1024 - 300
+
+// Unlike `set_storage_full`, this still lets a shorter value replace a longer one.
+fn fill_storage(tab: BrowserTab) {
+  // Measuring moves the test to Chromium.
+  _ = tab.bounding_box("Matrix")
+  var used = 0
+  for area in [TabStorageArea.local, :unsent] {
+    for key in ["sheet", "shelf"] { used += tab.stored(area, key)?.size else 0 }
+  }
+
+  tab.store(:local, "filler", "x".repeat(storage_size - used), is_heard: false)
+}
+
+test "with the storage full, a new matrix or a link doesn't lose the saved sheet" {
+  set_time_limit(120s)
+  tab = open_blank()
+  type_keys(tab, "C D E F G A")
+  fill_storage(tab)
+  if each(true, false) { tab.click("New matrix") } else { tab.visit("/?notes=000016") }
+  tab.reload()
+  expect line(tab, 1) == "C D E F G A . . . . . ."
 }
