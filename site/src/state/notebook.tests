@@ -1,8 +1,9 @@
-import test_tabs { BrowserTab, TabStorageArea, css, open_tab }
+import json
+import test_tabs { BrowserTab, TabStorageArea, css, open_blank_tab, open_tab }
 import ../page_helpers {
   line, open_blank, open_example, open_passage, open_sheet, type_at, type_keys,
 }
-import ../rules/helpers { drawn_sheet, in_chords }
+import ../rules/helpers { drawn_sheet, entry, in_chords }
 import ../rules/link
 
 with test_tabs
@@ -202,17 +203,7 @@ test "Ctrl+Y in the grid is the page's Redo, and not the box's" {
 
 type Arrival = new_matrix | example | earlier | undo | redo | other_tab
 
-test "however a sheet arrives, no Undo or Redo in the box reaches the typing from before it" {
-  set_time_limit(120s)
-  arrival = Arrival.all[each(0..6)]
-  tab = open_sheet(drawn_sheet(0).entries)
-  tab.click("New matrix")
-  if arrival == :redo { tab.click("Undo") }
-
-  // This leaves the box empty, with a step to undo or one to redo.
-  tab.click("Passage")
-  for key in each("C ctrl+a backspace", "C ctrl+z").words() { tab.press(key) }
-  expect tab.value("Passage") == ""
+fn arrive(tab: BrowserTab, arrival: Arrival) {
   match arrival {
     :new_matrix => tab.click("New matrix")
     :example => open_example(tab, "Berg, Lyric Suite")
@@ -224,7 +215,20 @@ test "however a sheet arrives, no Undo or Redo in the box reaches the typing fro
     :redo => tab.click("Redo")
     :other_tab => open_tab("/?notes=1ab").close()
   }
+}
 
+test "however a sheet arrives, no Undo or Redo in the box reaches the typing from before it" {
+  set_time_limit(120s)
+  arrival = Arrival.all[each(0..6)]
+  tab = open_sheet(drawn_sheet(0).entries)
+  tab.click("New matrix")
+  if arrival == :redo { tab.click("Undo") }
+
+  // This leaves the box empty, with a step to undo or one to redo.
+  tab.click("Passage")
+  for key in each("C ctrl+a backspace", "C ctrl+z").words() { tab.press(key) }
+  expect tab.value("Passage") == ""
+  arrive(tab, arrival)
   for key in ["ctrl+y", "ctrl+z", "ctrl+z", "ctrl+z", "ctrl+shift+z", "ctrl+y"] {
     tab.press_in("Passage", key)
     expect tab.value("Passage") == ""
@@ -274,4 +278,72 @@ test "with the storage full, a new matrix or a link doesn't lose the saved sheet
   if each(true, false) { tab.click("New matrix") } else { tab.visit("/?notes=000016") }
   tab.reload()
   expect line(tab, 1) == "C D E F G A . . . . . ."
+}
+
+// It's too long for the room that `fill_storage` leaves.
+const long_passage: Text = "C D E F ".repeat(40)
+
+// How the sheet that's saved stands to the one that's shown.
+type Saving = up_to_date | behind | ahead
+
+test "whatever replaces a sheet, the one that was saved is in the grid or the list after a reload" {
+  set_time_limit(120s)
+  (arrival, saving) = (Arrival.all[each(0..6)], Saving.all[each(0..3)])
+  tab = open_sheet([entry(0, 0, 7)])
+  tab.click("New matrix")
+  if arrival == :redo { tab.click("Undo") }
+  if saving == :ahead {
+    theirs = Work(Sheet(), passage: long_passage)
+    tab.store(:unsent, "sheet", json.encode(theirs), is_heard: false)
+  } else {
+    tab.paste("Passage", long_passage)
+    fill_storage(tab)
+    if saving == :behind { tab.paste("Passage", long_passage) }
+  }
+
+  arrive(tab, arrival)
+  tab.reload()
+  if tab.value("Passage") != long_passage {
+    list_earlier(tab)
+    tab.click(css(".earlier", showing: "and a passage"))
+  }
+
+  expect tab.value("Passage") == long_passage
+}
+
+test "a sheet that an earlier version saved isn't lost to a full storage" {
+  tab = open_tab("/")
+  tab.store(:local, "sheet", json.encode(Work(Sheet(), passage: long_passage)))
+  tab.reload()
+  fill_storage(tab)
+  tab.click("New matrix")
+  tab.reload()
+  expect tab.value("Passage") == long_passage
+}
+
+test "a sheet that's listed only in this tab, and is saved later, isn't lost to Redo" {
+  tab = open_blank()
+  tab.set_storage_full(true)
+  type_keys(tab, "C D")
+  tab.click("New matrix")
+  tab.set_storage_full(false)
+  for name in ["Undo", "Redo"] { tab.click(name) }
+  tab.reload()
+  list_earlier(tab)
+  expect tab.texts(css(".earlier")) == ["2 notes: C D"]
+}
+
+test "where nothing can be saved, sheets are opened and listed all the same" {
+  tab = open_blank_tab()
+  tab.set_storage_full(true)
+  tab.visit("/?notes=000016")
+  tab.click("New matrix")
+  type_keys(tab, "D")
+  list_earlier(tab)
+  tab.click("2 notes: C G♭")
+  expect line(tab, 1).starts_with("C G♭ .")
+  tab.click("Undo")
+  list_earlier(tab)
+  expect line(tab, 1).starts_with("D .")
+    and tab.texts(css(".earlier")) == ["1 note: D", "2 notes: C G♭"]
 }
