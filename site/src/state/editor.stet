@@ -93,11 +93,12 @@ pub fn resume_at(cell: Cell) {
   scroll_to_cursor()
 }
 
-// Starts afresh from another sheet. Undo or the shelf brings back the old one.
-pub fn open(work: Work) {
-  notebook.open(work)
+// Starts afresh from another sheet. Undo or the shelf brings back the old one. Returns false if it's refused.
+pub fn open(work: Work) -> ignorable Bool {
+  if not notebook.open(work) { return false }
   pairing.choose(form.top_row)
   resume_at(Cell { row: 0, column: 0 })
+  true
 }
 
 // Undoing a single note takes the cursor back to it, ready for the note that was meant.

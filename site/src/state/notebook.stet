@@ -1,6 +1,8 @@
 // The sheet that's being worked on, which is saved in the browser, and all that follows from it.
+import json { Json }
 import storage
 import extra/undo
+import widgets/toasts
 import ../rules/examples { Example }
 import ../rules/form { Form }
 import ../rules/naming { Numbering }
@@ -10,6 +12,9 @@ import ../rules/shelf { Shelf, is_worth_keeping }
 import ../rules/solution { solve }
 import ../rules/wording
 import ../rules/work { Work }
+
+const no_room = "The browser's storage is too full to keep this matrix, so it wasn't replaced. "
+  + "To go on, copy a link to it, and then clear its notes and its passage."
 
 // This goes up as each sheet is opened. Two versions with the same number are of the same sheet, so
 // a step between them leaves the passage alone.
@@ -63,22 +68,58 @@ pub fn in_name_order(forms: [Form]) -> List<Form> { @numbering.in_name_order(for
 
 pub fn set_numbering(numbering: Numbering) { @saved_numbering.set(numbering) }
 
-// Starts on another sheet, and puts this one on the shelf.
-pub fn open(next: Work) {
+// Starts on another sheet, and puts this one on the shelf. Returns false if that's refused.
+pub fn open(next: Work) -> Bool {
   if next == @work {
     @arrivals += 1
-    return
+    return true
   }
 
-  if is_worth_keeping(@work) { shelve() }
+  if not make_way(keeps_shown: is_worth_keeping(@work)) { return false }
   begin_step()
   switch_to(Version { work: next, sheet_number: @sheet_number + 1 })
+  true
 }
 
-fn shelve() {
-  present = copy @work
-  @saved_shelf.change(it => it.add(present))
+// Shelves what another sheet is about to replace. If a reload would then lose the saved sheet, this
+// leaves the shelf as it was, says why, and returns false.
+fn make_way(keeps_shown: Bool) -> Bool {
+  var leaving = List<Work>()
+  if sheet_at_risk(keeps_shown) is some(saved) { leaving.push(saved) }
+  if keeps_shown { leaving.push(@work) }
+  if leaving.is_empty() { return true }
+
+  before = @saved_shelf.change(it => {
+    shelf = copy it
+    for work in leaving { it.add(work) }
+    shelf
+  })
+
+  if sheet_at_risk(keeps_shown) is none { return true }
+  @saved_shelf.change(it => it = before)
+  toasts.show(no_room, kind: :error, duration: 15s)
+  false
 }
+
+// The saved sheet, if it's one to keep and the saved shelf doesn't have it. It isn't the one that's
+// shown if a save has failed, or if another tab's hasn't been heard.
+fn sheet_at_risk(keeps_shown: Bool) -> Work? {
+  saved = try (stored<Work>("sheet") else @local_sheet.found)
+  is_wanted = if saved == @work {
+    keeps_shown or @earlier_sheets.has(saved)
+  } else {
+    is_worth_keeping(saved)
+  }
+
+  if is_wanted and not (stored<Shelf>("shelf") else Shelf()).sheets.has(saved) {
+    saved
+  } else {
+    none
+  }
+}
+
+// What a reload would find. A slot's value has a change even if that couldn't be saved.
+fn stored<T: Json + Owned>(key: Str) -> T? { json.try_decode<T>(try Storage.get(:unsent, key)) }
 
 // Edits the sheet, as one step for Undo.
 pub fn change(next: Sheet) {
@@ -92,7 +133,7 @@ pub fn set_passage(text: Text) { @saved_sheet.change(it => it.set_passage(text))
 
 // Takes back the change that was just made. Unlike Undo, it leaves no trace in the history.
 pub fn take_back() {
-  if @unrecorded.take() is some(before) { restore(before) }
+  if @unrecorded.take() is some(before) { save(before.work.sheet()) }
 }
 
 fn save(next: Sheet) {
@@ -108,11 +149,16 @@ fn switch_to(version: Version) {
 }
 
 // A passage that goes with its sheet is shelved, since the next edit would put it out of Redo's
-// reach.
-fn restore(version: Version) {
-  if version.sheet_number == @sheet_number { return save(version.work.sheet()) }
-  if not @passage.is_blank() { shelve() }
-  switch_to(version)
+// reach. Returns false if that's refused.
+fn restore(version: Version) -> Bool {
+  if version.sheet_number == @sheet_number {
+    save(version.work.sheet())
+  } else {
+    if not make_way(keeps_shown: not @passage.is_blank()) { return false }
+    switch_to(version)
+  }
+
+  true
 }
 
 fn this_version() -> Version { Version { work: @work, sheet_number: @sheet_number } }
@@ -133,14 +179,15 @@ fn start_over() {
   @history.clear()
 }
 
+// A step that's refused is put back in the history.
 pub fn step_back() {
   record()
   var version = this_version()
-  if @history.undo(edit version) { restore(version) }
+  if @history.undo(edit version) and not restore(version) { @history.redo(edit version) }
 }
 
 pub fn step_forward() {
   if not @can_redo { return }
   var version = this_version()
-  if @history.redo(edit version) { restore(version) }
+  if @history.redo(edit version) and not restore(version) { @history.undo(edit version) }
 }

@@ -276,8 +276,25 @@ test "with the storage full, a new matrix or a link doesn't lose the saved sheet
   type_keys(tab, "C D E F G A")
   fill_storage(tab)
   if each(true, false) { tab.click("New matrix") } else { tab.visit("/?notes=000016") }
+  expect tab.texts(css(".toast")) is [words] and words.contains("storage is too full")
+  tab.click("Examples")
+  expect not tab.is_visible("Your earlier matrices")
   tab.reload()
   expect line(tab, 1) == "C D E F G A . . . . . ."
+}
+
+test "an Undo or a Redo that's refused for want of room is still there once there's some" {
+  (step, start) = each(("Undo", "G ."), ("Redo", ". ."))
+  tab = open_sheet([entry(0, 0, 7)])
+  tab.click("New matrix")
+  if step == "Redo" { tab.click("Undo") }
+  tab.paste("Passage", "C D")
+  tab.set_storage_full(true)
+  tab.click(step)
+  expect tab.is_visible(no_room) and tab.value("Passage") == "C D"
+  tab.set_storage_full(false)
+  tab.click(step)
+  expect line(tab, 1).starts_with(start) and tab.value("Passage") == "" and tab.is_disabled(step)
 }
 
 // It's too long for the room that `fill_storage` leaves.

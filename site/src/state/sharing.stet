@@ -62,8 +62,7 @@ task open_link {
   router.replace("?")
   if link.decode(code) is some(sheet) {
     work = Work(sheet, passage: passage)
-    if work == notebook.work { return }
-    editor.open(work)
+    if work == notebook.work or not editor.open(work) { return }
     toasts.show("This is the matrix from the link. Any that you made is kept under Examples.")
   } else {
     toasts.show("That link is damaged, so your own matrix is shown.", kind: :error)

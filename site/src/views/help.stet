@@ -80,6 +80,11 @@ pub view Help() {
         "only this sheet's typing."
       </li>
     </ul>
+    <h3>"Keeping your work"</h3>
+    <p>
+      "A matrix that you replace is kept under Examples. If the browser's storage is too full for "
+      "that, a saved matrix isn't replaced, and the page says so."
+    </p>
     <h3>"Other keys"</h3>
     <shortcuts.Sheet commands={commands.commands}/>
     <footer><button on.click={commands.set_help(false)}>"Close"</button></footer>
