@@ -93,7 +93,8 @@ pub fn resume_at(cell: Cell) {
   scroll_to_cursor()
 }
 
-// Starts afresh from another sheet. Undo or the shelf brings back the old one. Returns false if it's refused.
+// Starts afresh from another sheet. Undo or the shelf brings back the old one. Returns false if
+// it's refused.
 pub fn open(work: Work) -> ignorable Bool {
   if not notebook.open(work) { return false }
   pairing.choose(form.top_row)

@@ -396,3 +396,18 @@ test "after any click, or a visit to the passage's box, a key changes only the c
   // A space skips a cell only once the note has had its own.
   expect cursor(tab).starts_with("row 5, column 8:")
 }
+
+test "after Redo, the next note goes after the one that came back" {
+  set_time_limit(120s)
+  (count, by_key) = (each(1, 2), each(true, false))
+  tab = open_blank()
+  type_keys(tab, "C D E")
+  for (key, button) in [("ctrl+z", "Undo"), ("ctrl+shift+z", "Redo")] {
+    for _ in 0..count {
+      if by_key { tab.press(key) } else { tab.click(button) }
+    }
+  }
+
+  type_keys(tab, "F")
+  expect line(tab, 1).starts_with("C D E F .")
+}
