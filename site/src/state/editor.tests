@@ -275,6 +275,14 @@ test "Enter carries a run of numbers on, and a click ends it" {
 
 type Interlude = keys(Text) | click(Text) | paste(Text)
 
+fn play_out(tab: BrowserTab, interlude: Interlude) {
+  match interlude {
+    :keys(keys) => for key in keys.words() { tab.press(key) }
+    :click(target) => tab.click(target)
+    :paste(text) => tab.paste("Matrix", text)
+  }
+}
+
 // Each thing that can come between two notes, and whether a run of numbers outlasts it.
 fn interludes() -> List<(Interlude, Bool)> {
   [
@@ -308,12 +316,7 @@ test "a typed letter is read by the note before it and what came between, in any
     choice = Choice.all[(turn / 4 + round) % 4]
     tab.click(choice.label)
     type_at(tab, 1, 2, opening)
-    match interlude {
-      :keys(keys) => for key in keys.words() { tab.press(key) }
-      :click(target) => tab.click(target)
-      :paste(text) => tab.paste("Matrix", text)
-    }
-
+    play_out(tab, interlude)
     if interlude == :click("Help") { tab.press("escape") }
     target = css("#{tab.attribute("Matrix", "aria-activedescendant") else ""}")
     (letter, as_number, as_name) = letters[(turn + round) % 4]
@@ -410,4 +413,41 @@ test "after Redo, the next note goes after the one that came back" {
 
   type_keys(tab, "F")
   expect line(tab, 1).starts_with("C D E F .")
+}
+
+test "Redo moves the cursor on from a note that it puts in one cell, and otherwise leaves it" {
+  set_time_limit(120s)
+
+  // Each has an edit, the cell where it's made, and where its Redo leads from row 9, column 9.
+  edits: List<(Interlude, Int, Int, Text)> = [
+    (:keys("F #"), 3, 4, "row 3, column 5:"),
+    (:keys("G"), 1, 2, "row 1, column 3:"),
+    (:keys("D"), 4, 12, "row 5, column 1:"),
+    (:keys("D"), 12, 12, "row 1, column 1:"),
+    (:click("Enter A"), 6, 2, "row 6, column 3:"),
+    (:paste(". B"), 7, 2, "row 7, column 4:"),
+    (:paste("A B"), 7, 2, "row 9, column 9:"),
+    (:keys("C #"), 1, 2, "row 9, column 9:"),
+    (:keys("delete"), 1, 2, "row 9, column 9:"),
+    (:click("New matrix"), 1, 2, "row 9, column 9:"),
+  ]
+  tab = open_sheet([entry(0, 1, 1)])
+  for (change, row, column, place) in edits {
+    tab.click(square(row, column))
+    play_out(tab, change)
+    tab.press("ctrl+z")
+    tab.click(square(9, 9))
+    tab.press("ctrl+y")
+    expect tab.is_disabled("Redo") and cursor(tab).starts_with(place)
+    tab.press("ctrl+z")
+  }
+}
+
+test "Backspace and Enter go on from a note that Redo brought back, as from a typed one" {
+  (keys, place) =
+    each(("enter", "row 2, column 3:"), ("backspace backspace", "row 1, column 2: blank"))
+  tab = open_blank()
+  type_keys(tab, "C D E")
+  for key in "ctrl+z ctrl+z ctrl+y ctrl+y {keys}".words() { tab.press(key) }
+  expect cursor(tab).starts_with(place)
 }
