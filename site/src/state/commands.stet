@@ -2,7 +2,6 @@
 import widgets/shortcuts { Command }
 import ../rules/fragment { Span }
 import ./editor
-import ./notebook
 import ./pairing
 import ./player { Piece }
 
@@ -44,7 +43,10 @@ fn run(action: Action) {
       editor.undo()
       editor.scroll_to_cursor()
     }
-    :redo => notebook.step_forward()
+    :redo => {
+      editor.redo()
+      editor.scroll_to_cursor()
+    }
     :help => @shows_help = true
   }
 }

@@ -109,6 +109,18 @@ pub fn undo() {
   if before.differences(notebook.sheet) is [cell] { go_to(cell) }
 }
 
+// Redoing a single note moves on from it, as typing it did.
+pub fn redo() {
+  if not notebook.can_redo { return }
+  close_word()
+  before = copy notebook.sheet
+  notebook.step_forward()
+  [cell] = before.differences(notebook.sheet) else return
+  if not notebook.sheet.entries.any(it => it.cell == cell) { return }
+  if cell != @cursor { go_to(cell) }
+  move_on()
+}
+
 // A note that was there already counts as a move of the cursor, even if it's renamed, and however
 // many keys it took to spell.
 fn put(note: Written, before: Sheet) {
@@ -120,9 +132,13 @@ fn put(note: Written, before: Sheet) {
 // all.
 pub fn enter(pitch: Pitch) {
   put(Written { entry: Entry { cell: @cursor, pitch } }, notebook.sheet)
+  end_run()
+  move_on()
+}
+
+fn move_on() {
   @word = none
   @reach = none
-  end_run()
   @trail.push(@cursor)
   @cursor = @cursor.next()
 }

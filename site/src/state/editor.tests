@@ -222,6 +222,7 @@ test "whatever key moves the cursor or the selection's end, it stays on the scre
     ("Matrix", "backspace", 12, 12),
     ("Matrix", "space", 1, 1),
     ("Matrix", "ctrl+z", 12, 12),
+    ("Matrix", "ctrl+z ctrl+y", 1, 1),
     ("Next of 2 clashes", "enter", 1, 2),
     ("Next of 2 clashes", "enter", 12, 12),
     ("Matrix", "shift+pageup", 6, 12),

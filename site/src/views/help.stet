@@ -28,6 +28,7 @@ pub view Help() {
         "After a click, or a visit to the passage's box, no key adds to the note before."
       </li>
       <li>"The arrows move, Enter goes down a column, and Delete clears."</li>
+      <li>"Undo goes back to a note, and Redo moves on from it."</li>
       <li>
         "To select a fragment, drag along it, or use Shift with the arrows. Click one of its places "
         "to select that."

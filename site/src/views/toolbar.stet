@@ -42,7 +42,7 @@ pub view Toolbar() {
         label="Redo"
         icon={icons.redo_2}
         disabled={not notebook.can_redo}
-        on.click={notebook.step_forward()}
+        on.click={editor.redo()}
       />
       <Tool label="Help" icon={icons.circle_help} on.click={commands.set_help(true)}/>
     </div>
