@@ -452,3 +452,20 @@ test "Backspace and Enter go on from a note that Redo brought back, as from a ty
   for key in "ctrl+z ctrl+z ctrl+y ctrl+y {keys}".words() { tab.press(key) }
   expect cursor(tab).starts_with(place)
 }
+
+const double_sign_warning =
+  "Double sharps and flats aren't read. Retype that note by a simpler name."
+
+test "a double sign enters nothing, and the page says so" {
+  set_time_limit(120s)
+  (keys, start, is_double) = each(
+    ("C F##", "C G♭ .", true),
+    ("C Fx", "C F .", true),
+    ("C Ebb", "C E♭ .", true),
+    ("C EbB", "C E♭ B .", false),
+    ("C Eb b", "C E♭ B .", false),
+  )
+  tab = open_blank()
+  type_keys(tab, keys)
+  expect line(tab, 1).starts_with(start) and tab.is_visible(double_sign_warning) == is_double
+}
