@@ -469,3 +469,32 @@ test "a double sign enters nothing, and the page says so" {
   type_keys(tab, keys)
   expect line(tab, 1).starts_with(start) and tab.is_visible(double_sign_warning) == is_double
 }
+
+test "after a letter and a sign, no further sign enters anything, and there's one warning" {
+  set_time_limit(120s)
+  (opening, first) = each(("E", "b"), ("f", "#"), ("b", "b"), ("0 a", "♭"), ("B", "♮"), ("G", "♯"))
+  tab = open_blank()
+  for row, second in ["#", "b", "♯", "♭", "♮", "x"] {
+    type_at(tab, row + 1, 1, opening + first)
+    before = (saved_sheet(tab), cursor(tab))
+    expect tab.count(css(".toast")) == 0
+
+    // The key is held down, and a space after it still skips no cell.
+    type_keys(tab, "{second}{second}{second} ")
+    expect (saved_sheet(tab), cursor(tab)) == before
+    expect tab.count(css(".toast")) == 1 and tab.is_visible(double_sign_warning)
+    tab.click("Dismiss")
+  }
+}
+
+test "an x is warned of just if it's straight after a note's letter, and never enters anything" {
+  tab = open_blank()
+  (others, letters) = (["", "5", "t", "C ", "C,"], ["c", "0 e", "F"])
+  for row, keys in others[..] + letters {
+    type_at(tab, row + 1, 1, keys)
+    before = saved_sheet(tab)
+    tab.press(if keys == "F" { "X" } else { "x" })
+    expect saved_sheet(tab) == before and tab.is_visible(double_sign_warning) == letters.has(keys)
+    if letters.has(keys) { tab.click("Dismiss") }
+  }
+}
