@@ -69,6 +69,19 @@ pub fn read_word(word: Str, is_among_numbers: Bool) -> Reading? {
   Reading { pitch: note, is_number: false, sign: pitch.sign_in(word) }
 }
 
+const sign_keys: [Str; 5] = ["#", "♯", "b", "♭", "♮"]
+
+// The pitches that one more sign could make of a word. Only a note's letter by itself has any.
+pub fn with_a_sign(word: Str) -> List<Pitch> {
+  sign_keys.filter_map(sign => pitch.read(word + sign))
+}
+
+// Whether a key would give a note's name a second sign. An x is a double sharp by itself.
+pub fn doubles_sign(word: Str, key: Str) -> Bool {
+  letter = word.first_bytes(1)
+  not with_a_sign(letter).is_empty() and (key is "x" | "X" or word != letter and sign_keys.has(key))
+}
+
 // A letter with a sharp, a flat or a natural is a note's name, even among numbers, and is read
 // with the sharp or the flat that it has.
 const signs_make_names: Bool = "ABCDEFGabcdefg".chars.list().all(letter => {

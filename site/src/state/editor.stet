@@ -1,5 +1,6 @@
 // The cursor and the selection, and what the keys do to the sheet.
 import extra/data_table/cells
+import widgets/toasts
 import ../rules/form
 import ../rules/fragment { Span }
 import ../rules/notation
@@ -12,7 +13,14 @@ import ./pairing
 
 // A note goes in at its first key. This lets the next key turn that E into E♭, or that 1 into 11.
 // A word that's closed takes no more keys, and stays only so that a space won't skip a cell.
-data Word { text: Text, cell: Cell, before: Sheet, after: Sheet, is_closed: Bool = false }
+data Word {
+  text: Text,
+  cell: Cell,
+  before: Sheet,
+  after: Sheet,
+  is_closed: Bool = false,
+  has_warned: Bool = false,
+}
 
 pub var cursor = Cell { row: 0, column: 0 }
 var word: Word? = none
@@ -145,7 +153,7 @@ fn move_on() {
 
 // Returns false if the key has nothing to do with writing a note.
 pub fn write(key: Str) -> Bool {
-  if extend_word(key) { return true }
+  if extend_word(key) or refuse_double_sign(key) { return true }
   note = notation.read_word(key, @is_among_numbers) else return false
   (cell, before) = (@cursor, notebook.sheet)
   enter(note.pitch)
@@ -163,6 +171,21 @@ fn extend_word(key: Str) -> Bool {
   put(note.at(last.cell), last.before)
   @is_among_numbers = note.is_number
   @word = Word { ..last, text: last.text + key, after: notebook.sheet }
+  true
+}
+
+// A key that's held down gets just the one warning.
+fn refuse_double_sign(key: Str) -> Bool {
+  last = @open_word else return false
+  if not notation.doubles_sign(last.text, key) { return false }
+  if not last.has_warned {
+    toasts.show(
+      "Double sharps and flats aren't read. Retype that note by a simpler name.",
+      kind: :warning,
+    )
+  }
+
+  @word = Word { ..last, has_warned: true }
   true
 }
 

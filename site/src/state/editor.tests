@@ -30,7 +30,7 @@ test "a deduced note goes when an entry that forced it is cleared" {
 
 test "a small b flattens the note before it, unless a space comes between" {
   tab = open_blank()
-  type_at(tab, 1, 2, "abbba bf#1")
+  type_at(tab, 1, 2, "abBba bf#1")
   expect line(tab, 1) == ". A♭ B♭ A B G♭ D♭ . . . . ."
 }
 

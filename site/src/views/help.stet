@@ -27,6 +27,10 @@ pub view Help() {
         "A small b flattens the letter before it. For the note B, type a space first, or a capital. "
         "After a click, or a visit to the passage's box, no key adds to the note before."
       </li>
+      <li>
+        "Double sharps and flats aren't read. A second sign, or an x after a letter, enters nothing, "
+        "so retype that note by a simpler name, such as G for F double sharp."
+      </li>
       <li>"The arrows move, Enter goes down a column, and Delete clears."</li>
       <li>"Undo goes back to a note, and Redo moves on from it."</li>
       <li>
