@@ -186,3 +186,19 @@ test "a trace fits a phone, and is printed" {
   expect tab.is_visible("Note 5, E, is missing.") and tab.is_visible("I3, whole")
   expect not tab.is_visible("Play the passage")
 }
+
+test "dots only separate notes, though in a paste into the grid they skip a cell" {
+  tab = open_tab("/")
+  for text in [
+    Text("{opus_33a}."),
+    "(Bb.F) C B ... A F#.C# D# G Ab D E",
+    "t.5.0.e.9.6.1.3.7.8.2.4",
+  ] {
+    enter_passage(tab, text)
+    expect status(tab) == "1 statement, no fault." and headings(tab) == ["P10, whole"]
+  }
+
+  tab.click("New matrix")
+  tab.paste("Matrix", "C . D")
+  expect line(tab, 1).starts_with("C . D .")
+}
