@@ -1,3 +1,4 @@
+import random
 import ./helpers { cell, shuffled_row }
 import ./pitch { Spelling }
 import ./trace_model { drawn_passage, drawn_row }
@@ -60,4 +61,23 @@ test "a drawn passage has the same notes in any spelling" (seed: u32, spelling: 
   passage = read(drawn_passage(drawn_row(seed), seed))
   chords = passage.written.map(notes => notes.map(note => spelling.write(note.pitch)).join(" "))
   expect read(chords.map(chord => "({chord})").join("")) == passage
+}
+
+test "any run of separators is as good as a space, whatever it touches" (
+  seed: u32,
+  spelling: Spelling,
+) {
+  var generator = random.new(seed), text = ""
+  passage = read(drawn_passage(drawn_row(seed), seed))
+  words = passage.written.flat_map(notes => {
+    [Text("(")] + notes.map(note => spelling.write(note.pitch)) + [Text(")")]
+  })
+
+  separators = [".", ",", "|", " ", "\t", "\n"]
+  for word in [Text("")] + words {
+    text += word
+    for _ in 0..=generator.below(3) { text += separators[generator.below(separators.size)] }
+  }
+
+  expect read(text) == passage
 }
