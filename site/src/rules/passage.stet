@@ -65,7 +65,6 @@ pub fn read(text: Str) -> Passage {
         "(" if open is not none => fail Refusal.nested_bracket
         "(" => open = some([])
         ")" => passage.add(open.take() else fail Refusal.unopened_bracket)
-        "." => {}
         else => {
           note =
             notation.read_word(word, is_numeric) else fail Refusal.not_a_note(word.first_bytes(20))
@@ -82,7 +81,8 @@ pub fn read(text: Str) -> Passage {
 
 // Each bracket is a word of its own.
 fn words_of(line: Str) -> List<Text> {
-  spaced = line.replace("(", " ( ").replace(")", " ) ").replace("|", " ").replace(",", " ")
+  var spaced = line.replace("(", " ( ").replace(")", " ) ")
+  for separator in ["|", ",", "."] { spaced = spaced.replace(separator, " ") }
   spaced.words().list().map(word => Text(word))
 }
 

@@ -57,8 +57,8 @@ pub view Help() {
     <h3>"Tracing a passage"</h3>
     <ul>
       <li>
-        "Type or paste up to 240 notes under Passage. Bar lines only separate them. Round brackets, "
-        "as in "
+        "Type or paste up to 240 notes under Passage. Bar lines and dots only separate them. Round "
+        "brackets, as in "
         <kbd>"(B C F Bb)"</kbd>
         ", hold a chord of up to six pitches, which may be taken in any order and may span two "
         "forms. A note or chord that's repeated at once counts once, as does a doubling."
