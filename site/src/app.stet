@@ -31,6 +31,7 @@ task hear_presses {
 }
 
 view Page() {
+  // allow(a11y): It only overhears clicks, for the sake of a button that's pressed by its key.
   <div
     class="workbench"
     on.keydown={commands.press(event)}

@@ -7,6 +7,10 @@ import ./play_button { PlayButton }
 import ./stretch_view { StretchView }
 
 pub view PassageCard() {
+  // A new box takes over the focus, or else the next keys would go into the grid. Going to another
+  // tab blurs the box too, but leaves it the page's focus.
+  var has_focus = false
+
   <section class="panel passage" class.blank={notebook.passage.is_blank()} aria-label="Tracing">
     <header>
       <h2><label for="passage">"Passage"</label></h2>
@@ -19,7 +23,26 @@ pub view PassageCard() {
         "Play"
       </PlayButton>
     </header>
-    <PassageBox/>
+    // The browser keeps a field's steps for Undo as long as it lasts, so each sheet gets a new one.
+    <textarea
+      id="passage"
+      key={notebook.arrivals}
+      autofocus={@has_focus}
+      placeholder="Type or paste notes, with chords in brackets: (B C F Bb) A F# | C# D#"
+      spellcheck="false"
+      autocomplete="off"
+      autocapitalize="off"
+      autocorrect="off"
+      aria-describedby="passage-status"
+      aria-invalid={tracing.reading is :refused(_)}
+      value={notebook.passage}
+      on.focus={
+        @has_focus = true
+        editor.close_word()
+      }
+      on.blur={@has_focus = Window.find("#passage", "id").any(((_, is_focused)) => is_focused)}
+      on.input={notebook.set_passage(value)}
+    ></textarea>
     <div id="passage-status" role="status">
       if tracing.reading is :refused(refusal) {
         <p class="refusal">"Nothing is traced. {wording.refusal(refusal)}"</p>
@@ -35,32 +58,4 @@ pub view PassageCard() {
       </ol>
     }
   </section>
-}
-
-// The browser keeps a field's steps for Undo for as long as the field lasts, so each sheet gets a
-// new one.
-view PassageBox() {
-  // The new field takes over the focus, or else the next keys would go into the grid. Going to
-  // another tab blurs a field too, but leaves it the page's focus.
-  var has_focus = false
-
-  <textarea
-    id="passage"
-    key={notebook.arrivals}
-    autofocus={@has_focus}
-    placeholder="Type or paste notes, with chords in brackets: (B C F Bb) A F# | C# D#"
-    spellcheck="false"
-    autocomplete="off"
-    autocapitalize="off"
-    autocorrect="off"
-    aria-describedby="passage-status"
-    aria-invalid={tracing.reading is :refused(_)}
-    value={notebook.passage}
-    on.focus={
-      @has_focus = true
-      editor.close_word()
-    }
-    on.blur={@has_focus = Window.find("#passage", "id").any(((_, is_focused)) => is_focused)}
-    on.input={notebook.set_passage(value)}
-  ></textarea>
 }
