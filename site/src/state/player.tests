@@ -147,3 +147,16 @@ test "on a drawn sheet, a key is lit just if pressing it makes no clash in that 
     expect tab.texts(css(".key.would-clash")) == clashing.map(pitch => Spelling.flats.write(pitch))
   }
 }
+
+const p10 = [466, 349, 262, 494, 440, 370, 277, 311, 392, 415, 294, 330]
+
+test "renaming a note by its keys doesn't end what's playing, and typing another note does" {
+  (first, second, count) = each(("A", "#", 12), ("A", "space", 2), ("G", "#", 1))
+  tab = open_tab("/")
+  tab.click("Hear P10")
+  tab.press(first)
+  wait(500ms)
+  tab.press(second)
+  wait(5s)
+  expect heard() == p10[..count]
+}
