@@ -160,3 +160,66 @@ test "renaming a note by its keys doesn't end what's playing, and typing another
   wait(5s)
   expect heard() == p10[..count]
 }
+
+test "a letter stops the playing at once just if no sign could make it the note that it replaced" {
+  set_time_limit(120s)
+  (column, replaced) = each((1, 10), (2, 5), (3, 0))
+  tab = open_tab("/")
+  for (letter, natural) in [("C", 0), ("D", 2), ("e", 4), ("F", 5), ("G", 7), ("a", 9), ("B", 11)] {
+    tab.click(square(1, column))
+    start = heard().size
+    tab.click("Hear P10")
+    tab.press(letter)
+    wait(500ms)
+    is_near = (natural - replaced).floor_mod(12) is 11 | 0 | 1
+    expect heard()[start..] == p10[..if is_near { 2 } else { 1 }]
+    tab.press("escape")
+    if natural != replaced { tab.press("ctrl+z") }
+  }
+}
+
+test "while a letter waits for its sign, the piece keeps its notes until it ends as another note" {
+  set_time_limit(120s)
+
+  // Each is what follows an A over the B♭, and whether the piece outlasts it.
+  endings = [
+    ("#", true),
+    ("shift", true),
+    ("ctrl+z", true),
+    ("# , F", true),
+    ("# G", false),
+    ("b", false),
+    ("♮", false),
+    (",", false),
+    ("F", false),
+    ("right", false),
+    ("backspace", false),
+    ("click", false),
+    ("box", false),
+    ("other tab", false),
+  ]
+  (ending, goes_on) = endings[each(0..14)]
+  tab = open_tab("/")
+  tab.click("Play P10 with I3")
+  tab.press("A")
+  wait(500ms)
+  match ending {
+    "click" => tab.click("Sharps")
+    "box" => tab.focus("Passage")
+    "other tab" => tab.store(:unsent, "sheet", `{"entries":[]}`)
+    else => for key in ending.words() { tab.press(key) }
+  }
+
+  wait(500ms)
+  expect heard() == [466, 156, 349, 208, 262, 139][..if goes_on { 6 } else { 4 }]
+}
+
+test "a letter that's read as a number can still be given its sign while a piece plays" {
+  tab = open_tab("/")
+  tab.click("Hear P10")
+  type_at(tab, 1, 4, "11 A")
+  wait(500ms)
+  tab.press("♮")
+  wait(5s)
+  expect heard() == p10
+}
