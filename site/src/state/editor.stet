@@ -22,6 +22,10 @@ data Word {
   has_warned: Bool = false,
 }
 
+fn Word.may_rename(self) -> Bool {
+  notation.with_a_sign(@text).any(pitch => @before.entries.has(Entry { cell: @cell, pitch }))
+}
+
 pub var cursor = Cell { row: 0, column: 0 }
 var word: Word? = none
 
@@ -29,6 +33,13 @@ var word: Word? = none
 // there.
 live open_word: Word? = match @word {
   some(last) if not last.is_closed and last.after == notebook.sheet => last
+  else => none
+}
+
+// The entries from before the letter that's being typed, if a sign could still turn it into the note
+// that it replaced.
+pub live entries_before_letter: List<Entry>? = match @open_word {
+  some(last) if last.may_rename() => last.before.entries
   else => none
 }
 

@@ -3,6 +3,7 @@ import ../rules/form { Form }
 import ../rules/fragment { Span }
 import ../rules/pitch { Pitch }
 import ../rules/row { Cell }
+import ./editor
 import ./notebook
 import ./speaker { Speaker, Voice }
 import ./tracing
@@ -67,6 +68,7 @@ pub fn set_tempo(tempo: Tempo) { @notes_a_minute = tempo }
 pub fn strike(pitch: Pitch) { Speaker.sound(Voice.solo.tone(pitch, 0.9)) }
 
 // If what it's played from changes, the piece is no longer the one that was asked for, so it ends.
+// A letter that may yet turn out to be a renaming isn't a change.
 action perform(piece: Piece) {
   restart if running
 
@@ -75,7 +77,7 @@ action perform(piece: Piece) {
     has_changed = if piece is :passage {
       tracing.chords != chords
     } else {
-      notebook.sheet.entries != entries
+      notebook.sheet.entries != entries and editor.entries_before_letter != entries
     }
 
     if has_changed { return }

@@ -43,7 +43,7 @@ pub view Help() {
       <li>
         "With “As typed” chosen, each black key has the name by which it was last typed or pasted "
         "into the grid, whichever choice was showing, or else its flat. To rename a note, type it "
-        "again with the other sign. Undo takes the name back."
+        "again with the other sign. What's playing goes on, and Undo takes the name back."
       </li>
       <li>
         "Numbers, the piano, finishing a row at random, clearing a note and writing a passage rename "
