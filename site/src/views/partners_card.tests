@@ -96,3 +96,10 @@ test "the staves and the dial show the pair that's picked" {
   tab.click("Show P10 with R10")
   expect tab.count(css(".score .lower [transform='translate(62 12)'] .flat")) == 0
 }
+
+test "a partner that's played alone sounds from middle C, as any form does" {
+  tab = open_tab("/")
+  tab.click("Play I3")
+  wait(5s)
+  expect heard() == [311, 415, 277, 294, 330, 392, 262, 466, 370, 349, 494, 440]
+}
