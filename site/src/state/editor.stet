@@ -36,8 +36,8 @@ live open_word: Word? = match @word {
   else => none
 }
 
-// The entries from before the letter that's being typed, if a sign could still turn it into the note
-// that it replaced.
+// The entries from before the letter that's being typed, if a sign could still turn it into the
+// note that it replaced.
 pub live entries_before_letter: List<Entry>? = match @open_word {
   some(last) if last.may_rename() => last.before.entries
   else => none

@@ -111,11 +111,13 @@ fn sheet_at_risk(keeps_shown: Bool) -> Work? {
     is_worth_keeping(saved)
   }
 
-  if is_wanted and not (stored<Shelf>("shelf") else Shelf()).sheets.has(saved) {
-    saved
-  } else {
-    none
-  }
+  if is_wanted and not is_safely_shelved(saved) { saved } else { none }
+}
+
+// A long shelf is slow to read, so that's done only if its last save failed.
+fn is_safely_shelved(work: Work) -> Bool {
+  if not @saved_shelf.has_failed { return @earlier_sheets.has(work) }
+  stored<Shelf>("shelf") is some(shelf) and shelf.sheets.has(work)
 }
 
 // What a reload would find. A slot's value has a change even if that couldn't be saved.
