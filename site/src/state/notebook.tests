@@ -364,3 +364,13 @@ test "where nothing can be saved, sheets are opened and listed all the same" {
   expect line(tab, 1).starts_with("D .")
     and tab.texts(css(".earlier")) == ["1 note: D", "2 notes: C G♭"]
 }
+
+test "a key in the box doesn't carry its passage into a sheet that this tab hasn't heard of" {
+  theirs = each("", "F G")
+  tab = open_passage("C D")
+  tab.store(:unsent, "sheet", json.encode(Work(Sheet(), passage: theirs)), is_heard: false)
+  tab.press("E")
+  expect tab.value("Passage") == theirs
+  tab.reload()
+  expect tab.value("Passage") == theirs
+}
