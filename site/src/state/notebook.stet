@@ -130,8 +130,12 @@ pub fn change(next: Sheet) {
   save(next)
 }
 
-// This is no step for Undo, since the passage's box has its own.
-pub fn set_passage(text: Text) { @saved_sheet.change(it => it.set_passage(text)) }
+// This is no step for Undo, since the passage's box has its own. If another tab has saved another
+// passage unheard, that one stays, since it may be another sheet's.
+pub fn set_passage(text: Text) {
+  shown = copy @passage
+  @saved_sheet.change(it => if it.passage == shown { it.set_passage(text) })
+}
 
 // Takes back the change that was just made. Unlike Undo, it leaves no trace in the history.
 pub fn take_back() {
