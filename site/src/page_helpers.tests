@@ -6,7 +6,9 @@ import ./rules/signs { Signs, all_flat }
 import ./rules/work { Work }
 import ./state/speaker { Speaker, Tone }
 
-pub const opus_33a = "Bb F C B A F# C# D# G Ab D E"
+// The row that a first visit shows, as it's typed and as Flats shows it.
+pub const opus_33a_keys = "Bb F C B A F# C# D# G Ab D E"
+pub const opus_33a_in_flats = "B♭ F C B A G♭ D♭ E♭ G A♭ D E"
 
 pub fn open_blank() -> BrowserTab {
   tab = open_tab("/")
@@ -35,6 +37,24 @@ pub fn enter_passage(tab: BrowserTab, text: Str) {
 pub fn open_example(tab: BrowserTab, title: Str) {
   tab.click("Examples")
   tab.click(title)
+}
+
+pub fn list_earlier(tab: BrowserTab) {
+  tab.click("Examples")
+  tab.click("Your earlier matrices")
+}
+
+// What an item of the Share menu puts on the clipboard.
+pub fn copied(tab: BrowserTab, item: Str) -> Text {
+  tab.click("Share")
+  tab.click(item)
+  tab.copied() else panic("nothing was copied")
+}
+
+// The link to the sheet, as an address that a tab can open, such as "/?notes=1ab".
+pub fn copied_link(tab: BrowserTab) -> Text {
+  link = copied(tab, "Copy a link")
+  "/?{link.cut_text("/?").1 else panic("that isn't a link to the page")}"
 }
 
 // Opens the page on a sheet that was saved earlier.

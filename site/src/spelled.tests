@@ -1,7 +1,8 @@
 // Tests of the choice "As typed", through the whole page.
 import test_tabs { BrowserTab, css, open_blank_tab, open_tab }
 import ./page_helpers {
-  enter_passage, explanation, line, open_blank, open_example, square, type_at, type_keys,
+  copied, copied_link, enter_passage, explanation, line, list_earlier, open_blank, open_example,
+  opus_33a_in_flats, square, type_at, type_keys,
 }
 
 with test_tabs
@@ -28,12 +29,6 @@ fn corner(tab: BrowserTab) -> List<Text> {
 
 fn black_keys(tab: BrowserTab) -> Text { tab.texts(css(".key.black")).join(" ") }
 
-fn copied(tab: BrowserTab, item: Str) -> Text {
-  tab.click("Share")
-  tab.click(item)
-  tab.copied() else panic("nothing was copied")
-}
-
 // The letter that each note of the treble staff sits on, with its sign.
 fn staff(tab: BrowserTab) -> Text {
   notes = List.filled_by(12, step => {
@@ -57,7 +52,7 @@ test "Op. 33a is named, engraved and copied as its score has it" {
   expect black_keys(tab) == "C♯ D♯ F♯ A♭ B♭" and tab.is_visible("Enter F♯")
   expect staff(tab) == "B♭ F C B♮ A F♯ C♯ D♯ G A♭ D♮ E"
   tab.click("Flats")
-  expect line(tab, 1) == "B♭ F C B A G♭ D♭ E♭ G A♭ D E"
+  expect line(tab, 1) == opus_33a_in_flats
 }
 
 test "no card, label or picture has a black key's other name" {
@@ -142,12 +137,12 @@ test "the names go with their sheet through a reload, a link and the earlier mat
   tab = open_three_notes()
   tab.reload()
   expect corner(tab)[0] == "C F♯ E♭"
-  friend = open_tab("/?" + (copied(tab, "Copy a link").cut('?').1 else ""), browser: "friend")
+  friend = open_tab(copied_link(tab), browser: "friend")
   expect corner(friend)[0] == "C G♭ E♭" and corner(as_typed(friend))[0] == "C F♯ E♭"
 
   open_example(tab, "Schoenberg, Suite Op. 25")
   expect line(tab, 1) == "E F G D♭ G♭ E♭ A♭ D B C A B♭"
-  open_example(tab, "Your earlier matrices")
+  list_earlier(tab)
   tab.click("3 notes: C F♯ E♭")
   expect corner(tab)[0] == "C F♯ E♭"
 }
@@ -167,7 +162,7 @@ test "a new matrix, an old link and an old saved sheet start with flats" {
   tab.reload()
   expect corner(tab)[0] == ". D♭ ."
   type_at(tab, 1, 2, "C#")
-  open_example(tab, "Your earlier matrices")
+  list_earlier(tab)
   expect tab.texts(css(".earlier")) == ["1 note and a passage: D♭"]
 }
 
@@ -175,7 +170,7 @@ test "an example that's only been renamed is kept among the earlier matrices" {
   tab = as_typed(open_tab("/"))
   type_keys(tab, "A#")
   tab.click("New matrix")
-  open_example(tab, "Your earlier matrices")
+  list_earlier(tab)
   expect tab.texts(css(".earlier")) == ["12 notes: {mixed_row.replace("B♭", "A♯")}"]
 }
 

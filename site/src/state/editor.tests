@@ -1,7 +1,7 @@
 import test_tabs { BrowserTab, css, open_tab, wait }
 import ../page_helpers {
-  are_just, cursor, labels, line, open_blank, open_in_numbers, open_sheet, opus_33a, saved_sheet,
-  square, square_at, type_at, type_keys,
+  are_just, cursor, labels, line, open_blank, open_in_numbers, open_sheet, opus_33a_in_flats,
+  opus_33a_keys, saved_sheet, square, square_at, type_at, type_keys,
 }
 import ../rules/helpers { cell, entry }
 import ../rules/pitch { Choice, Pitch }
@@ -11,8 +11,8 @@ with test_tabs
 
 test "typing the top row fills the matrix" {
   tab = open_blank()
-  type_keys(tab, opus_33a)
-  expect line(tab, 1) == "B♭ F C B A G♭ D♭ E♭ G A♭ D E"
+  type_keys(tab, opus_33a_keys)
+  expect line(tab, 1) == opus_33a_in_flats
   expect line(tab, 2) == "E♭ B♭ F E D B G♭ A♭ C D♭ G A"
   expect line(tab, 12) == "E B G♭ F E♭ C G A D♭ D A♭ B♭"
   expect tab.count(css(".cell.typed")) == 12 and tab.count(css(".cell.deduced")) == 132

@@ -1,17 +1,13 @@
 import json
 import test_tabs { BrowserTab, TabStorageArea, css, open_blank_tab, open_tab }
 import ../page_helpers {
-  line, open_blank, open_example, open_passage, open_sheet, type_at, type_keys,
+  copied_link, line, list_earlier, open_blank, open_example, open_passage, open_sheet,
+  opus_33a_in_flats, type_at, type_keys,
 }
 import ../rules/helpers { drawn_sheet, entry, in_chords }
 import ../rules/link
 
 with test_tabs
-
-fn list_earlier(tab: BrowserTab) {
-  tab.click("Examples")
-  tab.click("Your earlier matrices")
-}
 
 test "a matrix outlasts a link that's opened in another tab" {
   tab = open_blank()
@@ -21,12 +17,6 @@ test "a matrix outlasts a link that's opened in another tab" {
   list_earlier(tab)
   tab.click("3 notes: C D E")
   expect line(tab, 1) == "C D E . . . . . . . . ."
-}
-
-fn shown_code(tab: BrowserTab) -> Text {
-  tab.click("Share")
-  tab.click("Copy a link")
-  (tab.copied() else "").cut('=').1 else panic("no link was copied")
 }
 
 type Replacement = by_link | by_link_elsewhere | by_new_matrix | by_example
@@ -40,19 +30,19 @@ test "whatever replaces a drawn sheet, it comes back whole after another link an
     :by_link => tab.visit("/?notes=1ab")
     :by_link_elsewhere => open_tab("/?notes=1ab").close()
     :by_new_matrix => tab.click("New matrix")
-    :by_example => for name in ["Examples", "Berg, Lyric Suite"] { tab.click(name) }
+    :by_example => open_example(tab, "Berg, Lyric Suite")
   }
 
   open_tab("/?notes=000").close()
   tab.reload()
   list_earlier(tab)
   tab.click(css(".earlier:last-child"))
-  expect shown_code(tab) == link.encode(own)
+  expect copied_link(tab) == "/?notes={link.encode(own)}"
 
   // Going back to it replaced the link's sheet, which is kept in its turn.
   list_earlier(tab)
   tab.click(css(".earlier:first-child"))
-  expect shown_code(tab) == "000"
+  expect copied_link(tab) == "/?notes=000"
 }
 
 test "a sheet is listed once, and a blank one or an example isn't listed" {
@@ -92,8 +82,6 @@ test "a sheet that an earlier version saved is opened, and doesn't come back ove
   expect line(tab, 1) == ". . . . . . . . . . . ."
 }
 
-const first_row = "B♭ F C B A G♭ D♭ E♭ G A♭ D E"
-
 test "a passage is saved, and is shelved with its sheet, even if that's an example" {
   tab = open_passage(in_chords)
   tab.reload()
@@ -106,8 +94,8 @@ test "a passage is saved, and is shelved with its sheet, even if that's an examp
 
   expect tab.value("Passage") == ""
   list_earlier(tab)
-  tab.click("12 notes and a passage: {first_row}")
-  expect tab.value("Passage") == in_chords and line(tab, 1) == first_row
+  tab.click("12 notes and a passage: {opus_33a_in_flats}")
+  expect tab.value("Passage") == in_chords and line(tab, 1) == opus_33a_in_flats
 }
 
 test "undoing or redoing a note leaves the passage alone, and so does a note's second key" {
@@ -128,7 +116,7 @@ test "undoing a new matrix brings back the old passage, and loses neither" {
   tab.click("New matrix")
   tab.type("Passage", "F G")
   tab.click("Undo")
-  expect line(tab, 1) == first_row and tab.value("Passage") == "C D"
+  expect line(tab, 1) == opus_33a_in_flats and tab.value("Passage") == "C D"
   tab.click("Redo")
   expect line(tab, 1).starts_with(". .") and tab.value("Passage") == "F G"
   tab.click("Undo")
@@ -175,7 +163,7 @@ test "Undo in the passage's box doesn't bring in another sheet's passage" {
   tab.type("Passage", "E F G Db")
   for key in ["ctrl+a", "backspace"] { tab.press(key) }
   list_earlier(tab)
-  tab.click("12 notes and a passage: {first_row}")
+  tab.click("12 notes and a passage: {opus_33a_in_flats}")
   tab.click("Passage")
   tab.press("ctrl+z")
   expect tab.value("Passage") == "Bb F C B A F#"

@@ -1,6 +1,7 @@
 import test_tabs { css, open_tab }
 import ../page_helpers {
-  labels, line, open_blank, open_in_numbers, open_passage, opus_33a, square, type_at,
+  copied, copied_link, labels, line, open_blank, open_in_numbers, open_passage, opus_33a_in_flats,
+  opus_33a_keys, square, type_at,
 }
 import ../rules/helpers { in_chords }
 
@@ -9,8 +10,8 @@ with test_tabs
 test "a pasted row goes in at the cursor, as one step" {
   tab = open_blank()
   tab.click(square(3, 1))
-  tab.paste("Matrix", opus_33a)
-  expect line(tab, 3) == "B♭ F C B A G♭ D♭ E♭ G A♭ D E"
+  tab.paste("Matrix", opus_33a_keys)
+  expect line(tab, 3) == opus_33a_in_flats
   expect line(tab, 1) == "C G D D♭ B A♭ E♭ F A B♭ E G♭"
   tab.click("Undo")
   expect labels(tab, ".typed").is_empty()
@@ -21,16 +22,14 @@ test "a paste that's wrong or too long changes nothing, and says why" {
   tab.paste("Matrix", "C D H")
   expect tab.is_visible("Nothing was pasted. “H” isn't a note.")
   tab.click(square(1, 2))
-  tab.paste("Matrix", opus_33a)
+  tab.paste("Matrix", opus_33a_keys)
   expect tab.is_visible("Nothing was pasted. It would run off the grid from this cell.")
   expect labels(tab, ".typed").is_empty()
 }
 
 test "a copied matrix is a table that can be pasted back" {
   tab = open_tab("/")
-  tab.click("Share")
-  tab.click("Copy as a table")
-  table = tab.copied() else ""
+  table = copied(tab, "Copy as a table")
   expect table.lines()[1] == "E♭\tB♭\tF\tE\tD\tB\tG♭\tA♭\tC\tD♭\tG\tA"
   tab.click("New matrix")
   tab.paste("Matrix", table)
@@ -40,23 +39,21 @@ test "a copied matrix is a table that can be pasted back" {
 test "a matrix is copied in the spelling that's shown" {
   (spelling, start) = each(("Sharps", "A♯\tF\tC\t"), ("Numbers", "10\t5\t0\t"))
   tab = open_tab("/")
-  for name in [spelling, "Share", "Copy as a table"] { tab.click(name) }
-  expect (tab.copied() else "").starts_with(start)
+  tab.click(spelling)
+  expect copied(tab, "Copy as a table").starts_with(start)
   expect tab.is_visible("The matrix is copied, ready for a spreadsheet.")
 }
 
 test "a link carries the typed notes, clashes and all, to another browser" {
   tab = open_blank()
   type_at(tab, 2, 11, "B B")
-  tab.click("Share")
-  tab.click("Copy a link")
-  expect (tab.copied() else "").ends_with("/?notes=1ab1bb")
+  expect copied_link(tab) == "/?notes=1ab1bb"
 
   friend = open_tab("/?notes=1ab1bb", browser: "friend")
   expect labels(friend, ".clashing") == ["row 2, column 12: B, clashes"]
   friend.click("Undo")
   friend.reload()
-  expect line(friend, 1) == "B♭ F C B A G♭ D♭ E♭ G A♭ D E"
+  expect line(friend, 1) == opus_33a_in_flats
 }
 
 test "a damaged link leaves the sheet alone" {
@@ -83,9 +80,7 @@ test "a pasted note may have a natural sign, which makes it a name even among nu
 test "a link carries the passage as it was typed, even to someone who has the same matrix" {
   text = each(in_chords, "H & 100% + #passage=?%41\n\t(")
   tab = open_passage(text)
-  tab.click("Share")
-  tab.click("Copy a link")
-  friend = open_tab("/?" + ((tab.copied() else "").cut('?').1 else ""), browser: "friend")
+  friend = open_tab(copied_link(tab), browser: "friend")
   expect friend.value("Passage") == text and line(friend, 1) == line(tab, 1)
   expect not friend.address().contains("passage")
 
@@ -99,6 +94,6 @@ test "keys and pastes in the passage's box change no note, and run no command" {
   tab.paste("Passage", "C D")
   for key in ["space", "e", "p", "?", "backspace", "backspace"] { tab.press_in("Passage", key) }
   expect tab.value("Passage") == "C D e" and tab.is_focused("Passage")
-  expect line(tab, 1) == "B♭ F C B A G♭ D♭ E♭ G A♭ D E" and tab.is_disabled("Undo")
+  expect line(tab, 1) == opus_33a_in_flats and tab.is_disabled("Undo")
   expect tab.count(css("dialog, .sounding, .toast")) == 0
 }

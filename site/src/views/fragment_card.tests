@@ -1,13 +1,12 @@
 import test_tabs { BrowserTab, css, open_tab }
-import ../page_helpers { are_just, labels, line, open_blank, square, type_at }
+import ../page_helpers { are_just, labels, line, open_blank, open_example, square, type_at }
 import ../rules/helpers { cell }
 
 with test_tabs
 
 fn open_webern() -> BrowserTab {
   tab = open_tab("/")
-  tab.click("Examples")
-  tab.click("Webern, Concerto Op. 24")
+  open_example(tab, "Webern, Concerto Op. 24")
   tab
 }
 

@@ -1,7 +1,7 @@
 import test_tabs { css }
 import ../page_helpers {
-  are_just, cursor, explanation, labels, line, open_blank, open_sheet, opus_33a, square, square_at,
-  type_at, type_keys,
+  are_just, cursor, explanation, labels, line, open_blank, open_sheet, opus_33a_keys, square,
+  square_at, type_at, type_keys,
 }
 import ../rules/helpers { drawn_sheet }
 import ../rules/reason
@@ -11,7 +11,7 @@ with test_tabs
 
 test "a deduced note is explained, and its causes are ringed" {
   tab = open_blank()
-  type_keys(tab, opus_33a)
+  type_keys(tab, opus_33a_keys)
   tab.click(square(4, 6))
   expect explanation(tab) == [
     "F is deduced in row 4, column 6",
@@ -70,7 +70,7 @@ test "the diagonal and its mirror images are explained" {
 
 test "keeping a clashing note clears just the notes that disagree" {
   tab = open_blank()
-  type_keys(tab, opus_33a)
+  type_keys(tab, opus_33a_keys)
   type_at(tab, 4, 6, "C#")
   tab.click("Keep it, and clear 2 other notes")
   expect cursor(tab) == "row 4, column 6: D♭, typed"

@@ -1,5 +1,7 @@
 import test_tabs { BrowserTab, css, open_tab, wait }
-import ../page_helpers { Listener, heard, labels, open_blank, type_at, type_keys }
+import ../page_helpers {
+  Listener, heard, labels, open_blank, open_example, opus_33a_in_flats, type_at, type_keys,
+}
 import ../state/speaker { Speaker }
 
 with test_tabs, Speaker = Listener {}
@@ -13,7 +15,7 @@ test "Op. 33a is listed with its two partners, and their notes" {
   expect tab.is_visible("2 forms fit with") and partner_names(tab) == "I3 R10"
   expect tab.texts(css("cite")) == ["Schoenberg, Piano Piece Op. 33a"]
   expect summary(tab).ends_with("This row is combinatorial by inversion.")
-  expect tab.texts(css(".chosen .notes span")).join(" ") == "B♭ F C B A G♭ D♭ E♭ G A♭ D E"
+  expect tab.texts(css(".chosen .notes span")).join(" ") == opus_33a_in_flats
   expect tab.texts(css("li .notes span")).join(" ")
     == "E♭ A♭ D♭ D E G C B♭ G♭ F B A E D A♭ G E♭ D♭ G♭ A B C F B♭"
 }
@@ -47,8 +49,7 @@ test "any form can be matched, from the list or from the grid's edge" {
   expect partner_names(tab) == "I5 R0"
   tab.click("Hear RI3")
   expect partner_names(tab) == "I3 R10" and tab.texts(css(".chosen b")) == ["RI3"]
-  tab.click("Examples")
-  tab.click("Berg, Lyric Suite")
+  open_example(tab, "Berg, Lyric Suite")
   expect tab.texts(css(".chosen b")) == ["P5"]
 }
 

@@ -1,6 +1,7 @@
 import test_tabs { BrowserTab, css, open_blank_tab, open_tab, wait }
 import ../page_helpers {
-  are_just, enter_passage, line, open_example, open_passage, opus_33a, square,
+  are_just, copied_link, enter_passage, line, list_earlier, open_example, open_passage,
+  opus_33a_in_flats, opus_33a_keys, square,
 }
 import ../rules/helpers {
   cell, in_chords, overlapping, sharing_five, sharing_six, with_extra, with_slips, with_strays,
@@ -111,17 +112,17 @@ test "two forms share a whole chord of five or six, which is numbered in both" {
 
 test "a passage that's refused says why, keeps its text, and leaves the matrix alone" {
   set_time_limit(5m)
-  tab = open_passage(opus_33a)
+  tab = open_passage(opus_33a_keys)
   expect headings(tab) == ["P10, whole"]
   for (text, reason) in [
     (Text("Bb F H"), "“H” isn't a note."),
     (Text("Bb (F C"), "A bracket is opened and never closed."),
     (Text("(C D E F G A B)"), "A chord has 7 pitches, and may have only 6."),
-    ("{opus_33a} ".repeat(20) + "Bb", "The passage has more than 240 notes."),
+    ("{opus_33a_keys} ".repeat(20) + "Bb", "The passage has more than 240 notes."),
   ] {
     enter_passage(tab, text)
     expect status(tab) == "Nothing is traced. {reason}" and headings(tab).is_empty()
-    expect tab.value("Passage") == text and line(tab, 1) == "B♭ F C B A G♭ D♭ E♭ G A♭ D E"
+    expect tab.value("Passage") == text and line(tab, 1) == opus_33a_in_flats
   }
 
   enter_passage(tab, " | ")
@@ -130,7 +131,7 @@ test "a passage that's refused says why, keeps its text, and leaves the matrix a
 
 test "a passage of 240 notes is traced" {
   set_time_limit(5m)
-  tab = open_passage("{opus_33a} ".repeat(20))
+  tab = open_passage("{opus_33a_keys} ".repeat(20))
   expect status(tab) == "20 statements, no fault."
   expect headings(tab) == List.filled(20, Text("P10, whole"))
 }
@@ -152,7 +153,7 @@ test "the trace goes while the row is unfinished, and comes back with Undo" {
 }
 
 test "the trace follows a change to the row, and is never that of the row before" {
-  tab = open_passage(opus_33a)
+  tab = open_passage(opus_33a_keys)
   tab.click(square(1, 11))
   tab.paste("Matrix", "E D")
   expect status(tab) != "1 statement, no fault."
@@ -163,13 +164,12 @@ test "the trace follows a change to the row, and is never that of the row before
 test "a trace comes back after a reload, from a link and from the earlier matrices" {
   tab = open_passage(in_chords)
   tab.reload()
-  for name in ["Share", "Copy a link"] { tab.click(name) }
-  friend = open_tab("/?" + ((tab.copied() else "").cut('?').1 else ""), browser: "friend")
+  friend = open_tab(copied_link(tab), browser: "friend")
   wait(50ms)
   expect [tab, friend].all(it => headings(it) == ["P10, whole", "RI3, whole"])
   open_example(tab, "Schoenberg, Suite Op. 25")
   expect tab.value("Passage") == "" and headings(tab).is_empty()
-  open_example(tab, "Your earlier matrices")
+  list_earlier(tab)
   tab.click(css(".earlier:first-child"))
   wait(50ms)
   expect tab.value("Passage") == in_chords and headings(tab) == ["P10, whole", "RI3, whole"]
@@ -190,7 +190,7 @@ test "a trace fits a phone, and is printed" {
 test "dots only separate notes, though in a paste into the grid they skip a cell" {
   tab = open_tab("/")
   for text in [
-    Text("{opus_33a}."),
+    Text("{opus_33a_keys}."),
     "(Bb.F) C B ... A F#.C# D# G Ab D E",
     "t.5.0.e.9.6.1.3.7.8.2.4",
   ] {

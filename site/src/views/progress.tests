@@ -1,15 +1,15 @@
 import test_tabs { css, open_tab }
-import ../page_helpers { line, open_blank, type_at, type_keys }
+import ../page_helpers { line, open_blank, open_example, opus_33a_in_flats, type_at, type_keys }
 
 with test_tabs
 
 test "the first visit shows a row, and a new matrix can be undone" {
   tab = open_tab("/")
-  expect line(tab, 1) == "B♭ F C B A G♭ D♭ E♭ G A♭ D E"
+  expect line(tab, 1) == opus_33a_in_flats
   tab.click("New matrix")
   expect tab.texts(css(".progress h2")) == ["479,001,600 rows fit"]
   tab.click("Undo")
-  expect line(tab, 1) == "B♭ F C B A G♭ D♭ E♭ G A♭ D E" and tab.count(css(".progress")) == 0
+  expect line(tab, 1) == opus_33a_in_flats and tab.count(css(".progress")) == 0
 }
 
 test "the counts follow the notes, and leave out a clash" {
@@ -35,8 +35,7 @@ test "finishing at random keeps the typed notes" {
 test "an example replaces the sheet, and the keys go back to the grid" {
   tab = open_blank()
   type_at(tab, 5, 7, "C")
-  tab.click("Examples")
-  tab.click("Berg, Violin Concerto")
+  open_example(tab, "Berg, Violin Concerto")
   expect line(tab, 1) == "G B♭ D G♭ A C E A♭ B D♭ E♭ F" and tab.count(css(".cell.typed")) == 12
   expect tab.is_focused("Matrix")
 }
