@@ -3,12 +3,11 @@ import json
 import random
 import test_tabs { BrowserTab, css, open_blank_tab, open_tab, wait }
 import ./page_helpers {
-  explanation, labels, line, open_blank, open_sheet, saved_sheet, square, square_at, type_at,
-  type_keys,
+  Act, explanation, labels, line, open_blank, open_sheet, perform, piano_key, saved_sheet, square,
+  square_at, type_at, type_keys,
 }
 import ./rules/helpers { cell, drawn_sheet, shuffled_row, top_row_entries }
 import ./rules/pitch { Pitch }
-import ./rules/row { Cell }
 import ./rules/sheet { Sheet }
 import ./rules/signs { all_flat, black_keys }
 
@@ -48,17 +47,10 @@ test "a row gives the same results whichever way it's typed and shown" {
 const sharp_keys = ["B#", "C#", "D", "D#", "E", "E#", "F#", "G", "G#", "A", "A#", "B"]
 const flat_keys = ["C", "Db", "D", "Eb", "Fb", "F", "Gb", "G", "Ab", "A", "Bb", "Cb"]
 
-type Move =
-  | write(Cell, Pitch)
-  | paste(Cell, Pitch)
-  | piano(Pitch)
-  | visit(Cell)
-  | press(Text)
-  | button(Text)
-
-// The moves keep to a corner of the grid, where they bear on each other. Some type a note again.
-fn drawn_moves(seed: u32, sheet: Sheet) -> List<Move> {
-  var generator = random.new(seed), moves = List<Move>()
+// The acts keep to a corner of the grid, where they bear on each other. Some type a note again.
+// `names` has the name to type for each pitch, and has no say in what's drawn.
+fn drawn_acts(seed: u32, sheet: Sheet, names: [Str]) -> List<Act> {
+  var generator = random.new(seed), acts = List<Act>()
   keys = ["shift+right", "shift+down", "delete", "backspace", "ctrl+z", "ctrl+shift+z", "p"]
   buttons = [
     ".inspector button:nth-child(1)",
@@ -69,32 +61,18 @@ fn drawn_moves(seed: u32, sheet: Sheet) -> List<Move> {
   for _ in 0..14 {
     (spot, pitch) = (cell(generator.below(3), generator.below(4)), Pitch(generator.below(12)))
     again = sheet.entries[generator.below(sheet.entries.size)]
-    moves.push(match generator.below(10) {
-      0 => :write(spot, pitch)
-      1 | 2 => :write(again.cell, again.pitch)
-      3 => :paste(spot, pitch)
-      4 => :piano(pitch)
-      5 => :visit(spot)
-      6 => :button(buttons[generator.below(buttons.size)])
-      else => :press(keys[generator.below(keys.size)])
+    acts.push(match generator.below(10) {
+      0 => :type_at(spot, "{names[pitch]} ")
+      1 | 2 => :type_at(again.cell, "{names[again.pitch]} ")
+      3 => :paste_at(spot, "{names[pitch]} {names[(pitch + 1) % 12]}")
+      4 => :keys_in(piano_key(pitch), "enter")
+      5 => :click(square_at(spot))
+      6 => :click_if_shown(css(buttons[generator.below(buttons.size)]))
+      else => :keys_in("Matrix", keys[generator.below(keys.size)])
     })
   }
 
-  moves
-}
-
-fn make(tab: BrowserTab, move: Move, keys: [Str]) {
-  match move {
-    :write(spot, pitch) => type_at(tab, spot.row + 1, spot.column + 1, "{keys[pitch]} ")
-    :paste(spot, pitch) => {
-      tab.click(square_at(spot))
-      tab.paste("Matrix", "{keys[pitch]} {keys[(pitch + 1) % 12]}")
-    }
-    :piano(pitch) => tab.press_in(css(".key:nth-child({pitch + 1})"), "enter")
-    :visit(spot) => tab.click(square_at(spot))
-    :press(key) => tab.press_in("Matrix", key)
-    :button(selector) => if tab.count(css(selector)) == 1 { tab.click(css(selector)) }
-  }
+  acts
 }
 
 // All that's saved and shown, but for the names, and what the marks, the keys and the buttons say.
@@ -121,10 +99,11 @@ test "a drawn session goes the same way in flats as in sharps and numbers" {
   for key in black_keys { signs = signs.with_sign(key, :sharp) }
   flats = open_sheet(sheet.entries)
   sharps = open_sheet(sheet.entries, browser: "other", signs: signs)
-  for turn, move in drawn_moves(seed, sheet) {
+  sharp_acts = drawn_acts(seed, sheet, sharp_keys)
+  for turn, flat_act in drawn_acts(seed, sheet, flat_keys) {
     if turn % 3 == 2 { sharps.click("Numbers") }
-    make(flats, move, flat_keys)
-    make(sharps, move, sharp_keys)
+    perform(flats, flat_act)
+    perform(sharps, sharp_acts[turn])
     sharps.click("Sharps")
     expect everything(flats) == everything(sharps)
   }
@@ -138,22 +117,19 @@ test "a drawn session in mixed signs goes the same way as typed, where just its 
   sheet = drawn_sheet(seed)
   (flats, typed) = (open_sheet(sheet.entries), open_sheet(sheet.entries, browser: "other"))
   typed.click("As typed")
-  for turn, move in drawn_moves(seed, sheet) {
-    keys = if turn % 3 == 2 { flat_keys } else { sharp_keys }
-    written: List<Pitch> = match move {
-      :write(_, pitch) => [pitch]
-      :paste(_, pitch) => [pitch, (pitch + 1) % 12]
-      else => []
-    }
-
+  sharp_acts = drawn_acts(seed, sheet, sharp_keys)
+  for turn, flat_act in drawn_acts(seed, sheet, flat_keys) {
+    (act, keys) = if turn % 3 == 2 { (flat_act, flat_keys) } else { (sharp_acts[turn], sharp_keys) }
     var names = piano_names(typed)
-    for pitch in written.filter(it => black_keys.has(it)) {
-      names[pitch] = keys[pitch].replace("#", "♯").replace("b", "♭")
+    if act is :type_at(_, text) | :paste_at(_, text) {
+      for key in black_keys.filter(it => text.words().list().has(keys[it])) {
+        names[key] = keys[key].replace("#", "♯").replace("b", "♭")
+      }
     }
 
-    for tab in [flats, typed] { make(tab, move, keys) }
+    for tab in [flats, typed] { perform(tab, act) }
     expect everything(flats) == everything(typed) and saved_sheet(flats) == saved_sheet(typed)
-    expect move is :press("ctrl+z" | "ctrl+shift+z") or piano_names(typed) == names
+    expect act is :keys_in(_, "ctrl+z" | "ctrl+shift+z") or piano_names(typed) == names
   }
 }
 

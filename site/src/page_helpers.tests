@@ -1,5 +1,6 @@
 import json
 import test_tabs { BrowserTab, css, open_tab, wait }
+import ./rules/pitch { Pitch }
 import ./rules/row { Cell, Entry }
 import ./rules/sheet { Sheet }
 import ./rules/signs { Signs, all_flat }
@@ -79,6 +80,8 @@ pub fn are_just(tab: BrowserTab, selector: Str, cells: [Cell]) -> Bool {
 // Rows and columns are counted from 1 here, as they are on the page.
 pub fn square(row: Int, column: Int) -> Text { css("#cell-{row - 1}-{column - 1}") }
 
+pub fn piano_key(pitch: Pitch) -> Text { css(".key:nth-child({pitch + 1})") }
+
 pub fn type_keys(tab: BrowserTab, keys: Str) {
   for key in keys.chars {
     tab.press(if key == ' ' { "space" } else { "{key}" })
@@ -88,6 +91,46 @@ pub fn type_keys(tab: BrowserTab, keys: Str) {
 pub fn type_at(tab: BrowserTab, row: Int, column: Int, keys: Str) {
   tab.click(square(row, column))
   type_keys(tab, keys)
+}
+
+// Something that a user does, for a test that tries a list of them. Keys are named as in
+// "ctrl+z space F".
+pub type Act =
+  | keys(Text)
+  | keys_in(target: Text, keys: Text)
+  | type_at(Cell, Text)
+  | click(Text)
+  | click_if_shown(Text)
+  | click_margin
+  | drag(from: Cell, to: Cell)
+  | focus(Text)
+  | paste(Text)
+  | paste_at(Cell, Text)
+  | save_in_other_tab(Sheet)
+  | reload
+
+pub fn perform(tab: BrowserTab, act: Act) {
+  match act {
+    :keys(keys) => for key in keys.words() { tab.press(key) }
+    :keys_in(target, keys) => for key in keys.words() { tab.press_in(target, key) }
+    :type_at(cell, text) => type_at(tab, cell.row + 1, cell.column + 1, text)
+    :click(target) => tab.click(target)
+    :click_if_shown(target) => if tab.count(target) == 1 { tab.click(target) }
+    :click_margin => {
+      tab.point_at(css("html"), 5.0, 300.0)
+      tab.pointer_down()
+      tab.pointer_up()
+    }
+    :drag(from, to) => tab.drag(square_at(from), square_at(to))
+    :focus(target) => tab.focus(target)
+    :paste(text) => tab.paste("Matrix", text)
+    :paste_at(cell, text) => {
+      tab.click(square_at(cell))
+      tab.paste("Matrix", text)
+    }
+    :save_in_other_tab(sheet) => tab.store(:unsent, "sheet", json.encode(sheet))
+    :reload => tab.reload()
+  }
 }
 
 // A row of the grid as it reads, with a dot for each blank.

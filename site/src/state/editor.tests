@@ -1,7 +1,7 @@
 import test_tabs { BrowserTab, css, open_tab, wait }
 import ../page_helpers {
-  are_just, cursor, labels, line, open_blank, open_in_numbers, open_sheet, opus_33a_in_flats,
-  opus_33a_keys, saved_sheet, square, square_at, type_at, type_keys,
+  Act, are_just, cursor, labels, line, open_blank, open_in_numbers, open_sheet, opus_33a_in_flats,
+  opus_33a_keys, perform, piano_key, saved_sheet, square, square_at, type_at, type_keys,
 }
 import ../rules/helpers { cell, entry }
 import ../rules/pitch { Choice, Pitch }
@@ -274,18 +274,8 @@ test "Enter carries a run of numbers on, and a click ends it" {
   expect line(tab, 1) == "0 2 . . 4 . . . . . . ."
 }
 
-type Interlude = keys(Text) | click(Text) | paste(Text)
-
-fn play_out(tab: BrowserTab, interlude: Interlude) {
-  match interlude {
-    :keys(keys) => for key in keys.words() { tab.press(key) }
-    :click(target) => tab.click(target)
-    :paste(text) => tab.paste("Matrix", text)
-  }
-}
-
 // Each thing that can come between two notes, and whether a run of numbers outlasts it.
-fn interludes() -> List<(Interlude, Bool)> {
+fn interludes() -> List<(Act, Bool)> {
   [
     (:keys("space"), true),
     (:keys(", space space"), true),
@@ -298,7 +288,7 @@ fn interludes() -> List<(Interlude, Bool)> {
     (:keys("end"), false),
     (:click(square(1, 6)), false),
     (:click("Help"), false),
-    (:click(css(".key:nth-child(8)")), false),
+    (:click(piano_key(7)), false),
     (:paste("5 6"), false),
     (:paste("H"), false),
   ]
@@ -306,7 +296,7 @@ fn interludes() -> List<(Interlude, Bool)> {
 
 test "a typed letter is read by the note before it and what came between, in any spelling" {
   set_time_limit(120s)
-  turn = each(0..14)
+  turn = each(0..interludes().size)
   (interlude, keeps_run) = interludes()[turn]
   openings = [("7", true), ("11", true), ("t", true), ("0 A", true), ("B", false), ("0 eb", false)]
 
@@ -314,13 +304,13 @@ test "a typed letter is read by the note before it and what came between, in any
   letters = [("e", 11, 4), ("A", 10, 9), ("E", 11, 4), ("a", 10, 9)]
   tab = open_blank()
   for round, (opening, is_number) in openings {
-    choice = Choice.all[(turn / 4 + round) % 4]
+    choice = Choice.all[(turn / letters.size + round) % Choice.all.size]
     tab.click(choice.label)
     type_at(tab, 1, 2, opening)
-    play_out(tab, interlude)
+    perform(tab, interlude)
     if interlude == :click("Help") { tab.press("escape") }
     target = css("#{tab.attribute("Matrix", "aria-activedescendant") else ""}")
-    (letter, as_number, as_name) = letters[(turn + round) % 4]
+    (letter, as_number, as_name) = letters[(turn + round) % letters.size]
     tab.press(letter)
     meant = if is_number and keeps_run { as_number } else { as_name }
     expect tab.texts(target) == [choice.spelling(saved_sheet(tab).signs).write(meant)]
@@ -348,10 +338,8 @@ test "a pause doesn't end a note" {
   expect line(tab, 1).starts_with("F B♭ .")
 }
 
-type Detour = click(Text) | press(Text) | focus(Text) | margin
-
 // Ways to turn from a note that move no cursor and change no sheet.
-fn detours() -> List<Detour> {
+fn detours() -> List<Act> {
   [
     :click("Hear P0"),
     :click("Sharps"),
@@ -360,15 +348,15 @@ fn detours() -> List<Detour> {
     :click("Passage"),
     :click(css("h1")),
     :click(css(".progress h2")),
-    :press("Numbers"),
+    :keys_in("Numbers", "enter"),
     :focus("Passage"),
-    :margin,
+    :click_margin,
   ]
 }
 
 test "after any click, or a visit to the passage's box, a key changes only the cursor's cell" {
   set_time_limit(120s)
-  detour = detours()[each(0..10)]
+  detour = each(detours())
 
   // Each has a note, the keys that follow the detour, and the pitch that those put in.
   turns: List<(Text, Text, Pitch?)> = [
@@ -379,17 +367,7 @@ test "after any click, or a visit to the passage's box, a key changes only the c
   for row, (note, keys, pitch) in turns {
     type_at(tab, row + 1, row + 2, note)
     before = saved_sheet(tab)
-    match detour {
-      :click(target) => tab.click(target)
-      :press(target) => tab.press_in(target, "enter")
-      :focus(target) => tab.focus(target)
-      :margin => {
-        tab.point_at(css("html"), 5.0, 300.0)
-        tab.pointer_down()
-        tab.pointer_up()
-      }
-    }
-
+    perform(tab, detour)
     if detour is :click("Help" | "Examples") { tab.press("escape") }
     tab.focus("Matrix")
     type_keys(tab, keys)
@@ -420,7 +398,7 @@ test "Redo moves the cursor on from a note that it puts in one cell, and otherwi
   set_time_limit(120s)
 
   // Each has an edit, the cell where it's made, and where its Redo leads from row 9, column 9.
-  edits: List<(Interlude, Int, Int, Text)> = [
+  edits: List<(Act, Int, Int, Text)> = [
     (:keys("F #"), 3, 4, "row 3, column 5:"),
     (:keys("G"), 1, 2, "row 1, column 3:"),
     (:keys("D"), 4, 12, "row 5, column 1:"),
@@ -435,7 +413,7 @@ test "Redo moves the cursor on from a note that it puts in one cell, and otherwi
   tab = open_sheet([entry(0, 1, 1)])
   for (change, row, column, place) in edits {
     tab.click(square(row, column))
-    play_out(tab, change)
+    perform(tab, change)
     tab.press("ctrl+z")
     tab.click(square(9, 9))
     tab.press("ctrl+y")

@@ -1,13 +1,13 @@
-import json
 import random
 import test_tabs { BrowserTab, css }
 import ../page_helpers {
-  are_just, cursor, explanation, labels, open_blank, open_sheet, saved_sheet, square, square_at,
-  type_at, type_keys,
+  Act, are_just, cursor, explanation, labels, open_blank, open_sheet, perform, piano_key,
+  saved_sheet, square, square_at, type_at, type_keys,
 }
 import ../rules/helpers { cell, drawn_sheet, entry }
 import ../rules/pitch { Pitch }
 import ../rules/row { all_cells }
+import ../rules/sheet { Sheet }
 import ../rules/solution { solve }
 import ../rules/wording { place }
 
@@ -80,60 +80,62 @@ fn check_card(tab: BrowserTab, is_asking: Bool) {
   }
 }
 
-type Move =
-  | click
-  | drag
-  | go(Text)
-  | press(Text)
-  | write
-  | retype
-  | piano
-  | paste
-  | other_tab
-  | reload
+// What an act does to the explanation. A move changes no note, and asks about the cursor's cell. So
+// does a note, if it was there already. The other acts never ask.
+type Purpose = move | note | other
+
+// One act of each kind, at a drawn place on this sheet. A click comes first, and then a typed note.
+fn drawn_acts(sheet: Sheet, edit generator: random.Rng) -> List<(Act, Purpose)> {
+  old_note = sheet.entries[generator.below(sheet.entries.size)]
+  spot = if generator.below(3) == 0 {
+    old_note.cell
+  } else {
+    cell(generator.below(11), generator.below(12))
+  }
+
+  pitch = Pitch(generator.below(12))
+  var acts: List<(Act, Purpose)> = [
+    (:click(square_at(spot)), :move),
+    (:type_at(spot, "{pitch} "), :note),
+    (:type_at(old_note.cell, "{old_note.pitch} "), :move),
+    (:drag(cell(0, 0), cell(0, 2)), :move),
+    (:click(piano_key(pitch)), :note),
+    (:paste("{pitch}"), :other),
+    (:save_in_other_tab(sheet.without([old_note.cell])), :other),
+    (:reload, :other),
+  ]
+  for key in ["right", "home", "enter", "space", "shift+down"] {
+    acts.push((:keys_in("Matrix", key), :move))
+  }
+
+  for key in ["delete", "backspace", "escape", "ctrl+z", "ctrl+shift+z"] {
+    acts.push((:keys_in("Matrix", key), :other))
+  }
+
+  acts
+}
 
 test "on a drawn sheet, a move explains the cursor's cell, and an edit explains a clash" {
   set_time_limit(120s)
   seed = u32(each(0..4))
-  var generator = random.new(seed)
-  var moves: List<Move> = [:click, :drag, :write, :retype, :piano, :paste, :other_tab, :reload]
-  moves += ["right", "home", "enter", "space", "shift+down"].map(key => Move.go(key))
-  moves += ["delete", "backspace", "escape", "ctrl+z", "ctrl+shift+z"].map(key => Move.press(key))
-  generator.shuffle(edit moves)
 
   // One of these two always clashes.
   tab = open_sheet(drawn_sheet(seed).entries + [entry(11, 9, 0), entry(11, 10, 0)])
-  var is_asking = false
+  var generator = random.new(seed), is_asking = false
   check_card(tab, is_asking)
 
-  // Each move is tried after a click on half of the sheets, and after a note on the others.
-  for move in moves.flat_map(it => [if seed % 2 == 0 { Move.click } else { Move.write }, it]) {
+  // Each kind is tried after a click on half of the sheets, and after a note on the others.
+  var kinds = List.filled_by(drawn_acts(saved_sheet(tab), edit generator).size, kind => Int(kind))
+  generator.shuffle(edit kinds)
+  for kind in kinds.flat_map(it => [Int(seed % 2), it]) {
     before = saved_sheet(tab)
-    old_note = before.entries[generator.below(before.entries.size)]
-    spot = if generator.below(3) == 0 {
-      old_note.cell
-    } else {
-      cell(generator.below(11), generator.below(12))
-    }
-
-    pitch = Pitch(generator.below(12))
-    match move {
-      :click => tab.click(square_at(spot))
-      :drag => tab.drag(square(1, 1), square(1, 3))
-      :go(key) | :press(key) => tab.press_in("Matrix", key)
-      :write => type_at(tab, spot.row + 1, spot.column + 1, "{pitch} ")
-      :retype => type_at(tab, old_note.cell.row + 1, old_note.cell.column + 1, "{old_note.pitch} ")
-      :piano => tab.click(css(".key:nth-child({pitch + 1})"))
-      :paste => tab.paste("Matrix", "{pitch}")
-      :other_tab => tab.store(:unsent, "sheet", json.encode(before.without([old_note.cell])))
-      :reload => tab.reload()
-    }
-
+    (act, purpose) = drawn_acts(before, edit generator)[kind]
+    perform(tab, act)
     is_changed = saved_sheet(tab) != before
-    if move is :click | :drag | :go(_) | :retype { expect not is_changed }
-    if is_changed or move == :reload {
+    if purpose == :move { expect not is_changed }
+    if is_changed or act == :reload {
       is_asking = false
-    } else if move is :click | :drag | :go(_) | :write | :retype | :piano {
+    } else if purpose != :other {
       is_asking = true
     }
 

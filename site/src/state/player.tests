@@ -1,11 +1,12 @@
 import test_tabs { css, open_tab, wait }
 import ../page_helpers {
-  Listener, enter_passage, heard, labels, line, open_blank, open_passage, open_sheet, square,
-  square_at, type_at,
+  Act, Listener, enter_passage, heard, labels, line, open_blank, open_passage, open_sheet, perform,
+  square, square_at, type_at,
 }
 import ../rules/helpers { cell, drawn_sheet, in_chords }
 import ../rules/pitch { Spelling }
 import ../rules/row { Entry, Row }
+import ../rules/sheet { Sheet }
 import ../rules/solution { solve }
 import ./speaker { Speaker }
 
@@ -182,34 +183,28 @@ test "while a letter waits for its sign, the piece keeps its notes until it ends
   set_time_limit(120s)
 
   // Each is what follows an A over the B♭, and whether the piece outlasts it.
-  endings = [
-    ("#", true),
-    ("shift", true),
-    ("ctrl+z", true),
-    ("# , F", true),
-    ("# G", false),
-    ("b", false),
-    ("♮", false),
-    (",", false),
-    ("F", false),
-    ("right", false),
-    ("backspace", false),
-    ("click", false),
-    ("box", false),
-    ("other tab", false),
+  endings: List<(Act, Bool)> = [
+    (:keys("#"), true),
+    (:keys("shift"), true),
+    (:keys("ctrl+z"), true),
+    (:keys("# , F"), true),
+    (:keys("# G"), false),
+    (:keys("b"), false),
+    (:keys("♮"), false),
+    (:keys(","), false),
+    (:keys("F"), false),
+    (:keys("right"), false),
+    (:keys("backspace"), false),
+    (:click("Sharps"), false),
+    (:focus("Passage"), false),
+    (:save_in_other_tab(Sheet()), false),
   ]
-  (ending, goes_on) = endings[each(0..14)]
+  (ending, goes_on) = each(endings)
   tab = open_tab("/")
   tab.click("Play P10 with I3")
   tab.press("A")
   wait(500ms)
-  match ending {
-    "click" => tab.click("Sharps")
-    "box" => tab.focus("Passage")
-    "other tab" => tab.store(:unsent, "sheet", `{"entries":[]}`)
-    else => for key in ending.words() { tab.press(key) }
-  }
-
+  perform(tab, ending)
   wait(500ms)
   expect heard() == [466, 156, 349, 208, 262, 139][..if goes_on { 6 } else { 4 }]
 }
