@@ -55,14 +55,16 @@ test "Op. 33a is named, engraved and copied as its score has it" {
   expect line(tab, 1) == opus_33a_in_flats
 }
 
+type Card = deduction | fragment | clash | open_cell
+
 test "no card, label or picture has a black key's other name" {
   tab = as_typed(open_tab("/"))
   enter_passage(tab, "A# F C B A Gb Db D G G# D E")
-  match each(0..4) {
-    0 => tab.click(square(2, 7))
-    1 => for key in ["end", "shift+home"] { tab.press_in("Matrix", key) }
-    2 => type_at(tab, 2, 2, "6")
-    else => {
+  match each(Card.all) {
+    :deduction => tab.click(square(2, 7))
+    :fragment => for key in ["end", "shift+home"] { tab.press_in("Matrix", key) }
+    :clash => type_at(tab, 2, 2, "6")
+    :open_cell => {
       for column in 5..=10 {
         tab.click(square(1, column))
         tab.press("delete")

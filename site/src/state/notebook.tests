@@ -23,7 +23,7 @@ type Replacement = by_link | by_link_elsewhere | by_new_matrix | by_example
 
 test "whatever replaces a drawn sheet, it comes back whole after another link and a reload" {
   set_time_limit(120s)
-  way = Replacement.all[each(0..4)]
+  way = each(Replacement.all)
   own = drawn_sheet(u32(Int(way)))
   tab = open_sheet(own.entries)
   match way {
@@ -86,12 +86,8 @@ test "a passage is saved, and is shelved with its sheet, even if that's an examp
   tab = open_passage(in_chords)
   tab.reload()
   expect tab.value("Passage") == in_chords
-  match each(0..3) {
-    0 => open_example(tab, "Schoenberg, Suite Op. 25")
-    1 => open_example(tab, "Schoenberg, Piano Piece Op. 33a")
-    else => tab.click("New matrix")
-  }
-
+  example = each<Text?>("Schoenberg, Suite Op. 25", "Schoenberg, Piano Piece Op. 33a", none)
+  if example is some(title) { open_example(tab, title) } else { tab.click("New matrix") }
   expect tab.value("Passage") == ""
   list_earlier(tab)
   tab.click("12 notes and a passage: {opus_33a_in_flats}")
@@ -207,7 +203,7 @@ fn arrive(tab: BrowserTab, arrival: Arrival) {
 
 test "however a sheet arrives, no Undo or Redo in the box reaches the typing from before it" {
   set_time_limit(120s)
-  arrival = Arrival.all[each(0..6)]
+  arrival = each(Arrival.all)
   tab = open_sheet(drawn_sheet(0).entries)
   tab.click("New matrix")
   if arrival == :redo { tab.click("Undo") }
@@ -293,7 +289,7 @@ type Saving = up_to_date | behind | ahead
 
 test "whatever replaces a sheet, the one that was saved is in the grid or the list after a reload" {
   set_time_limit(120s)
-  (arrival, saving) = (Arrival.all[each(0..6)], Saving.all[each(0..3)])
+  (arrival, saving) = (each(Arrival.all), each(Saving.all))
   tab = open_sheet([entry(0, 0, 7)])
   tab.click("New matrix")
   if arrival == :redo { tab.click("Undo") }

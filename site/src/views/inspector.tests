@@ -113,7 +113,7 @@ test "a rising interval, a line's last note and a longer argument each get their
 // rules/wording.tests holds the sentences against the grid. This checks that the page shows those.
 test "on a drawn sheet, the clash at the cursor is the one that's explained and ringed" {
   sheets = List.filled_by(40, seed => drawn_sheet(u32(seed)))
-  entries = sheets.filter(it => judge(it.entries).clashes.size >= 2)[each(0..3)].entries
+  entries = each(sheets.filter(it => judge(it.entries).clashes.size >= 2)[..3]).entries
   verdict = judge(entries)
   tab = open_sheet(entries)
   expect are_just(tab, ".clashing", verdict.clashes.map(it => it.cell))
