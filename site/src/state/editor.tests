@@ -476,3 +476,51 @@ test "an x is warned of just if it's straight after a note's letter, and never e
     if letters.has(keys) { tab.click("Dismiss") }
   }
 }
+
+test "a note stays open after a refused x, and is still one step for Undo" {
+  tab = open_blank()
+  type_keys(tab, "C Bxb")
+  expect line(tab, 1).starts_with("C B♭ .") and tab.is_visible(double_sign_warning)
+  tab.press("ctrl+z")
+  expect line(tab, 1) == "C . . . . . . . . . . ."
+}
+
+test "a space after Redo skips a cell" {
+  tab = open_blank()
+  type_keys(tab, "C D E")
+  perform(tab, :keys("ctrl+z ctrl+y space F"))
+  expect line(tab, 1).starts_with("C D E . F .")
+}
+
+test "a click ends a run of numbers, but a button's key and a visit to the passage's box don't" {
+  (act, start) = each<(Act, Text)>(
+    (:click("Sharps"), "C D E ."),
+    (:keys_in("Sharps", "enter"), "C D B ."),
+    (:focus("Passage"), "C D B ."),
+  )
+  tab = open_blank()
+  type_keys(tab, "0 2")
+  perform(tab, act)
+  if act is :focus(_) { tab.focus("Matrix") }
+  type_keys(tab, "e")
+  expect line(tab, 1).starts_with(start)
+}
+
+test "a note from the piano takes no sign, and a comma ends a number" {
+  tab = open_blank()
+  type_keys(tab, "C")
+  tab.click("Enter E")
+  type_keys(tab, "b")
+  expect line(tab, 1).starts_with("C E B .")
+  tab.click("New matrix")
+  type_keys(tab, "0 1,0")
+  expect line(tab, 1).starts_with("C D♭ C .")
+}
+
+test "a paste that's refused leaves the note open" {
+  tab = open_blank()
+  type_keys(tab, "C E")
+  tab.paste("Matrix", "H")
+  type_keys(tab, "b")
+  expect line(tab, 1).starts_with("C E♭ .")
+}

@@ -2,7 +2,7 @@ import json
 import test_tabs { BrowserTab, TabStorageArea, css, open_blank_tab, open_tab }
 import ../page_helpers {
   copied_link, line, list_earlier, open_blank, open_example, open_passage, open_sheet,
-  opus_33a_in_flats, type_at, type_keys,
+  opus_33a_in_flats, square, type_at, type_keys,
 }
 import ../rules/helpers { drawn_sheet, entry, in_chords }
 import ../rules/link
@@ -357,4 +357,38 @@ test "a key in the box doesn't carry its passage into a sheet that this tab hasn
   expect tab.value("Passage") == theirs
   tab.reload()
   expect tab.value("Passage") == theirs
+}
+
+test "the choice of P0 outlasts a reload, and goes for the next sheet too" {
+  tab = open_tab("/")
+  tab.type("Numbering", "P0 is the top row")
+  tab.reload()
+  expect tab.texts(css(".name.prime"))[..2] == ["P0", "P5"]
+  open_example(tab, "Berg, Lyric Suite")
+  expect tab.texts(css(".name.prime"))[..2] == ["P0", "P1"]
+}
+
+test "with the storage full, another sheet opens once the saved one's notes are cleared" {
+  tab = open_blank()
+  type_keys(tab, "C D E F G A")
+  fill_storage(tab)
+  tab.click("New matrix")
+  expect tab.is_visible(no_room) and line(tab, 1).starts_with("C D E F G A .")
+  tab.drag(square(1, 1), square(1, 6))
+  tab.press("delete")
+  open_example(tab, "Schoenberg, Suite Op. 25")
+  expect line(tab, 1) == "E F G D♭ G♭ E♭ A♭ D B C A B♭"
+}
+
+test "the work, the shelf and the choice of P0 are stored in the words that they've always had" {
+  tab = open_blank()
+  type_keys(tab, "F#")
+  tab.type("Passage", "C D")
+  tab.type("Numbering", "P0 is the top row")
+  text = `{"entries":[{"cell":{"row":0,"column":0},"pitch":6}],`
+    + `"signs":{"signs":["flat","flat","sharp","flat","flat"]},"passage":"C D"}`
+  expect tab.stored(:unsent, "sheet") == text
+  tab.click("New matrix")
+  expect tab.stored(:unsent, "shelf") == "\{\"sheets\":[{text}]}"
+  expect tab.stored(:local, "numbering") == `"from_top_row"`
 }

@@ -1,7 +1,7 @@
 import test_tabs { css, open_tab }
 import ../page_helpers {
   copied, copied_link, labels, line, open_blank, open_in_numbers, open_passage, opus_33a_in_flats,
-  opus_33a_keys, square, type_at,
+  opus_33a_keys, square, type_at, type_keys,
 }
 import ../rules/helpers { in_chords }
 
@@ -96,4 +96,22 @@ test "keys and pastes in the passage's box change no note, and run no command" {
   expect tab.value("Passage") == "C D e" and tab.is_focused("Passage")
   expect line(tab, 1) == opus_33a_in_flats and tab.is_disabled("Undo")
   expect tab.count(css("dialog, .sounding, .toast")) == 0
+}
+
+test "a double sign is refused in a paste and in a passage" {
+  tab = open_passage("Bb F C Bbb")
+  expect tab.is_visible("Nothing is traced. “Bbb” isn't a note.")
+  tab.click("New matrix")
+  tab.paste("Matrix", "C F##")
+  expect tab.is_visible("Nothing was pasted. “F##” isn't a note.")
+  expect labels(tab, ".typed").is_empty()
+}
+
+test "a link to the sheet that's shown says nothing, and lists nothing" {
+  tab = open_blank()
+  type_keys(tab, "C D E")
+  tab.visit("/?notes=000012024")
+  expect line(tab, 1).starts_with("C D E .") and tab.count(css(".toast")) == 0
+  tab.click("Examples")
+  expect tab.is_visible("Berg, Lyric Suite") and not tab.is_visible("Your earlier matrices")
 }
