@@ -6,6 +6,7 @@ import ./state/editor
 import ./state/notebook
 import ./state/sharing
 import ./state/speaker { Speaker, WebAudio }
+import ./state/typing
 import ./views/clash_notice { ClashNotice }
 import ./views/fragment_card { FragmentCard }
 import ./views/help { Help }
@@ -25,8 +26,7 @@ with Speaker = WebAudio {}
 task hear_presses {
   loop {
     await Window.wait_for_press_outside(":not(*)")
-    editor.close_word()
-    editor.end_run()
+    typing.interrupt(:pointer_press)
   }
 }
 
@@ -36,7 +36,7 @@ view Page() {
     class="workbench"
     on.keydown={commands.press(event)}
     on.paste={if not event.in_text_field { sharing.paste(event.text) }}
-    on.click={editor.close_word()}
+    on.click={typing.interrupt(:click)}
   >
     <Toolbar/>
     <main>

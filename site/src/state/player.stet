@@ -3,10 +3,10 @@ import ../rules/form { Form }
 import ../rules/fragment { Span }
 import ../rules/pitch { Pitch }
 import ../rules/row { Cell }
-import ./editor
 import ./notebook
 import ./speaker { Speaker, Voice }
 import ./tracing
+import ./typing
 
 pub type Piece = solo(Span) | duet(upper: Form, lower: Form) | passage
 pub type Tempo = Int where 60 <= it <= 360
@@ -77,7 +77,7 @@ action perform(piece: Piece) {
     has_changed = if piece is :passage {
       tracing.chords != chords
     } else {
-      notebook.sheet.entries != entries and editor.entries_before_letter != entries
+      notebook.sheet.entries != entries and typing.entries_before_letter != entries
     }
 
     if has_changed { return }

@@ -10,9 +10,10 @@ import ../rules/work { Work }
 import ../spelled
 import ./editor
 import ./notebook
+import ./typing
 
 pub fn paste(text: Str) {
-  editor.end_run()
+  typing.interrupt(:paste)
   written = notation.read(text, editor.cursor) catch problem {
     toasts.show("Nothing was pasted. {wording.unreadable(problem)}", kind: :error)
     return

@@ -1,8 +1,8 @@
 // The card where a passage is typed, and traced through the row's forms.
 import ../rules/wording
-import ../state/editor
 import ../state/notebook
 import ../state/tracing
+import ../state/typing
 import ./play_button { PlayButton }
 import ./stretch_view { StretchView }
 
@@ -38,7 +38,7 @@ pub view PassageCard() {
       value={notebook.passage}
       on.focus={
         @has_focus = true
-        editor.close_word()
+        typing.interrupt(:passage_box)
       }
       on.blur={@has_focus = Window.find("#passage", "id").any(((_, is_focused)) => is_focused)}
       on.input={notebook.set_passage(value)}
