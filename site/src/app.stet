@@ -2,7 +2,7 @@ import site
 import widgets/toasts
 import widgets/tooltips
 import ./state/commands
-import ./state/editor
+import ./state/cursor
 import ./state/notebook
 import ./state/sharing
 import ./state/speaker { Speaker, WebAudio }
@@ -42,7 +42,7 @@ view Page() {
     <main>
       <section class="board" aria-label="Matrix and keyboard"><Matrix/><Piano/></section>
       <div class="panels">
-        if editor.selection is none { <Inspector/> } else { <FragmentCard/> }
+        if cursor.selection is none { <Inspector/> } else { <FragmentCard/> }
         <ClashNotice/>
         if notebook.finished_row is some(row) { <PartnersCard row={row}/> } else { <Progress/> }
         <PassageCard/>

@@ -1,9 +1,15 @@
-// The keys that work anywhere on the page.
+// The keys that work anywhere on the page, and what the toolbar's buttons do to the sheet.
 import widgets/shortcuts { Command }
+import ../rules/form
 import ../rules/fragment { Span }
+import ../rules/row { Cell }
+import ../rules/work { Work }
+import ./cursor
 import ./editor
+import ./notebook
 import ./pairing
 import ./player { Piece }
+import ./typing
 
 pub type Action = play | stop | undo | redo | help
 
@@ -28,7 +34,7 @@ pub fn press(event: KeyEvent) {
   if not event.in_text_field and editor.is_plain(event) and editor.write(event.key) {
     event.prevent_default()
     Window.focus("matrix")
-    editor.scroll_to_cursor()
+    cursor.scroll_into_view()
   }
 }
 
@@ -37,22 +43,50 @@ fn run(action: Action) {
     :play => player.toggle(piece_to_play())
     :stop => {
       player.stop()
-      editor.go_to(editor.cursor)
+      cursor.place(cursor.cell)
     }
     :undo => {
-      editor.undo()
-      editor.scroll_to_cursor()
+      undo()
+      cursor.scroll_into_view()
     }
     :redo => {
-      editor.redo()
-      editor.scroll_to_cursor()
+      redo()
+      cursor.scroll_into_view()
     }
     :help => @shows_help = true
   }
 }
 
 fn piece_to_play() -> Piece {
-  if editor.selection is some(span) { return :solo(span) }
+  if cursor.selection is some(span) { return :solo(span) }
   if pairing.partner is some(partner) { return :duet(pairing.chosen, partner) }
   :solo(Span.whole(pairing.chosen))
+}
+
+// Starts afresh on other work. Undo or the shelf brings back the old. Returns false if it's
+// refused.
+pub fn open(work: Work) -> ignorable Bool {
+  if not notebook.open(work) { return false }
+  pairing.choose(form.top_row)
+  cursor.place_and_focus(Cell { row: 0, column: 0 })
+  true
+}
+
+// Undoing a single note takes the cursor back to it, ready for the note that was meant.
+pub fn undo() {
+  before = copy notebook.sheet
+  notebook.step_back()
+  if before.differences(notebook.sheet) is [cell] { cursor.place(cell) }
+}
+
+// Redoing a single note moves on from it, as typing it did.
+pub fn redo() {
+  if not notebook.can_redo { return }
+  typing.interrupt(:redo)
+  before = copy notebook.sheet
+  notebook.step_forward()
+  [cell] = before.differences(notebook.sheet) else return
+  if not notebook.sheet.entries.any(it => it.cell == cell) { return }
+  if cell != cursor.cell { cursor.place(cell) }
+  cursor.move_on()
 }

@@ -5,7 +5,7 @@ import ../page_helpers {
 }
 import ../rules/helpers { cell, entry }
 import ../rules/pitch { Choice, Pitch }
-import ../rules/row { Row, all_cells }
+import ../rules/row { Entry, Row, all_cells }
 
 with test_tabs
 

@@ -3,16 +3,16 @@
 import ../rules/choices { notes_that_fit }
 import ../rules/reason
 import ../rules/row { Entry }
-import ./editor
+import ./cursor
 import ./notebook
 
 live verdict = notebook.solution.verdict
 pub live clashes = @verdict.clashes
-live clash_here = @clashes.first_where(it => it.cell == editor.cursor)
-live clash = if editor.is_asking { @clash_here } else { @clash_here else @clashes.last() }
+live clash_here = @clashes.first_where(it => it.cell == cursor.cell)
+live clash = if cursor.is_asking { @clash_here } else { @clash_here else @clashes.last() }
 
 // The latest clash, unless the card is about it. A selection's card takes the explanation's place.
-pub live unexplained_clash: Entry? = if editor.selection is none and @clash == @clashes.last() {
+pub live unexplained_clash: Entry? = if cursor.selection is none and @clash == @clashes.last() {
   none
 } else {
   @clashes.last()
@@ -20,14 +20,14 @@ pub live unexplained_clash: Entry? = if editor.selection is none and @clash == @
 
 pub live objection = @clash.map(entry => (entry, reason.for_clash(@verdict, entry)))
 
-pub live deduction = if @clash is none and notebook.solution.mark(editor.cursor) is :deduced(_) {
-  some(reason.for_note(@verdict, editor.cursor))
+pub live deduction = if @clash is none and notebook.solution.mark(cursor.cell) is :deduced(_) {
+  some(reason.for_note(@verdict, cursor.cell))
 } else {
   none
 }
 
 // The typed notes that the explanation rests on.
-pub live causes: List<Entry> = if editor.selection is not none {
+pub live causes: List<Entry> = if cursor.selection is not none {
   []
 } else if @objection is some((_, why)) {
   why.causes
@@ -36,4 +36,4 @@ pub live causes: List<Entry> = if editor.selection is not none {
 }
 
 // The notes that could be typed at the cursor without a clash.
-pub live choices = notes_that_fit(notebook.sheet, @verdict, editor.cursor)
+pub live choices = notes_that_fit(notebook.sheet, @verdict, cursor.cell)

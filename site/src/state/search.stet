@@ -1,12 +1,12 @@
 // Where else the selected fragment occurs.
 import ../rules/fragment { Span }
-import ./editor
+import ./cursor
 import ./notebook
 
 pub var is_any_order = false
 
 // This is none unless there's a selection whose cells all have notes.
-pub live notes = editor.selection?.notes(notebook.solution)
+pub live notes = cursor.selection?.notes(notebook.solution)
 
 pub live matches: List<Span> = match @notes {
   some(wanted) if @is_any_order => fragment.gatherings(notebook.solution, wanted)

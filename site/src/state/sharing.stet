@@ -8,19 +8,20 @@ import ../rules/row { Cell }
 import ../rules/wording
 import ../rules/work { Work }
 import ../spelled
-import ./editor
+import ./commands
+import ./cursor
 import ./notebook
 import ./typing
 
 pub fn paste(text: Str) {
   typing.interrupt(:paste)
-  written = notation.read(text, editor.cursor) catch problem {
+  written = notation.read(text, cursor.cell) catch problem {
     toasts.show("Nothing was pasted. {wording.unreadable(problem)}", kind: :error)
     return
   }
 
   notebook.change(notebook.sheet.with_written(written))
-  editor.resume_at(editor.cursor)
+  cursor.place_and_focus(cursor.cell)
 }
 
 pub action copy_matrix() {
@@ -63,7 +64,7 @@ task open_link {
   router.replace("?")
   if link.decode(code) is some(sheet) {
     work = Work(sheet, passage: passage)
-    if work == notebook.work or not editor.open(work) { return }
+    if work == notebook.work or not commands.open(work) { return }
     toasts.show("This is the matrix from the link. Any that you made is kept under Examples.")
   } else {
     toasts.show("That link is damaged, so your own matrix is shown.", kind: :error)

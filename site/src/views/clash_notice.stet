@@ -1,7 +1,7 @@
 // Says that a clash stands, while the card is about something else.
 import icons { Icon }
 import ../rules/wording
-import ../state/editor
+import ../state/cursor
 import ../state/inquiry
 
 pub view ClashNotice() {
@@ -11,7 +11,9 @@ pub view ClashNotice() {
     <div class="clash-notice">
       <Icon name={icons.triangle_alert}/>
       <p role="status">"{opening} in {wording.place(latest.cell)}."</p>
-      <button class="small" on.click={editor.resume_at(latest.cell)}>"Go to the clash"</button>
+      <button class="small" on.click={cursor.place_and_focus(latest.cell)}>
+        "Go to the clash"
+      </button>
     </div>
   }
 }

@@ -1,7 +1,7 @@
 // The card that lists where the selected fragment occurs.
 import ../rules/fragment { Span }
 import ../spelled
-import ../state/editor
+import ../state/cursor
 import ../state/notebook
 import ../state/search
 import ./play_button { PlayButton }
@@ -23,7 +23,7 @@ pub view FragmentCard() {
           />
           "In any order"
         </label>
-        if editor.selection is some(span) {
+        if cursor.selection is some(span) {
           <PlayButton class="small" piece={:solo(span)} name="the fragment">"Play"</PlayButton>
         }
       </header>
@@ -56,10 +56,10 @@ view Places(label: Str, tone: Literal, spans: List<Span>) {
         <li>
           <button
             class="plain"
-            aria-current={editor.selection == span}
+            aria-current={cursor.selection == span}
             on.click={
-              editor.select(span)
-              editor.return_focus(event)
+              cursor.select(span)
+              cursor.return_focus(event)
             }
           >
             <b>{notebook.form_name(span.form)}</b>" {span.first + 1}–{span.last + 1}"

@@ -6,7 +6,7 @@ import ../rules/row { Entry }
 import ../rules/sheet { Sheet }
 import ../rules/wording
 import ../spelled
-import ../state/editor
+import ../state/cursor
 import ../state/inquiry
 import ../state/notebook
 
@@ -25,9 +25,9 @@ pub view Inspector() {
 }
 
 view CellStory() {
-  live place = wording.place(editor.cursor)
+  live place = wording.place(cursor.cell)
 
-  match notebook.solution.mark(editor.cursor) {
+  match notebook.solution.mark(cursor.cell) {
     :deduced(pitch) => {
       <h2>
         <spelled.Name pitch={pitch} signs={notebook.signs}/>
@@ -90,10 +90,10 @@ view Clash(clash: Entry, why: ClashReason) {
 
 fn settle(sheet: Sheet, clash: Entry) {
   notebook.change(sheet)
-  editor.resume_at(clash.cell)
+  cursor.place_and_focus(clash.cell)
 }
 
 fn visit_clash_after(clash: Entry) {
   at = inquiry.clashes.find(clash) else return
-  editor.resume_at(inquiry.clashes[(at + 1) % inquiry.clashes.size].cell)
+  cursor.place_and_focus(inquiry.clashes[(at + 1) % inquiry.clashes.size].cell)
 }

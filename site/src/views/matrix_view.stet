@@ -2,6 +2,7 @@
 import ../rules/form { Form, Kind }
 import ../rules/row { Cell }
 import ../spelled
+import ../state/cursor
 import ../state/editor
 import ../state/inquiry
 import ../state/notebook
@@ -18,13 +19,13 @@ pub view Matrix() {
     tabindex="0"
     autofocus
     aria-label="Matrix"
-    aria-activedescendant={editor.element_id(editor.cursor)}
+    aria-activedescendant={cursor.element_id(cursor.cell)}
     class.searching={search.notes is not none}
     on.keydown={
       if editor.press(event) {
         event.prevent_default()
         event.stop_propagation()
-        editor.scroll_to_cursor()
+        cursor.scroll_into_view()
       }
     }
   >
@@ -59,15 +60,15 @@ fn cell_under(event: PointerEvent, from: Cell) -> Cell {
 view Square(cell: Cell) {
   var is_held = false
   live mark = notebook.solution.mark(cell)
-  live is_cursor = editor.cursor == cell
+  live is_cursor = cursor.cell == cell
 
   <spelled.GridCell
     cell={cell}
     mark={@mark}
     signs={notebook.signs}
-    id={editor.element_id(cell)}
+    id={cursor.element_id(cell)}
     class="cell"
-    aria-selected={editor.selection?.cells().has(cell) else @is_cursor}
+    aria-selected={cursor.selection?.cells().has(cell) else @is_cursor}
     class.typed={@mark is :typed(_)}
     class.deduced={@mark is :deduced(_)}
     class.clashing={@mark is :clashing(_)}
@@ -80,9 +81,9 @@ view Square(cell: Cell) {
     on.pointerdown={
       if event.button != 0 { return }
       @is_held = true
-      if event.shift { editor.select_to(cell) } else { editor.visit(cell) }
+      if event.shift { cursor.select_to(cell) } else { cursor.place_and_ask(cell) }
     }
-    on.pointermove={if @is_held { editor.select_to(cell_under(event, cell)) }}
+    on.pointermove={if @is_held { cursor.select_to(cell_under(event, cell)) }}
     on.pointerup={@is_held = false}
     on.pointercancel={@is_held = false}
   >

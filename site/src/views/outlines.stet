@@ -1,6 +1,6 @@
 // The loops that are drawn over the grid. One unit of the drawing is one cell.
 import ../rules/fragment { Span }
-import ../state/editor
+import ../state/cursor
 import ../state/pairing
 import ../state/search
 
@@ -10,7 +10,7 @@ pub view Outlines() {
       tone: Literal = if span.form.kind.is_backward() { "backward" } else { "forward" }
       <Loop span={span} tone={tone} has_arrow={not search.is_any_order}/>
     }
-    if editor.selection is some(span) {
+    if cursor.selection is some(span) {
       <Loop span={span} tone="selected" has_arrow={true}/>
     } else if pairing.partner is some(partner) {
       <Loop span={Span.first_half(pairing.chosen)} tone="upper" has_arrow={true}/>

@@ -3,6 +3,7 @@ import icons { Icon }
 import ../rules/pitch { Pitch }
 import ../rules/row { Row }
 import ../spelled
+import ../state/cursor
 import ../state/editor
 import ../state/inquiry
 import ../state/notebook
@@ -21,7 +22,7 @@ pub view Piano() {
       aria-label="Erase"
       on.click={
         editor.backspace()
-        editor.return_focus(event)
+        cursor.return_focus(event)
       }
     >
       <Icon name={icons.eraser}/>"Erase"
@@ -44,7 +45,7 @@ view Key(pitch: Pitch) {
     on.click={
       player.strike(pitch)
       editor.enter(pitch)
-      editor.return_focus(event)
+      cursor.return_focus(event)
     }
   >
     <span><spelled.Name pitch={pitch} signs={notebook.signs}/></span>

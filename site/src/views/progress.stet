@@ -2,7 +2,7 @@
 import icons { Icon }
 import ../rules/completion
 import ../rules/row { all_cells }
-import ../state/editor
+import ../state/cursor
 import ../state/notebook
 import ./numbering_picker { NumberingPicker }
 
@@ -42,5 +42,5 @@ pub view Progress() {
 
 fn finish() {
   notebook.change(completion.complete(notebook.sheet, count => Random.below(count)))
-  editor.resume_at(editor.cursor)
+  cursor.place_and_focus(cursor.cell)
 }

@@ -3,7 +3,7 @@ import ../rules/fragment { Span }
 import ../rules/layout { Group, Label, Stretch }
 import ../rules/wording
 import ../spelled
-import ../state/editor
+import ../state/cursor
 import ../state/notebook
 import ../state/pairing
 import ../state/player
@@ -11,7 +11,7 @@ import ../state/player
 pub view StretchView(stretch: Stretch) {
   <li
     class="stretch"
-    class.selected={stretch.span is not none and stretch.span == editor.selection}
+    class.selected={stretch.span is not none and stretch.span == cursor.selection}
   >
     if stretch.span is some(span) {
       <Heading span={span} stretch={stretch}/>
@@ -35,9 +35,9 @@ view Heading(span: Span, stretch: Stretch) {
     <button
       class="plain"
       on.click={
-        editor.select(span)
+        cursor.select(span)
         pairing.choose(span.form)
-        editor.return_focus(event)
+        cursor.return_focus(event)
       }
     >
       <b>{notebook.form_name(span.form)}</b>", {wording.extent(span)}"

@@ -6,7 +6,6 @@ import ../rules/sheet { Sheet }
 import ../rules/work { Work }
 import ../spelled
 import ../state/commands
-import ../state/editor
 import ../state/notebook
 import ../state/sharing
 
@@ -14,12 +13,12 @@ pub view Toolbar() {
   <header>
     <h1>"Twelve Tone Matrix " <span>"Workbench"</span></h1>
     <div class="tools">
-      <button class="primary" on.click={editor.open(Work(Sheet()))}>"New matrix"</button>
+      <button class="primary" on.click={commands.open(Work(Sheet()))}>"New matrix"</button>
       <menus.Menu class="ghost">
         view label() { "Examples" <Icon name={icons.chevron_down}/> }
         if not notebook.earlier_sheets.is_empty() { <Earlier/> }
         for example in Example.all {
-          <menus.MenuItem on.click={editor.open(Work(example.sheet()))}>
+          <menus.MenuItem on.click={commands.open(Work(example.sheet()))}>
             {example.title}
           </menus.MenuItem>
         }
@@ -36,13 +35,13 @@ pub view Toolbar() {
         label="Undo"
         icon={icons.undo_2}
         disabled={not notebook.can_undo}
-        on.click={editor.undo()}
+        on.click={commands.undo()}
       />
       <Tool
         label="Redo"
         icon={icons.redo_2}
         disabled={not notebook.can_redo}
-        on.click={editor.redo()}
+        on.click={commands.redo()}
       />
       <Tool label="Help" icon={icons.circle_help} on.click={commands.set_help(true)}/>
     </div>
@@ -55,7 +54,7 @@ view Earlier() {
     view label() { "Your earlier matrices" }
     for index, work in notebook.earlier_sheets key index {
       notes = work.sheet().entries.sorted_by(it => it.cell.index()).map(it => it.pitch)
-      <menus.MenuItem class="earlier" on.click={editor.open(work)}>
+      <menus.MenuItem class="earlier" on.click={commands.open(work)}>
         {notes.size.with_noun("note", "notes")}
         if not work.passage.is_blank() { " and a passage" }
         if not notes.is_empty() {
