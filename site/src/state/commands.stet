@@ -6,6 +6,7 @@ import ../rules/row { Cell }
 import ../rules/work { Work }
 import ./cursor
 import ./editor
+import ./history
 import ./notebook
 import ./pairing
 import ./player { Piece }
@@ -81,7 +82,7 @@ pub fn undo() {
 
 // Redoing a single note moves on from it, as typing it did.
 pub fn redo() {
-  if not notebook.can_redo { return }
+  if not history.can_redo { return }
   typing.interrupt(:redo)
   before = copy notebook.sheet
   notebook.step_forward()

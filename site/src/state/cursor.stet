@@ -2,7 +2,7 @@
 import extra/data_table/cells
 import ../rules/fragment { Span }
 import ../rules/row { Cell }
-import ./notebook
+import ./changes
 import ./typing
 
 pub var cell = Cell { row: 0, column: 0 }
@@ -17,9 +17,9 @@ var trail: List<Cell> = []
 
 // Moving the cursor without an edit asks about its cell, until the sheet next changes.
 var asked_at_revision: Int? = none
-pub live is_asking = @asked_at_revision == notebook.revision
+pub live is_asking = @asked_at_revision == changes.revision
 
-pub fn ask() { @asked_at_revision = notebook.revision }
+pub fn ask() { @asked_at_revision = changes.revision }
 
 // Puts the cursor on a cell, and drops the selection and the trail.
 pub fn place(target: Cell) {

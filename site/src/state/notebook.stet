@@ -1,7 +1,6 @@
 // The sheet that's being worked on, which is saved in the browser, and all that follows from it.
 import json { Json }
 import storage
-import extra/undo
 import widgets/toasts
 import ../rules/examples { Example }
 import ../rules/form { Form }
@@ -12,28 +11,11 @@ import ../rules/shelf { Shelf, is_worth_keeping }
 import ../rules/solution { solve }
 import ../rules/wording
 import ../rules/work { Work }
+import ./changes
+import ./history { Step }
 
 const no_room = "The browser's storage is too full to keep this matrix, so it wasn't replaced. "
   + "To go on, copy a link to it, and then clear its notes and its passage."
-
-// This goes up as each sheet is opened. Two versions with the same number are of the same sheet, so
-// a step between them leaves the passage alone.
-var sheet_number = 0
-
-data Version { work: Work, sheet_number: Int }
-
-var history = undo.History<Version>.new()
-
-// The sheet from before the latest change. That step stays out of the history until the next one,
-// since recording it would lose the steps for Redo, and it may yet be taken back.
-var unrecorded: Version? = none
-
-// How many times the sheet has changed, here or in another tab. Undo counts too.
-pub var revision = 0
-
-// How many times another sheet may have arrived. That can't be told from the notes, since a new
-// matrix may look like the last, and another tab's change may be an edit or another sheet.
-pub var arrivals = 0
 
 // Earlier versions of the page saved the sheet here. It stands in until the first edit.
 live local_sheet = storage.slot("sheet", Work(Example.piano_piece.sheet()))
@@ -54,8 +36,6 @@ pub live earlier_sheets = @saved_shelf.value.sheets
 pub live solution = solve(@sheet.entries)
 pub live finished_row = @solution.finished_row()
 pub live numbering = @saved_numbering.value
-pub live can_undo = @unrecorded is not none or @history.can_undo()
-pub live can_redo = @unrecorded is none and @history.can_redo()
 
 pub fn form_number(form: Form) -> Pitch? { @numbering.number(form, @solution) }
 
@@ -71,13 +51,13 @@ pub fn set_numbering(numbering: Numbering) { @saved_numbering.set(numbering) }
 // Starts on another sheet, and puts this one on the shelf. Returns false if that's refused.
 pub fn open(next: Work) -> Bool {
   if next == @work {
-    @arrivals += 1
+    changes.count(:reopening)
     return true
   }
 
   if not make_way(keeps_shown: is_worth_keeping(@work)) { return false }
-  begin_step()
-  switch_to(Version { work: next, sheet_number: @sheet_number + 1 })
+  history.begin_opening(@work)
+  switch_to(next)
   true
 }
 
@@ -126,7 +106,7 @@ fn stored<T: Json + Owned>(key: Str) -> T? { json.try_decode<T>(try Storage.get(
 // Edits the sheet, as one step for Undo.
 pub fn change(next: Sheet) {
   if next == @sheet { return }
-  begin_step()
+  history.begin_edit(@work)
   save(next)
 }
 
@@ -139,61 +119,44 @@ pub fn set_passage(text: Text) {
 
 // Takes back the change that was just made. Unlike Undo, it leaves no trace in the history.
 pub fn take_back() {
-  if @unrecorded.take() is some(before) { save(before.work.sheet()) }
+  if history.take_back() is some(before) { save(before.sheet()) }
 }
 
 fn save(next: Sheet) {
   @saved_sheet.change(it => it.set_sheet(next))
-  @revision += 1
+  changes.count(:sheet_edit)
 }
 
-fn switch_to(version: Version) {
-  @saved_sheet.set(version.work)
-  @sheet_number = version.sheet_number
-  @arrivals += 1
-  @revision += 1
-}
-
-// A passage that goes with its sheet is shelved, since the next edit would put it out of Redo's
-// reach. Returns false if that's refused.
-fn restore(version: Version) -> Bool {
-  if version.sheet_number == @sheet_number {
-    save(version.work.sheet())
-  } else {
-    if not make_way(keeps_shown: not @passage.is_blank()) { return false }
-    switch_to(version)
-  }
-
-  true
-}
-
-fn this_version() -> Version { Version { work: @work, sheet_number: @sheet_number } }
-
-fn begin_step() {
-  record()
-  @unrecorded = this_version()
-}
-
-fn record() {
-  if @unrecorded.take() is some(before) { @history.record(before) }
+fn switch_to(next: Work) {
+  @saved_sheet.set(next)
+  changes.count(:opening)
 }
 
 fn start_over() {
-  @arrivals += 1
-  @revision += 1
-  @unrecorded = none
-  @history.clear()
+  changes.count(:other_tab)
+  history.clear()
 }
 
-// A step that's refused is put back in the history.
+// A step that's refused is put back in the history, by taking it the other way.
 pub fn step_back() {
-  record()
-  var version = this_version()
-  if @history.undo(edit version) and not restore(version) { @history.redo(edit version) }
+  step = history.step_back(@work) else return
+  if not restore(step) { _ = history.step_forward(step.work) }
 }
 
 pub fn step_forward() {
-  if not @can_redo { return }
-  var version = this_version()
-  if @history.redo(edit version) and not restore(version) { @history.undo(edit version) }
+  step = history.step_forward(@work) else return
+  if not restore(step) { _ = history.step_back(step.work) }
+}
+
+// A step within the same work leaves the passage alone. A passage that goes with its sheet is
+// shelved, since the next edit would put it out of Redo's reach. Returns false if that's refused.
+fn restore(step: Step) -> Bool {
+  if step.is_other_work {
+    if not make_way(keeps_shown: not @passage.is_blank()) { return false }
+    switch_to(step.work)
+  } else {
+    save(step.work.sheet())
+  }
+
+  true
 }

@@ -1,5 +1,6 @@
 // The card where a passage is typed, and traced through the row's forms.
 import ../rules/wording
+import ../state/changes
 import ../state/notebook
 import ../state/tracing
 import ../state/typing
@@ -26,7 +27,7 @@ pub view PassageCard() {
     // The browser keeps a field's steps for Undo as long as it lasts, so each sheet gets a new one.
     <textarea
       id="passage"
-      key={notebook.arrivals}
+      key={changes.arrivals}
       autofocus={@has_focus}
       placeholder="Type or paste notes, with chords in brackets: (B C F Bb) A F# | C# D#"
       spellcheck="false"

@@ -6,6 +6,7 @@ import ../rules/sheet { Sheet }
 import ../rules/work { Work }
 import ../spelled
 import ../state/commands
+import ../state/history
 import ../state/notebook
 import ../state/sharing
 
@@ -34,13 +35,13 @@ pub view Toolbar() {
       <Tool
         label="Undo"
         icon={icons.undo_2}
-        disabled={not notebook.can_undo}
+        disabled={not history.can_undo}
         on.click={commands.undo()}
       />
       <Tool
         label="Redo"
         icon={icons.redo_2}
-        disabled={not notebook.can_redo}
+        disabled={not history.can_redo}
         on.click={commands.redo()}
       />
       <Tool label="Help" icon={icons.circle_help} on.click={commands.set_help(true)}/>
