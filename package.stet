@@ -10,6 +10,6 @@ limits site
 
   // That file can't reach the state or the other views, and they can't look it up in the storage.
   only site/src/app, site/src/state/, site/src/views/ may use site/src/state/, site/src/views/
-  only site/src/spelled, site/src/state/notebook may use Storage
+  only site/src/spelled, site/src/state/saved may use Storage
 
 ui site/

@@ -275,7 +275,7 @@ test "an Undo or a Redo that's refused for want of room is still there once ther
   tab.paste("Passage", "C D")
   tab.set_storage_full(true)
   tab.click(step)
-  expect tab.is_visible(no_room) and tab.value("Passage") == "C D"
+  expect tab.is_visible(shelving.no_room) and tab.value("Passage") == "C D"
   tab.set_storage_full(false)
   tab.click(step)
   expect line(tab, 1).starts_with(start) and tab.value("Passage") == "" and tab.is_disabled(step)
@@ -373,7 +373,7 @@ test "with the storage full, another sheet opens once the saved one's notes are 
   type_keys(tab, "C D E F G A")
   fill_storage(tab)
   tab.click("New matrix")
-  expect tab.is_visible(no_room) and line(tab, 1).starts_with("C D E F G A .")
+  expect tab.is_visible(shelving.no_room) and line(tab, 1).starts_with("C D E F G A .")
   tab.drag(square(1, 1), square(1, 6))
   tab.press("delete")
   open_example(tab, "Schoenberg, Suite Op. 25")

@@ -1,13 +1,14 @@
 // The form that's being matched, and which of its partners is being looked at.
 import ../rules/form { Form }
 import ../rules/partners
+import ./form_names
 import ./notebook
 
 pub var chosen = form.top_row
 var preferred: Form? = none
 
 pub live matches: List<Form> = match notebook.finished_row {
-  some(row) => notebook.in_name_order(partners.partners_of(row, @chosen))
+  some(row) => form_names.in_order(partners.partners_of(row, @chosen))
   none => []
 }
 

@@ -11,6 +11,7 @@ import ../spelled
 import ./commands
 import ./cursor
 import ./notebook
+import ./saved
 import ./typing
 
 pub fn paste(text: Str) {
@@ -64,7 +65,7 @@ task open_link {
   router.replace("?")
   if link.decode(code) is some(sheet) {
     work = Work(sheet, passage: passage)
-    if work == notebook.work or not commands.open(work) { return }
+    if work == saved.work or not commands.open(work) { return }
     toasts.show("This is the matrix from the link. Any that you made is kept under Examples.")
   } else {
     toasts.show("That link is damaged, so your own matrix is shown.", kind: :error)

@@ -1,12 +1,13 @@
 // A form's name at the edge of the grid, which plays that form and chooses it for matching.
 import ../rules/form { Form }
 import ../rules/fragment { Span }
+import ../state/form_names
 import ../state/notebook
 import ../state/pairing
 import ../state/player
 
 pub view FormName(form: Form) {
-  live number = notebook.form_number(form)
+  live number = form_names.number(form)
   live is_empty = Span.whole(form).cells().all(cell => notebook.solution.note(cell) is none)
 
   <div
@@ -17,7 +18,7 @@ pub view FormName(form: Form) {
     <button
       class="plain"
       tabindex="-1"
-      aria-label="Hear {notebook.form_name(form)}"
+      aria-label="Hear {form_names.of(form)}"
       data-tip="Play this {form.kind.title}, {form.kind.direction}"
       disabled={@is_empty}
       on.click={

@@ -2,6 +2,7 @@
 import ../rules/fragment { Span }
 import ../spelled
 import ../state/cursor
+import ../state/form_names
 import ../state/notebook
 import ../state/search
 import ./play_button { PlayButton }
@@ -62,7 +63,7 @@ view Places(label: Str, tone: Literal, spans: List<Span>) {
               cursor.return_focus(event)
             }
           >
-            <b>{notebook.form_name(span.form)}</b>" {span.first + 1}–{span.last + 1}"
+            <b>{form_names.of(span.form)}</b>" {span.first + 1}–{span.last + 1}"
           </button>
         </li>
       }

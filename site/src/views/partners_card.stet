@@ -6,6 +6,7 @@ import ../rules/partners
 import ../rules/row { Row }
 import ../rules/wording
 import ../spelled
+import ../state/form_names
 import ../state/notebook
 import ../state/pairing
 import ../state/player
@@ -36,12 +37,12 @@ pub view PartnersCard(row: Row) {
       </div>
     }
     <div class="chosen line">
-      <b>{notebook.form_name(pairing.chosen)}</b>
+      <b>{form_names.of(pairing.chosen)}</b>
       <Notes row={row} form={pairing.chosen}/>
       <PlayButton
         class="small ghost icon"
         piece={:solo(Span.whole(pairing.chosen))}
-        name={notebook.form_name(pairing.chosen)}
+        name={form_names.of(pairing.chosen)}
       />
     </div>
     <ul aria-label="Partners">
@@ -52,7 +53,7 @@ pub view PartnersCard(row: Row) {
 }
 
 view FormPicker() {
-  live forms = notebook.in_name_order(all_forms())
+  live forms = form_names.in_order(all_forms())
 
   <select
     aria-label="Form to match"
@@ -60,14 +61,14 @@ view FormPicker() {
     on.change={pairing.choose(@forms[value])}
   >
     for index, form in @forms key index {
-      <option value="{index}">{notebook.form_name(form)}</option>
+      <option value="{index}">{form_names.of(form)}</option>
     }
   </select>
 }
 
 view Partner(row: Row, form: Form) {
-  live name = notebook.form_name(form)
-  live pair = "{notebook.form_name(pairing.chosen)} with {@name}"
+  live name = form_names.of(form)
+  live pair = "{form_names.of(pairing.chosen)} with {@name}"
 
   <li class="line" class.shown={pairing.partner == form}>
     <button

@@ -2,6 +2,7 @@
 import ../rules/wording
 import ../state/changes
 import ../state/notebook
+import ../state/saved
 import ../state/tracing
 import ../state/typing
 import ./play_button { PlayButton }
@@ -42,7 +43,7 @@ pub view PassageCard() {
         typing.interrupt(:passage_box)
       }
       on.blur={@has_focus = Window.find("#passage", "id").any(((_, is_focused)) => is_focused)}
-      on.input={notebook.set_passage(value)}
+      on.input={saved.set_passage(value)}
     ></textarea>
     <div id="passage-status" role="status">
       if tracing.reading is :refused(refusal) {

@@ -2,6 +2,7 @@
 import ../rules/form { Form }
 import ../rules/row { Row }
 import ../spelled
+import ../state/form_names
 import ../state/notebook
 import ../state/player
 
@@ -19,7 +20,7 @@ pub view Score(row: Row, upper: Form, lower: Form) {
     class="score"
     viewBox="0 0 {width} 132"
     role="img"
-    aria-label="{notebook.form_name(upper)} above {notebook.form_name(lower)}, on staves"
+    aria-label="{form_names.of(upper)} above {form_names.of(lower)}, on staves"
   >
     <rect class="first-half" x="38" y="4" width={bar_line - 41} height="126" rx="5"/>
     <Staff clef={:treble} row={row} form={upper}/>

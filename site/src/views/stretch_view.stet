@@ -4,6 +4,7 @@ import ../rules/layout { Group, Label, Stretch }
 import ../rules/wording
 import ../spelled
 import ../state/cursor
+import ../state/form_names
 import ../state/notebook
 import ../state/pairing
 import ../state/player
@@ -29,7 +30,7 @@ pub view StretchView(stretch: Stretch) {
 }
 
 view Heading(span: Span, stretch: Stretch) {
-  live others = notebook.in_name_order(stretch.others).map(form => notebook.form_name(form))
+  live others = form_names.in_order(stretch.others).map(form => form_names.of(form))
 
   <h3>
     <button
@@ -40,7 +41,7 @@ view Heading(span: Span, stretch: Stretch) {
         cursor.return_focus(event)
       }
     >
-      <b>{notebook.form_name(span.form)}</b>", {wording.extent(span)}"
+      <b>{form_names.of(span.form)}</b>", {wording.extent(span)}"
     </button>
     if not @others.is_empty() { " " <small>{wording.as_good(@others)}</small> }
   </h3>

@@ -7,7 +7,7 @@ import ../rules/work { Work }
 import ../spelled
 import ../state/commands
 import ../state/history
-import ../state/notebook
+import ../state/saved
 import ../state/sharing
 
 pub view Toolbar() {
@@ -17,7 +17,7 @@ pub view Toolbar() {
       <button class="primary" on.click={commands.open(Work(Sheet()))}>"New matrix"</button>
       <menus.Menu class="ghost">
         view label() { "Examples" <Icon name={icons.chevron_down}/> }
-        if not notebook.earlier_sheets.is_empty() { <Earlier/> }
+        if not saved.earlier_works.is_empty() { <Earlier/> }
         for example in Example.all {
           <menus.MenuItem on.click={commands.open(Work(example.sheet()))}>
             {example.title}
@@ -53,7 +53,7 @@ pub view Toolbar() {
 view Earlier() {
   <menus.Submenu>
     view label() { "Your earlier matrices" }
-    for index, work in notebook.earlier_sheets key index {
+    for index, work in saved.earlier_works key index {
       notes = work.sheet().entries.sorted_by(it => it.cell.index()).map(it => it.pitch)
       <menus.MenuItem class="earlier" on.click={commands.open(work)}>
         {notes.size.with_noun("note", "notes")}
