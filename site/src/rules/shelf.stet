@@ -1,20 +1,21 @@
-// The sheets that others have replaced. Undo ends with its tab, so it isn't enough to keep them.
+// The works that others have replaced. Undo ends with its tab, so it isn't enough to keep them.
 import json { Json }
 import ./examples { Example }
 import ./work { Work }
 
 // The newest comes first.
-pub type Shelf { pub readonly sheets: List<Work> }
+pub type Shelf { pub readonly works: List<Work> }
 
-pub Shelf is Json
+// The stored name is from before there were passages.
+pub Shelf is Json { works as "sheets" }
 
-pub fn Shelf.new() -> Shelf { Shelf { sheets: [] } }
+pub fn Shelf.new() -> Shelf { Shelf { works: [] } }
 
-pub fn Shelf.add(edit self, sheet: Work) {
-  claim @sheets.first() == sheet
-  claim every earlier in old @sheets { @sheets.has(earlier) }
+pub fn Shelf.add(edit self, work: Work) {
+  claim @works.first() == work
+  claim every earlier in old @works { @works.has(earlier) }
 
-  @sheets = [sheet] + @sheets.filter(it => it != sheet)
+  @works = [work] + @works.filter(it => it != work)
 }
 
 // A blank sheet or an untouched example can be had again at any time, but a passage can't.

@@ -23,7 +23,7 @@ live numbering_slot = storage.slot("numbering", Numbering.from_c)
 
 // These have each change that this tab has made, even one that couldn't be saved.
 pub live work = @work_slot.value
-pub live earlier_works = @shelf_slot.value.sheets
+pub live earlier_works = @shelf_slot.value.works
 pub live numbering = @numbering_slot.value
 
 // Undo would erase the other tab's change, so the history ends.
@@ -68,7 +68,7 @@ pub fn work_after_reload() -> Work? { stored<Work>("sheet") else @old_work_slot.
 // A long shelf is slow to read, so that's done only if its last save failed.
 pub fn is_shelved_after_reload(work: Work) -> Bool {
   if not @shelf_slot.has_failed { return @earlier_works.has(work) }
-  stored<Shelf>("shelf") is some(shelf) and shelf.sheets.has(work)
+  stored<Shelf>("shelf") is some(shelf) and shelf.works.has(work)
 }
 
 fn stored<T: Json + Owned>(key: Str) -> T? { json.try_decode<T>(try Storage.get(:unsent, key)) }
