@@ -45,6 +45,23 @@ pub fn list_earlier(tab: BrowserTab) {
   tab.click("Your earlier matrices")
 }
 
+// The ways that another sheet can take the place of the one that's shown.
+pub type Arrival = new_matrix | example | earlier | undo | redo | other_tab
+
+pub fn arrive(tab: BrowserTab, arrival: Arrival) {
+  match arrival {
+    :new_matrix => tab.click("New matrix")
+    :example => open_example(tab, "Berg, Lyric Suite")
+    :earlier => {
+      list_earlier(tab)
+      tab.click(css(".earlier"))
+    }
+    :undo => tab.click("Undo")
+    :redo => tab.click("Redo")
+    :other_tab => open_tab("/?notes=1ab").close()
+  }
+}
+
 // What an item of the Share menu puts on the clipboard.
 pub fn copied(tab: BrowserTab, item: Str) -> Text {
   tab.click("Share")

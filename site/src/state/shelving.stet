@@ -4,7 +4,7 @@ import ../rules/shelf { is_worth_keeping }
 import ../rules/work { Work }
 import ./saved
 
-pub const no_room = "The browser's storage is too full to keep this matrix, so it wasn't replaced. "
+const no_room = "The browser's storage is too full to keep this matrix, so it wasn't replaced. "
   + "To go on, copy a link to it, and then clear its notes and its passage."
 
 // Shelves what other work is about to replace. If a reload would then lose the work that's stored,
