@@ -1,5 +1,5 @@
 // Notes as text, for typing, for pasting and for the examples.
-import ./pitch { Pitch }
+import ./pitch { Pitch, wrap }
 import ./row { Cell, Entry }
 import ./sheet { Written }
 import ./signs { Sign }
@@ -36,15 +36,17 @@ fn words_of(line: Str) -> List<Text> {
 pub fn is_in_numbers(words: [Text]) -> Bool {
   others = words.filter(word => word.to_int() is none)
   others.size < words.size
-    and others.all(word => word is "" | "." or letter_number(word) is not none)
+    and others.all(word => word is "" | "." or number_among_numbers(word) is not none)
 }
 
-// The letters that theorists write among numbers.
+// The notes' letters that theorists also write as numbers.
 table letter_number(word: Str) -> Pitch? {
-  "t" or "T" or "a" or "A" => 10
+  "a" or "A"               => 10
   "e" or "E" or "b" or "B" => 11
   else                     => none
 }
+
+fn number_among_numbers(word: Str) -> Pitch? { letter_number(word) else pitch.read_number(word) }
 
 pub data Reading { pitch: Pitch, is_number: Bool, sign: Sign? = none }
 
@@ -52,34 +54,27 @@ pub fn Reading.at(self, cell: Cell) -> Written {
   Written { entry: Entry { cell, pitch: @pitch }, sign: @sign }
 }
 
-// Reads one note, whether it's typed or pasted. No note is named t, so that's a number anywhere.
+// Reads one note, whether it's typed or pasted.
 pub fn read_word(word: Str, is_among_numbers: Bool) -> Reading? {
   claim is_among_numbers or result?.pitch == pitch.read(word)
   claim if result is some(note) and note.is_number { note.sign is none }
 
-  if is_among_numbers and letter_number(word) is some(number) {
-    return Reading { pitch: number, is_number: true }
-  }
-
-  note = try pitch.read(word)
-  if word is "t" | "T" or word.to_int() is not none {
-    return Reading { pitch: note, is_number: true }
-  }
-
-  Reading { pitch: note, is_number: false, sign: pitch.sign_in(word) }
+  number = if is_among_numbers { number_among_numbers(word) } else { pitch.read_number(word) }
+  if number is some(it) { return Reading { pitch: it, is_number: true } }
+  Reading { pitch: try pitch.read_name(word), is_number: false, sign: pitch.sign_in(word) }
 }
-
-const sign_keys: [Str; 5] = ["#", "♯", "b", "♭", "♮"]
 
 // The pitches that one more sign could make of a word. Only a note's letter by itself has any.
 pub fn with_a_sign(word: Str) -> List<Pitch> {
-  sign_keys.filter_map(sign => pitch.read(word + sign))
+  if word.size > 1 { return [] }
+  natural = pitch.natural_of(word) else return []
+  [wrap(natural - 1), natural, wrap(natural + 1)]
 }
 
 // Whether a key would give a note's name a second sign. An x is a double sharp by itself.
 pub fn doubles_sign(word: Str, key: Str) -> Bool {
-  letter = word.first_bytes(1)
-  not with_a_sign(letter).is_empty() and (key is "x" | "X" or word != letter and sign_keys.has(key))
+  has_sign = word.size > 1
+  pitch.natural_of(word) is not none and (key is "x" | "X" or has_sign and pitch.is_sign(key))
 }
 
 // A letter with a sharp, a flat or a natural is a note's name, even among numbers, and is read

@@ -69,3 +69,21 @@ test "a note is read with its sharp or flat, and a number with none" {
     == "sharp flat flat sharp none none none none"
   expect read("0 A b 10", cell(0, 0)).all(it => it.sign is none)
 }
+
+test with_a_sign {
+  "A"  => [8, 9, 10]
+  "c"  => [11, 0, 1]
+  "Ab" => []
+  "t"  => []
+  "1"  => []
+}
+
+test doubles_sign {
+  "Ab", "b" => true
+  "A♮", "♯" => true
+  "A", "X"  => true
+  "A", "b"  => false
+  "Ab", "B" => false
+  "10", "#" => false
+  "t", "x"  => false
+}

@@ -70,14 +70,24 @@ table accidental_shift(sign: Str) -> Int? {
   else       => none
 }
 
-// Reads one note in any spelling, such as "F#", "gb", "G♭" or "6". Theorists write 10 as "t".
-pub fn read(word: Str) -> Pitch? {
-  if word is "t" | "T" { return 10 }
-  if word.parse_digits(10) is some(number) {
-    return if word.size == "{number}".size { Pitch.of(number) } else { none }
-  }
+// Whether this is a sharp, a flat or a natural.
+pub fn is_sign(key: Str) -> Bool { not key.is_empty() and accidental_shift(key) is not none }
 
-  natural = try letter_pitch(try word.bytes.first())
+// The white key of the letter that a word begins with, if that's a note's letter.
+pub fn natural_of(word: Str) -> Pitch? { letter_pitch(try word.bytes.first()) }
+
+// Reads one note in any spelling, such as "F#", "gb", "G♭" or "6".
+pub fn read(word: Str) -> Pitch? { read_number(word) else read_name(word) }
+
+// Theorists write 10 as "t". No note is named that, so it's a number anywhere.
+pub fn read_number(word: Str) -> Pitch? {
+  if word is "t" | "T" { return 10 }
+  number = try word.parse_digits(10)
+  if word.size == "{number}".size { Pitch.of(number) } else { none }
+}
+
+pub fn read_name(word: Str) -> Pitch? {
+  natural = try natural_of(word)
   wrap(natural + try accidental_shift(word[1..]))
 }
 
