@@ -1,4 +1,4 @@
-// Notes as text, for typing, for pasting and for the examples.
+// Notes as text, for typing, for pasting, for passages and for the examples.
 import ./pitch { Pitch, wrap }
 import ./row { Cell, Entry }
 import ./sheet { Written }
@@ -6,17 +6,16 @@ import ./signs { Sign }
 
 pub type Unreadable = not_a_note(word: Text) | does_not_fit
 
-// Lays lines of notes over the grid, from a corner. A dot leaves its cell alone, and so does an
-// empty cell of a spreadsheet.
+// In a paste, a dot leaves its cell alone, and so does an empty cell of a spreadsheet.
+const gaps: [Str; 2] = [".", ""]
+
+// Lays lines of notes over the grid, from a corner.
 pub fn read(text: Str, corner: Cell) -> List<Written> {
   var notes = List<Written>()
-  is_all_numeric = is_in_numbers(text.lines().flat_map(line => words_of(line)))
-  for down, line in text.lines() {
-    words = words_of(line)
-    is_numeric = is_all_numeric or is_in_numbers(words)
-    for across, word in words {
-      if word is "" | "." { continue }
-      note = read_word(word, is_numeric) else fail Unreadable.not_a_note(word.first_bytes(20))
+  for down, line in lines_of(text, split_into_cells, gaps) {
+    for across, word in line.words {
+      if gaps.has(word) { continue }
+      note = line.read(word) catch bad { fail Unreadable.not_a_note(bad.word) }
       cell = Cell.of(corner.row + down, corner.column + across) else fail Unreadable.does_not_fit
       notes.push(note.at(cell))
     }
@@ -25,7 +24,7 @@ pub fn read(text: Str, corner: Cell) -> List<Written> {
   notes
 }
 
-fn words_of(line: Str) -> List<Text> {
+fn split_into_cells(line: Str) -> List<Text> {
   if line.has('\t') {
     return line.split('\t').list().map(word => Text(word.trim()))
   }
@@ -33,10 +32,34 @@ fn words_of(line: Str) -> List<Text> {
   line.replace(",", " ").words().list().map(word => Text(word))
 }
 
-pub fn is_in_numbers(words: [Text]) -> Bool {
+// A line of a paste or a passage.
+pub type Line { pub readonly words: List<Text>, is_among_numbers: Bool }
+
+// A line's letters are among numbers if the line is in numbers, or the whole text is. `marks` are
+// the words that aren't meant as notes, which have no say in that.
+pub fn lines_of(text: Str, split: fn(Str) -> List<Text>, marks: [Str]) -> List<Line> {
+  lines = text.lines().map(line => split(line))
+  is_all_in_numbers = is_in_numbers(lines.flatten(), marks)
+  lines.map(words => Line {
+    words,
+    is_among_numbers: is_all_in_numbers or is_in_numbers(words, marks),
+  })
+}
+
+// There has to be a number in digits, and no note that can't be read as a number.
+fn is_in_numbers(words: [Text], marks: [Str]) -> Bool {
   others = words.filter(word => word.to_int() is none)
   others.size < words.size
-    and others.all(word => word is "" | "." or number_among_numbers(word) is not none)
+    and others.all(word => marks.has(word) or number_among_numbers(word) is not none)
+}
+
+// It has just enough of the word to quote in a message.
+pub data NotANote { word: Text }
+
+const max_quoted_bytes = 20
+
+pub fn Line.read(self, word: Str) -> Reading {
+  read_word(word, @is_among_numbers) else fail NotANote { word: word.first_bytes(max_quoted_bytes) }
 }
 
 // The notes' letters that theorists also write as numbers.

@@ -23,6 +23,7 @@ test "e is eleven among numbers, and the note E otherwise" {
 
 test "nothing is read from text that's wrong or too long" {
   expect read("C H", cell(0, 0)) fails :not_a_note("H")
+  expect read("H".repeat(21), cell(0, 0)) fails :not_a_note("HHHHHHHHHHHHHHHHHHHH")
   expect read(each("C D", "C\nD"), cell(11, 11)) fails :does_not_fit
 }
 

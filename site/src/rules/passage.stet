@@ -56,19 +56,14 @@ fn Passage.add(edit self, pitches: [Pitch]) {
 // Notes are read as in a paste, and round brackets hold a chord.
 pub fn read(text: Str) -> Passage {
   var passage = Passage(), open: List<Pitch>? = none
-  lines = text.lines().map(line => words_of(line))
-  is_all_numeric = is_in_numbers(lines.flat_map(words => words))
-  for words in lines {
-    is_numeric = is_all_numeric or is_in_numbers(words)
-    for word in words {
+  for line in notation.lines_of(text, split_into_notes_and_brackets, ["(", ")"]) {
+    for word in line.words {
       match word {
         "(" if open is not none => fail Refusal.nested_bracket
         "(" => open = some([])
         ")" => passage.add(open.take() else fail Refusal.unopened_bracket)
         else => {
-          note =
-            notation.read_word(word, is_numeric) else fail Refusal.not_a_note(word.first_bytes(20))
-
+          note = line.read(word) catch bad { fail Refusal.not_a_note(bad.word) }
           if edit open is some(chord) { chord.push(note.pitch) } else { passage.add([note.pitch]) }
         }
       }
@@ -79,13 +74,8 @@ pub fn read(text: Str) -> Passage {
   passage
 }
 
-// Each bracket is a word of its own.
-fn words_of(line: Str) -> List<Text> {
+fn split_into_notes_and_brackets(line: Str) -> List<Text> {
   var spaced = line.replace("(", " ( ").replace(")", " ) ")
   for separator in ["|", ",", "."] { spaced = spaced.replace(separator, " ") }
   spaced.words().list().map(word => Text(word))
-}
-
-fn is_in_numbers(words: [Text]) -> Bool {
-  notation.is_in_numbers(words.filter(word => word is not "(" | ")"))
 }

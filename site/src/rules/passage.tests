@@ -36,6 +36,7 @@ test "repeats and doublings stay as they were written, and stand for the notes t
 
 test "each mistake is refused with its own reason" {
   expect read("Bb F H") fails :not_a_note("H")
+  expect read("H".repeat(21)) fails :not_a_note("HHHHHHHHHHHHHHHHHHHH")
   expect read("[C E]") fails :not_a_note("[C")
   expect read("Bb (F C") fails :unclosed_bracket
   expect read("Bb F) C") fails :unopened_bracket
