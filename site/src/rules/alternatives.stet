@@ -3,7 +3,7 @@ import ./form { Form, all_forms }
 import ./passage { Note }
 import ./row { Row }
 import ./trace { Cost, Part, Role, Statement, no_cost }
-import ./walk { Ground, Walk }
+import ./walk { Ground, Walk, last_first_step }
 
 // `notes` are those of the statement's trace.
 pub fn alternatives(row: Row, statement: Statement, notes: [Note]) -> List<Form> {
@@ -13,7 +13,7 @@ pub fn alternatives(row: Row, statement: Statement, notes: [Note]) -> List<Form>
 }
 
 fn fits(ground: Ground, form: Form, limit: Cost) -> Bool {
-  for first in 0..9 {
+  for first in 0..=last_first_step {
     if can_finish(ground, Walk(form, 0, first), limit) { return true }
   }
 

@@ -38,7 +38,7 @@ pub data Layout { stretches: List<Stretch>, cost: Cost, strays: Size }
 pub fn lay_out(row: Row, passage: Passage) -> Layout {
   found = best_trace(row, passage.notes)
   var stretches = List<Stretch>(), borrowed = 0
-  for run in found.parts.chunks_by(part => if part is :stray(_) { -1 } else { part.start() }) {
+  for run in found.parts.chunks_by(statement_start) {
     if run[0] is :statement(statement) {
       stretches.push(stated(row, passage, found, statement, borrowed))
       borrowed = statement.shared
@@ -53,6 +53,11 @@ pub fn lay_out(row: Row, passage: Passage) -> Layout {
   }
 
   Layout { stretches, cost: cost_of(found.parts), strays: found.parts.count(it => it is :stray(_)) }
+}
+
+// Strays have none, so neighboring ones make one run, while each statement is a run by itself.
+fn statement_start(part: Part) -> Int? {
+  if part is :stray(_) { none } else { part.start() }
 }
 
 fn stated(

@@ -5,7 +5,7 @@ import ./passage { Note }
 import ./proofs/rival { Rival }
 import ./row { Row }
 import ./trace { Cost, Move, Overlap, Part, Role, Statement, Trace, cost_of, no_cost, score }
-import ./walk { Ground, Pitches, Walk, only }
+import ./walk { Ground, Pitches, Walk, last_first_step, max_overlap, only }
 
 part proofs/tracer
 
@@ -16,18 +16,24 @@ data Bid { cost: Cost, needs: Pitches }
 // Such a way begins with `part`, and goes on as offer number `next` does, where that part ends.
 data Offer { bid: Bid, part: Part, next: Size }
 
-const endings = 48 * 6 + 1
+const form_count = 48
+
+// A part may end by sharing nothing, or as any form, sharing from one note up to the most.
+const endings = 1 + form_count * max_overlap
 
 // The offers that start at one place, in a list for each way that the part before may end.
 type Offers = [List<Offer>; endings]
 
 // A part that shares nothing can be followed by anything, whatever its form.
 fn ending(form: Form, shared: Overlap) -> Size {
-  if shared == 0 { 0 } else { form.index() * 6 + shared }
+  if shared == 0 { 0 } else { form.index() * max_overlap + shared }
 }
 
+// An overlap may be of no notes too.
+const overlaps = max_overlap + 1
+
 // The offers that begin with one form, by how many of its notes they could share.
-type Openings = [List<Offer>; 7]
+type Openings = [List<Offer>; overlaps]
 
 fn Bid.is_as_good_as(self, other: Bid) -> Bool {
   (@needs & other.needs) == @needs and @cost.is_at_most(other.cost)
@@ -83,7 +89,15 @@ fn cheapest(offers: [Offer], holds: Pitches) -> Size? {
   best
 }
 
-fn offer(bid: Bid, walk: Walk, shared: Overlap, moves: [Move], next: Size, edit found: Openings) {
+// Adds the walk's statement to the offers for each overlap that its opening allows.
+fn add_offer(
+  bid: Bid,
+  walk: Walk,
+  shared: Overlap,
+  moves: [Move],
+  next: Size,
+  edit found: Openings,
+) {
   claim finds(old found, found, rival => rivals(bid, rival) and rival.overlap() <= walk.opening)
 
   for opening in 0..walk.opening + 1 {
@@ -94,7 +108,7 @@ fn offer(bid: Bid, walk: Walk, shared: Overlap, moves: [Move], next: Size, edit 
 }
 
 // Offers the walk as a statement, before each way to go on from its end.
-fn end(
+fn offer_statement(
   ground: Ground,
   table: [Offers],
   walk: Walk,
@@ -121,10 +135,11 @@ fn end(
       )
 
       if (walk.holds & rest.bid.needs) != 0 { continue }
-      offer(walk_bid(ground, walk, shared, rest.bid), walk, shared, moves, next, edit found)
+      add_offer(walk_bid(ground, walk, shared, rest.bid), walk, shared, moves, next, edit found)
     }
   } else if cheapest(later, walk.holds) is some(next) {
-    offer(walk_bid(ground, walk, shared, later[next].bid), walk, shared, moves, next, edit found)
+    bid = walk_bid(ground, walk, shared, later[next].bid)
+    add_offer(bid, walk, shared, moves, next, edit found)
   }
 }
 
@@ -138,8 +153,13 @@ fn explore(
 ) {
   claim finds(old found, found, rival => is_due(ground, table, rival) and begins(walk, rival))
 
-  end(ground, table, walk, 0, moves, edit found)
-  if 6 <= walk.step < 12 { end(ground, table, walk, 12 - walk.step, moves, edit found) }
+  // It may stop here, or share the rest of its form with the next, if that's few enough notes.
+  offer_statement(ground, table, walk, 0, moves, edit found)
+  notes_left = 12 - walk.step
+  if 0 < notes_left <= max_overlap {
+    offer_statement(ground, table, walk, notes_left, moves, edit found)
+  }
+
   spec ended = found
   for tried, role in Role.all {
     invariant finds(
@@ -163,8 +183,8 @@ fn openings(ground: Ground, table: [Offers], form: Form, at: Size) -> Openings {
     if is_due(ground, table, rival) and states(rival, form, at) { is_found(result, rival) }
   }
 
-  var found: Openings = [[]; 7], moves = List<Move>()
-  for first in 0..9 {
+  var found: Openings = [[]; overlaps], moves = List<Move>()
+  for first in 0..=last_first_step {
     invariant every rival: Rival {
       if is_due(ground, table, rival) and states(rival, form, at) and first_step(rival) < first {
         is_found(found, rival)
@@ -184,7 +204,7 @@ fn keep_all(edit offers: Offers, list: Size, more: [Offer]) {
 }
 
 // Lists a form's offers under each ending that they could follow.
-fn file(ground: Ground, form: Form, at: Size, found: Openings, edit offers: Offers) {
+fn list_by_ending(ground: Ground, form: Form, at: Size, found: Openings, edit offers: Offers) {
   claim lists(
     old offers,
     offers,
@@ -192,7 +212,7 @@ fn file(ground: Ground, form: Form, at: Size, found: Openings, edit offers: Offe
   )
 
   keep_all(edit offers, 0, found[0])
-  for shared in 1..7 {
+  for shared in 1..=max_overlap {
     invariant lists(
       old offers,
       offers,
@@ -234,7 +254,7 @@ fn offers_at(ground: Ground, table: [Offers], at: Size) -> Offers {
       }
     }
 
-    file(ground, form, at, openings(ground, table, form, at), edit offers)
+    list_by_ending(ground, form, at, openings(ground, table, form, at), edit offers)
   }
 
   spec stated = offers

@@ -8,6 +8,17 @@ import ./pitch { Pitch }
 import ./row { Position, Row }
 import ./trace { Cost, Overlap, Role, max_loose_overlap }
 
+// The search has its own copies of these limits, and the proofs hold them against trace.stet's.
+// Two forms share at most the largest chord.
+pub const max_overlap = 6
+
+// A statement covers at least this many of its form's notes, so it can't begin after the ninth.
+const min_covered = 4
+pub const last_first_step = 12 - min_covered
+
+// It may have one slip for each time that it covers this many.
+const notes_per_slip = 6
+
 // A set of pitches, with one bit for each.
 pub type Pitches = u16
 
@@ -136,7 +147,7 @@ pub fn Walk.new(form: Form, start: Size, first: Position) -> Walk {
 // This is none if no statement could go on that way.
 pub fn Walk.after(self, role: Role, ground: Ground) -> Walk? {
   slips = @slips + role.slips
-  if @step >= 12 or @at >= ground.size() or slips * 6 > 12 - @first { return none }
+  if @step >= 12 or @at >= ground.size() or slips * notes_per_slip > 12 - @first { return none }
   if (role == :late) != (@role == :early) or (role == :early and @step == 11) { return none }
   if @at == @start and role is :missing | :extra { return none }
   claimed = ground.claim_of(@form, role, @step)
@@ -149,7 +160,11 @@ pub fn Walk.after(self, role: Role, ground: Ground) -> Walk? {
     step: @step + role.steps,
     role,
     slips,
-    opening: if slips == 0 and @first == 0 and @opening < 6 { @opening + 1 } else { @opening },
+    opening: if slips == 0 and @first == 0 and @opening < max_overlap {
+      @opening + 1
+    } else {
+      @opening
+    },
     needs: if ground.are_together(@start, @at) { @needs | claimed } else { @needs },
     holds: if ground.are_together(@at, at) { @holds | claimed } else { 0 },
   }
@@ -158,8 +173,8 @@ pub fn Walk.after(self, role: Role, ground: Ground) -> Walk? {
 // Whether it's a statement, if it stops here and shares this many more notes with the next.
 pub fn Walk.can_end(self, shared: Overlap) -> Bool {
   covered = @step + shared - @first
-  covered >= 4
-    and @slips * 6 <= covered
+  covered >= min_covered
+    and @slips * notes_per_slip <= covered
     and @at > @start
     and @role != :early
     and if shared == 0 { @role is not :missing | :extra } else { @step + shared == 12 }

@@ -151,7 +151,7 @@ proof fn a_walk_ends_or_goes_on(ground: Ground, table: [Offers], walk: Walk, riv
   require is_due(ground, table, rival) and begins(walk, rival)
 
   claim completes(walk, 0, rival)
-    or 6 <= walk.step < 12 and completes(walk, 12 - walk.step, rival)
+    or 0 < 12 - walk.step <= max_overlap and completes(walk, 12 - walk.step, rival)
     or any role in Role.all { leads_on(ground, walk, role, rival) }
 
   if rival.part() is some(:statement(statement)) {
@@ -172,7 +172,8 @@ proof fn a_new_walk_begins(ground: Ground, rival: Rival, form: Form, at: Size) {
 
   require rival.is_true(ground) and states(rival, form, at)
 
-  claim 0 <= first_step(rival) < 9 and begins(Walk(form, at, first_step(rival)), rival)
+  claim 0 <= first_step(rival) <= last_first_step
+    and begins(Walk(form, at, first_step(rival)), rival)
 
   if rival.part() is some(:statement(statement)) { moves_are_true(ground, rival, statement) }
   prove follows(Walk(form, at, first_step(rival)), rival, 0)
