@@ -4,7 +4,7 @@
 // A cell's note depends on only three positions of the row: the first, and those of the cell's row
 // and column. Positions that some entry depends on are called pinned. The others can be shuffled
 // freely, so one sample row stands for all those that match it at the pinned positions.
-import ./pitch { Pitch }
+import ./pitch { Pitch, all_pitches }
 import ./row { Cell, Entry, Position, Row, all_cells }
 
 part proofs/candidates
@@ -54,7 +54,7 @@ pub fn Candidates.choices(self, cell: Cell) -> List<Pitch> {
   claim every pitch: Pitch { result.has(pitch) == @allows(Entry { cell, pitch }) }
   claim result.all_distinct(pitch => pitch)
 
-  Row.chromatic().notes.filter(pitch => @allows(Entry { cell, pitch }))
+  all_pitches().filter(pitch => @allows(Entry { cell, pitch }))
 }
 
 // The note that all of the rows have in this cell, if they agree.

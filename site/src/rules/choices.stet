@@ -1,6 +1,6 @@
 // The notes that could be typed into a cell without a clash. They're the piano's lit keys.
-import ./pitch { Pitch }
-import ./row { Cell, Entry, Row }
+import ./pitch { Pitch, all_pitches }
+import ./row { Cell, Entry }
 import ./sheet { Sheet }
 import ./solution { Verdict, counted, judge, rules_out, solve }
 
@@ -27,7 +27,7 @@ pub fn notes_that_fit(sheet: Sheet, verdict: Verdict, cell: Cell) -> List<Pitch>
   // A new note replaces the one that's there, and comes after all the others. But the same note
   // keeps its age, so it stays as it is.
   others = judge(sheet.without([cell]).entries).candidates
-  Row.chromatic().notes.filter(pitch => {
+  all_pitches().filter(pitch => {
     entry = Entry { cell, pitch }
     if entry == present { verdict.accepted.has(entry) } else { others.allows(entry) }
   })

@@ -1,5 +1,5 @@
 import random
-import ./pitch { Pitch }
+import ./pitch { Pitch, all_pitches }
 import ./row { Cell, Entry, Row }
 import ./sheet { Sheet }
 import ./signs { Sign, black_keys }
@@ -14,7 +14,7 @@ pub fn row_of(notes: [Pitch]) -> Row {
 }
 
 pub fn shuffled_row(seed: u32) -> Row {
-  var notes = Row.chromatic().notes, generator = random.new(seed)
+  var notes = all_pitches(), generator = random.new(seed)
   generator.shuffle(edit notes)
   row_of(notes)
 }
@@ -57,7 +57,7 @@ pub fn drawn_sheet(seed: u32) -> Sheet {
   sheet
 }
 
-// The passages of the ticket's first five cases. The last is in Webern's row.
+// Passages in Op. 33a's row, except that `overlapping` is in that of Webern's Op. 28.
 pub const in_chords = "(B C F Bb) (A C# D# F#) (Ab D E G) | (F F# A B♮) (C E G Bb) (C# D D# G#)"
 
 pub const with_slips =

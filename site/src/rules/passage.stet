@@ -1,7 +1,6 @@
 // A stretch of music to trace, and how it's read from text.
 import ./notation
-import ./pitch { Pitch }
-import ./row { Row }
+import ./pitch { Pitch, all_pitches }
 
 pub const max_notes = 240
 pub const max_chord_size = 6
@@ -26,7 +25,7 @@ fn from_c_up(pitches: [Pitch]) -> List<Pitch> {
   claim result.all_distinct(pitch => pitch)
   claim every pitch: Pitch { result.has(pitch) == pitches.has(pitch) }
 
-  Row.chromatic().notes.filter(pitch => pitches.has(pitch))
+  all_pitches().filter(pitch => pitches.has(pitch))
 }
 
 pub type Refusal =

@@ -6,6 +6,14 @@ import ./signs { Sign, Signs, black_keys }
 // The number of semitones above C, in any octave.
 pub type Pitch = Int where 0 <= it < 12
 
+// From C up.
+pub fn all_pitches() -> [Pitch; 12] {
+  claim every pitch: Pitch { result[pitch] == pitch and result.has(pitch) }
+  claim result.all_distinct(pitch => pitch)
+
+  [0, 1, 2, 3, 4, 5, 6, 7, 8, 9, 10, 11]
+}
+
 pub type Spelling = sharps | flats | numbers | as_typed(Signs)
 
 // The spellings that can be picked. The choice stays as sheets come and go, each with its own

@@ -159,18 +159,11 @@ pub fn Solution.finished_row(self) -> Row? {
 // Any note that shows is forced by the entries as they are now, whatever was cleared before.
 pub proof fn notes_need_their_entries(entries: [Entry], cell: Cell) {
   spec solution = solve(entries)
-  claim if solution.note(cell) is some(pitch) { forces(entries, cell, pitch) }
 
-  // Entries that clash fit no row, and so force anything. Those that count always fit one, by
-  // Verdict's claim, and they're enough.
+  // It's forced by the entries that count, which always fit a row, by Verdict's claim. To say that
+  // all of the entries force it would be less, since those that clash fit none, and force anything.
   claim if solution.note(cell) is some(pitch) { forces(solution.verdict.accepted, cell, pitch) }
   claim every entry in solution.verdict.accepted { entries.has(entry) }
-
-  // A row that fits all of the entries fits those that count.
-  prove every entry in solution.verdict.accepted { entries.has(entry) }
-  prove every row: Row {
-    not fits(row, entries) or fits(row, solution.verdict.accepted)
-  }
 
   // This spares the prover a long search.
   prove is_right(solution.mark(cell), cell, solution.verdict)

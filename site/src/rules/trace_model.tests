@@ -1,5 +1,5 @@
-// A slow, plain tracer, written from the ticket's words. It takes each note of a chord in turn, and
-// shares no code with the real one.
+// A slow, plain tracer, written from README.md's rules for tracing a passage. It takes each note of
+// a chord in turn, and shares no code with the real one.
 import random
 import ./examples { Example }
 import ./helpers { row_of, shuffled_row }

@@ -4,8 +4,8 @@ import ../page_helpers {
   square, square_at, type_at,
 }
 import ../rules/helpers { cell, drawn_sheet, in_chords }
-import ../rules/pitch { Spelling }
-import ../rules/row { Entry, Row }
+import ../rules/pitch { Spelling, all_pitches }
+import ../rules/row { Entry }
 import ../rules/sheet { Sheet }
 import ../rules/solution { solve }
 import ./speaker { Speaker }
@@ -141,7 +141,7 @@ test "on a drawn sheet, a key is lit just if pressing it makes no clash in that 
   // The oldest entry is the one that later notes may clash with, and the newest may be a clash.
   for spot in [sheet.entries[0].cell, sheet.entries[sheet.entries.size - 1].cell, cell(5, 7)] {
     tab.click(square_at(spot))
-    clashing = Row.chromatic().notes.filter(pitch => {
+    clashing = all_pitches().filter(pitch => {
       solve(sheet.with_entry(Entry { cell: spot, pitch }).entries).mark(spot) is :clashing(_)
     })
 

@@ -1,7 +1,6 @@
 // One octave of keys, for entering notes without a keyboard.
 import icons { Icon }
-import ../rules/pitch { Pitch }
-import ../rules/row { Row }
+import ../rules/pitch { Pitch, all_pitches }
 import ../spelled
 import ../state/cursor
 import ../state/editor
@@ -15,7 +14,7 @@ const left_edges = [0, 3, 4, 7, 8, 12, 15, 16, 19, 20, 23, 24]
 pub view Piano() {
   <div class="piano">
     <div class="keys" role="group" aria-label="Piano">
-      for pitch in Row.chromatic().notes { <Key pitch={pitch}/> }
+      for pitch in all_pitches() { <Key pitch={pitch}/> }
     </div>
     <button
       class="erase"
