@@ -3,8 +3,8 @@ import json
 import random
 import test_tabs { BrowserTab, css, open_blank_tab, open_tab, wait }
 import ./page_helpers {
-  Act, explanation, labels, line, open_blank, open_sheet, perform, piano_key, saved_sheet, square,
-  square_at, type_at, type_keys,
+  Act, enter_passage, explanation, labels, line, open_blank, open_sheet, perform, piano_key,
+  saved_sheet, square, square_at, type_at, type_keys,
 }
 import ./rules/helpers { cell, drawn_sheet, shuffled_row, top_row_entries }
 import ./rules/pitch { Pitch }
@@ -12,6 +12,25 @@ import ./rules/sheet { Sheet }
 import ./rules/signs { all_flat, black_keys }
 
 with test_tabs
+
+test "the example in README.md runs as shown" {
+  tab = open_blank()
+  type_keys(tab, "E F G Db Gb Eb Ab D B C A")
+  expect line(tab, 1).ends_with(" A B♭") and line(tab, 2).starts_with("E♭ E G♭ ")
+  tab.click(square(2, 1))
+  expect explanation(tab)[1]
+    == "From column 2 to column 1, row 1 goes F to E, down 1 semitone. "
+      + "Row 2 must do the same, from E to E♭."
+
+  expect tab.is_visible("2 forms fit with") and tab.texts(css(".chosen b")) == ["P4"]
+  expect tab.texts(css(".partners li b")) == ["I11", "R4"]
+  expect tab.texts("Play P4 with I11") == ["Both"]
+
+  enter_passage(tab, "E F G Db Gb Eb Ab D B C A Bb | (B Bb Ab D) A C G Db E Eb G F")
+  expect tab.is_visible("2 statements, 1 fault: 1 slip.")
+  expect tab.texts(css(".stretch h3")) == ["P4, whole", "I11, whole"]
+  expect tab.texts(css(".slip")) == ["Note 11 is G, and should be G♭."]
+}
 
 // All that the page has worked out, with each flat turned into its sharp.
 fn results(tab: BrowserTab) -> Text {
