@@ -64,8 +64,7 @@ fn piece_to_play() -> Piece {
   :solo(Span.whole(pairing.chosen))
 }
 
-// Starts afresh on other work. Undo or the shelf brings back the old. Returns false if it's
-// refused.
+// Starts afresh on other work, from the first cell. Returns false if that's refused.
 pub fn open(work: Work) -> ignorable Bool {
   if not notebook.open(work) { return false }
   pairing.choose(form.top_row)

@@ -10,11 +10,10 @@ import ../rules/work { Work }
 import ./changes
 import ./history
 
-// Earlier versions of the page saved the work here, and its key is from before there were passages.
-// It stands in until the first edit.
+// Earlier versions of the page saved the work here. It stands in until the first edit.
 live old_work_slot = storage.slot("sheet", Work(Example.piano_piece.sheet()))
 
-// Only `:unsent` outlasts a browser that's killed.
+// Only `:unsent` outlasts a browser that's killed. The key is from before there were passages.
 live work_slot =
   storage.slot("sheet", @old_work_slot.value, area: :unsent, on.outside_change: hear_other_tab())
 
